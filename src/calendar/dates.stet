@@ -1,0 +1,85 @@
+// Gregorian dates as day numbers, and the dates that holiday rules are built from.
+pub module
+
+import time
+
+// Days are counted from 1970-01-01, as std/time counts them.
+pub const earliest_day = -141_349  // 1583-01-01
+pub const latest_day = 2_932_896   // 9999-12-31
+
+pub type Day = Int where earliest_day <= it <= latest_day
+pub type Year = Int where 1583 <= it <= 9999
+
+// A holiday can shift across New Year, so rules are also applied to the year on either side. That
+// takes in the year 10000, which a time.Date can't hold.
+pub type RuleYear = Int where 1582 <= it <= 10_000
+
+// From 1 for Monday to 7 for Sunday.
+pub type Weekday = Int where 1 <= it <= 7
+pub const saturday = 6
+pub const sunday = 7
+
+pub type Nth = Int where 1 <= it <= 5
+pub data MonthDay { month: time.Month, day: time.Day }
+
+// Returns none for a date before 1583.
+pub fn day_of(date: time.Date) -> Day? { Day.of(date.day_number()) }
+
+pub fn date_of(day: Day) -> time.Date { time.Date.from_day_number(day) }
+
+pub fn day_number(year: RuleYear, month: time.Month, day: time.Day) -> Int {
+  claim if time.Date.of(year, month, day) is some(date) { result == date.day_number() }
+
+  // Counting from March puts the leap day last.
+  years = if month <= 2 { year - 1 } else { year }
+  months = if month <= 2 { month + 9 } else { month - 3 }
+  leap_days = years / 4 - years / 100 + years / 400
+  years * 365 + leap_days + (153 * months + 2) / 5 + day - 719_469
+}
+
+// Day 0 was a Thursday.
+pub fn weekday(day: Int) -> Weekday { (day.floor_mod(7) + 3) % 7 + 1 }
+
+// Western Easter Sunday, by the anonymous Gregorian algorithm (Meeus, Jones and Butcher).
+pub fn easter(year: RuleYear) -> MonthDay {
+  claim result.month == 3 and result.day >= 22 or result.month == 4 and result.day <= 25
+
+  lunar_year = year % 19
+  century = year / 100
+  in_century = year % 100
+  moon_drift = (century - (century + 8) / 25 + 1) / 3
+  to_full_moon = (19 * lunar_year + century - century / 4 - moon_drift + 15) % 30
+  to_sunday = (32 + 2 * (century % 4) + 2 * (in_century / 4) - to_full_moon - in_century % 4) % 7
+  weeks_early = (lunar_year + 11 * to_full_moon + 22 * to_sunday) / 451
+  march_day = 22 + to_full_moon + to_sunday - 7 * weeks_early
+
+  if march_day <= 31 { return MonthDay { month: 3, day: march_day } }
+  MonthDay { month: 4, day: march_day - 31 }
+}
+
+// Whether std/time has this date, and puts it on this weekday.
+spec fn is_on(year: Int, month: Int, day: Int, wanted: Weekday) -> Bool {
+  time.Date.of(year, month, day) is some(date) and date.weekday() == wanted
+}
+
+// Returns the day of the month, or none if the month has no fifth such weekday.
+pub fn nth_weekday(year: RuleYear, month: time.Month, wanted: Weekday, nth: Nth) -> time.Day? {
+  claim if result is some(day) { 7 * (nth - 1) < day <= 7 * nth }
+  claim if year <= 9999 and result is some(day) { is_on(year, month, day, wanted) }
+  claim if year <= 9999 and result is none {
+    nth == 5 and every day in 29..=31 { not is_on(year, month, day, wanted) }
+  }
+
+  first = 1 + (wanted + 7 - weekday(day_number(year, month, 1))) % 7
+  found = first + 7 * (nth - 1)
+  if found <= time.days_in_month(year, month) { found } else { none }
+}
+
+// Returns the day of the month.
+pub fn last_weekday(year: RuleYear, month: time.Month, wanted: Weekday) -> time.Day {
+  claim time.days_in_month(year, month) - 7 < result <= time.days_in_month(year, month)
+  claim if year <= 9999 { is_on(year, month, result, wanted) }
+
+  last = time.days_in_month(year, month)
+  last - (weekday(day_number(year, month, last)) + 7 - wanted) % 7
+}
