@@ -1,0 +1,90 @@
+// A court's holiday rules, and the days of a year that they close.
+pub module
+
+import time
+import ./dates { Day, Nth, RuleYear, Weekday, Year }
+
+// How many days later a fixed holiday is observed when it falls on each day of the weekend.
+pub data Shift { saturday: ShiftDays, sunday: ShiftDays }
+pub type ShiftDays = Int where -3 <= it <= 3
+
+// No more than a year, so that a year's holidays all come from it or from a year beside it.
+pub type EasterOffset = Int where -365 <= it <= 365
+
+pub type Holiday =
+  | fixed(month: time.Month, day: time.Day, shift: Shift)
+  | nth(nth: Nth, weekday: Weekday, month: time.Month)
+  | last(weekday: Weekday, month: time.Month)
+  | easter(offset: EasterOffset)
+
+// Returns the day on which that year's holiday is observed, which may be in the year before or
+// after. Returns none if the year has no such day, as with February 29 or a fifth Monday.
+pub fn Holiday.observed(self, year: RuleYear) -> Int? {
+  claim if result is some(day) { new_year(year) - 365 <= day < new_year(year) + 2 * 365 }
+
+  match self {
+    :fixed(month, day, shift) => {
+      if day > time.days_in_month(year, month) { return none }
+      shift.applied_to(dates.day_number(year, month, day))
+    }
+    :nth(nth, weekday, month) =>
+      dates.day_number(year, month, try dates.nth_weekday(year, month, weekday, nth))
+    :last(weekday, month) => dates.day_number(year, month, dates.last_weekday(year, month, weekday))
+    :easter(offset) => {
+      easter = dates.easter(year)
+      dates.day_number(year, easter.month, easter.day) + offset
+    }
+  }
+}
+
+fn Shift.applied_to(self, day: Int) -> Int {
+  weekday = dates.weekday(day)
+  if weekday == dates.saturday { return day + @saturday }
+  if weekday == dates.sunday { return day + @sunday }
+  day
+}
+
+fn new_year(year: RuleYear) -> Int { dates.day_number(year, 1, 1) }
+
+// Whether any year's holiday is observed on this day.
+pub spec fn is_holiday(holidays: [Holiday], day: Int) -> Bool {
+  any holiday in holidays {
+    any year: RuleYear { holiday.observed(year) == some(day) }
+  }
+}
+
+// The days of one year on which a holiday is observed.
+pub type HolidaySet { pub readonly year: Year, days: [Bool; 366] }
+
+// Whether the set has each of these holidays that falls in its year, and no other day.
+pub spec fn HolidaySet.is_for(self, holidays: [Holiday]) -> Bool {
+  every at in 0..365 + Int(time.days_in_month(@year, 2) == 29) {
+    @days[at] == is_holiday(holidays, new_year(@year) + at)
+  }
+}
+
+pub fn expand(holidays: [Holiday], year: Year) -> HolidaySet {
+  claim result.year == year and result.is_for(holidays)
+
+  var days = [false; 366]
+  for holiday in holidays {
+    // January 1 on a Saturday may be observed on December 31, so the years beside this one count.
+    mark(edit days, year, holiday.observed(year - 1))
+    mark(edit days, year, holiday.observed(year))
+    mark(edit days, year, holiday.observed(year + 1))
+  }
+
+  HolidaySet { year, days }
+}
+
+fn mark(edit days: [Bool; 366], year: Year, observed: Int?) {
+  if observed is some(day) and new_year(year) <= day < new_year(year + 1) {
+    days[day - new_year(year)] = true
+  }
+}
+
+pub fn HolidaySet.has(self, day: Day) -> Bool {
+  proved require dates.date_of(day).year == @year
+
+  @days[day - new_year(@year)]
+}
