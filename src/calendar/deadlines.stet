@@ -1,0 +1,163 @@
+// Counts a deadline from its event.
+pub module
+
+import ./courts { Calendars, Court, CourtId, is_court_day }
+import ./dates { Day }
+
+pub table Direction | step: Int {
+  later             | 1
+  earlier           | -1
+}
+
+// A count of no court days would leave the deadline on its event, which may be a weekend.
+pub type CourtDays = Int where it >= 1
+pub type CalendarDays = Int where it >= 0
+
+pub type Rule =
+  | court_days(count: CourtDays, direction: Direction)
+  // `moved` is the way that the deadline moves if the court is closed. With none, it stays.
+  | calendar_days(count: CalendarDays, direction: Direction, moved: Direction?)
+
+spec fn days_left(start: Int, direction: Direction) -> Int {
+  if direction is :later { dates.latest_day - start + 1 } else { start - dates.earliest_day + 1 }
+}
+
+// The first court day from `start` on, or none if the calendar ends first.
+spec fn first_court_day(court: Court, start: Int, direction: Direction) -> Day? {
+  decreases days_left(start, direction)
+  claim if result is some(day) {
+    is_court_day(court, day) and (day - start) * direction.step >= 0
+  }
+
+  day = try Day.of(start)
+  if is_court_day(court, day) {
+    day
+  } else {
+    first_court_day(court, day + direction.step, direction)
+  }
+}
+
+// The event's own day isn't counted.
+spec fn nth_court_day(court: Court, event: Day, count: Int, direction: Direction) -> Day? {
+  if count <= 0 { return event }
+  before = try nth_court_day(court, event, count - 1, direction)
+  first_court_day(court, before + direction.step, direction)
+}
+
+// What a rule means. It depends on the court's holidays alone, and not on any cache.
+pub spec fn due_day(court: Court, event: Day, rule: Rule) -> Day? {
+  match rule {
+    :court_days(count, direction) => nth_court_day(court, event, count, direction)
+    :calendar_days(count, direction, none) => Day.of(event + count * direction.step)
+    :calendar_days(count, direction, some(moved)) =>
+      first_court_day(court, event + count * direction.step, moved)
+  }
+}
+
+// Returns none if the deadline would be outside the years 1583 to 9999.
+pub fn deadline(edit calendars: Calendars, court: CourtId, event: Day, rule: Rule) -> Day? {
+  require court < calendars.courts.size
+  claim calendars.courts == old calendars.courts
+  claim result == due_day(calendars.courts[court], event, rule)
+
+  // Nobody is told to file on a day when the court is closed, unless their rule asks for that.
+  claim if result is some(day) and rule is not :calendar_days(_, _, none) {
+    is_court_day(calendars.courts[court], day)
+  }
+
+  match rule {
+    :court_days(count, direction) =>
+      count_court_days(edit calendars, court, event, count, direction)
+    :calendar_days(count, direction, moved) => {
+      counted = try Day.of(try event.checked_add(count * direction.step))
+      if moved is some(way) { find_open_day(edit calendars, court, counted, way) } else { counted }
+    }
+  }
+}
+
+fn count_court_days(
+  edit calendars: Calendars,
+  court: CourtId,
+  event: Day,
+  count: CourtDays,
+  direction: Direction,
+) -> Day? {
+  require court < calendars.courts.size
+  claim calendars.courts == old calendars.courts
+  claim result == nth_court_day(calendars.courts[court], event, count, direction)
+
+  var day = event
+  for counted in 0..count {
+    invariant calendars.courts == old calendars.courts
+    invariant nth_court_day(calendars.courts[court], event, counted, direction) == day
+
+    day = try find_open_day(edit calendars, court, day + direction.step, direction)
+  }
+
+  day
+}
+
+fn find_open_day(
+  edit calendars: Calendars,
+  court: CourtId,
+  start: Int,
+  direction: Direction,
+) -> Day? {
+  require court < calendars.courts.size
+  claim calendars.courts == old calendars.courts
+  claim result == first_court_day(calendars.courts[court], start, direction)
+
+  var day: Day = try Day.of(start)
+  while not calendars.is_open(court, day) {
+    invariant calendars.courts == old calendars.courts
+    invariant first_court_day(calendars.courts[court], day, direction)
+      == first_court_day(calendars.courts[court], start, direction)
+
+    day = try Day.of(day + direction.step)
+  }
+
+  day
+}
+
+// The court days from `first` to `last`, including both.
+spec fn court_days_in(court: Court, first: Int, last: Int) -> Int {
+  range_list(first, last + 1).count(day => is_court_day(court, day))
+}
+
+// The court days that a count passes on its way from `start` to `end`, including both.
+spec fn court_days_passed(court: Court, start: Int, end: Int, direction: Direction) -> Int {
+  if direction is :later {
+    court_days_in(court, start, end)
+  } else {
+    court_days_in(court, end, start)
+  }
+}
+
+proof fn search_passes_one_court_day(court: Court, start: Int, direction: Direction) {
+  decreases days_left(start, direction)
+  claim if first_court_day(court, start, direction) is some(day) {
+    court_days_passed(court, start, day, direction) == 1
+  }
+
+  if Day.of(start) is not none and not is_court_day(court, start) {
+    search_passes_one_court_day(court, start + direction.step, direction)
+  }
+}
+
+// A party gets exactly the court days that the rule gives: no fewer, and no more.
+pub proof fn court_days_are_exact(
+  court: Court,
+  event: Day,
+  count: CourtDays,
+  direction: Direction,
+) {
+  claim if due_day(court, event, :court_days(count, direction)) is some(day) {
+    (day - event) * direction.step > 0
+      and court_days_passed(court, event + direction.step, day, direction) == count
+  }
+
+  if count > 1 { court_days_are_exact(court, event, count - 1, direction) }
+  if nth_court_day(court, event, count - 1, direction) is some(before) {
+    search_passes_one_court_day(court, before + direction.step, direction)
+  }
+}

@@ -1,0 +1,59 @@
+import time
+import ./holidays { Holiday, Shift }
+
+// Thanksgiving and New Year's Day.
+const two_holidays: List<Holiday> = [
+  :nth(4, 4, 11),
+  :fixed(1, 1, Shift { saturday: -1, sunday: 1 }),
+]
+
+fn due(event: Str, rule: Rule, closed: [Holiday] = two_holidays) -> Text {
+  var calendars = Calendars([Court { name: "a", holidays: copy closed }], 1 << 20)
+  date = time.Date.parse(event) else panic("the event is a date")
+  day = deadline(edit calendars, 0, date.day_number(), rule) else return "out of range"
+  "{dates.date_of(day)}"
+}
+
+test "court days skip weekends, holidays and the event's own day" {
+  expect due("2027-11-15", :court_days(1, :later)) == "2027-11-16"
+  expect due("2027-11-15", :court_days(14, :later)) == "2027-12-06"
+  expect due("2027-11-29", :court_days(2, :earlier)) == "2027-11-24"
+}
+
+test "an event may be on a day when the court is closed" {
+  expect due("2027-11-20", :court_days(1, :later)) == "2027-11-22"
+  expect due("2027-11-25", :court_days(1, :earlier)) == "2027-11-24"
+}
+
+test "next year's holiday can close the last day of this one" {
+  expect due("2027-12-30", :court_days(1, :later)) == "2028-01-03"
+}
+
+test "calendar days move only if the rule says so and the court is closed" {
+  expect due("2027-12-01", :calendar_days(30, :later, none)) == "2027-12-31"
+  expect due("2027-12-01", :calendar_days(30, :later, :later)) == "2028-01-03"
+  expect due("2027-12-01", :calendar_days(30, :later, :earlier)) == "2027-12-30"
+  expect due("2027-12-01", :calendar_days(29, :later, :later)) == "2027-12-30"
+  expect due("2027-12-01", :calendar_days(3, :earlier, :earlier)) == "2027-11-26"
+  expect due("2027-11-25", :calendar_days(0, :later, :later)) == "2027-11-26"
+}
+
+test "a deadline can't leave the calendar" {
+  expect due("9999-12-29", :court_days(1, :later)) == "9999-12-30"
+  expect due("9999-12-30", :court_days(1, :later)) == "out of range"
+  expect due("1583-01-03", :court_days(1, :earlier)) == "out of range"
+  expect due("9990-01-01", :court_days(Int.max_value(), :later)) == "out of range"
+  expect due("2027-01-01", :calendar_days(Int.max_value(), each(Direction.all), none))
+    == "out of range"
+}
+
+test "a court that never opens has no deadline" {
+  var every_day = List<Holiday>()
+  for month in 1..=12 {
+    for day in 1..=31 {
+      every_day.push(:fixed(month, day, Shift { saturday: 0, sunday: 0 }))
+    }
+  }
+
+  expect due("9990-01-01", :court_days(1, :later), every_day) == "out of range"
+}
