@@ -1,0 +1,61 @@
+// Parses a docket entry's rule:
+//
+//     NUMBER court|calendar days [after|before EVENT] [, moved forward|back past weekends and holidays]
+pub module
+
+import calendar/deadlines { CourtDays, Direction, Rule }
+import ./phrase { BadRule, Phrase }
+
+pub fn parse(text: Str) -> Rule fails BadRule {
+  var words = Phrase(text)
+  count = words.accept_number() else fail words.expected("a number of days")
+  is_court_days = words.accept("court")
+  if not (is_court_days or words.accept("calendar")) {
+    fail words.expected("\"court\" or \"calendar\"")
+  }
+
+  words.need_days()
+  direction = read_direction(edit words)
+  moved = read_move(edit words)
+  words.need_end()
+
+  if not is_court_days { return :calendar_days(count, direction, moved) }
+
+  // A court day is neither a weekend nor a holiday, so `moved` has nothing to do here.
+  court_days = CourtDays.of(count) else fail BadRule { reason: "court days are counted from one" }
+  :court_days(court_days, direction)
+}
+
+fn read_direction(edit words: Phrase) -> Direction {
+  is_before = words.accept("before")
+  if is_before or words.accept("after") { skip_event(edit words) }
+  if is_before { :earlier } else { :later }
+}
+
+// An event's name is single words joined by "of", as in "service of the complaint". If any text
+// would do, "after service plus three days" would lose its three days without a word of warning.
+fn skip_event(edit words: Phrase) {
+  loop {
+    _ = words.accept("the")
+    if not is_name(words.peek()) { fail words.expected("the event's name") }
+    words.skip()
+    if not words.accept("of") { return }
+  }
+}
+
+fn is_name(word: Str) -> Bool {
+  not word.is_empty() and word.bytes.all(byte => byte.is_letter() or byte is '-' | '\'')
+}
+
+fn read_move(edit words: Phrase) -> Direction? {
+  if not words.accept(",") and words.peek() != "moved" { return none }
+
+  words.need("moved")
+  is_forward = words.accept("forward")
+  if not (is_forward or words.accept("back") or words.accept("backward")) {
+    fail words.expected("\"forward\" or \"back\"")
+  }
+
+  words.need("past weekends and holidays")
+  if is_forward { :later } else { :earlier }
+}
