@@ -1,0 +1,101 @@
+// Parses one holiday's rule:
+//
+//     MONTH DAY [, not shifted | , Saturday|Sunday to WEEKDAY …]
+//     first|second|third|fourth|fifth|last WEEKDAY of|in MONTH
+//     [NUMBER days before|after] Easter
+import time
+import calendar/dates { Weekday }
+import calendar/holidays { EasterOffset, Holiday, Shift, ShiftDays }
+import ./phrase { BadRule, Phrase }
+
+const ordinals: [Str] = ["first", "second", "third", "fourth", "fifth"]
+const short_ordinals: [Str] = ["1st", "2nd", "3rd", "4th", "5th"]
+
+const weekdays: [Str] = [
+  "Monday", "Tuesday", "Wednesday", "Thursday", "Friday", "Saturday", "Sunday",
+]
+
+const a_leap_year = 2000
+
+internal fn parse(text: Str) -> Holiday {
+  var words = Phrase(text)
+  holiday = read_holiday(edit words)
+  words.need_end()
+  holiday
+}
+
+fn read_holiday(edit words: Phrase) -> Holiday {
+  if words.accept_one_of(time.month_names) is some(at) { return read_fixed(edit words, at + 1) }
+
+  if (words.accept_one_of(ordinals) else words.accept_one_of(short_ordinals)) is some(at) {
+    (weekday, month) = read_weekday_of_month(edit words)
+    return :nth(at + 1, weekday, month)
+  }
+
+  if words.accept("last") {
+    (weekday, month) = read_weekday_of_month(edit words)
+    return :last(weekday, month)
+  }
+
+  :easter(read_easter_offset(edit words))
+}
+
+fn read_fixed(edit words: Phrase, month: time.Month) -> Holiday {
+  day = words.accept_number() else fail words.expected("a day of the month")
+  if time.Date.of(a_leap_year, month, day) is none {
+    fail BadRule { reason: "{time.month_names[month - 1]} has no day {day}" }
+  }
+
+  :fixed(month, day, read_shift(edit words))
+}
+
+fn read_shift(edit words: Phrase) -> Shift {
+  if not words.accept(",") { return Shift { saturday: -1, sunday: 1 } }
+
+  var shift = Shift { saturday: 0, sunday: 0 }
+  if words.accept("not") {
+    words.need("shifted")
+    return shift
+  }
+
+  loop {
+    if shift.saturday == 0 and words.accept("saturday") {
+      shift.saturday = read_target(edit words, dates.saturday)
+    } else if shift.sunday == 0 and words.accept("sunday") {
+      shift.sunday = read_target(edit words, dates.sunday)
+    } else {
+      fail words.expected("\"not shifted\", or one shift for each of Saturday and Sunday")
+    }
+
+    if not words.accept(",") { return shift }
+  }
+}
+
+// Reads "to Monday", and returns how far off the nearest such day is.
+fn read_target(edit words: Phrase, from: Weekday) -> ShiftDays {
+  words.need("to")
+  at = words.accept_one_of(weekdays[..5]) else fail words.expected("a day from Monday to Friday")
+  (at + 1 - from + 3).floor_mod(7) - 3
+}
+
+fn read_weekday_of_month(edit words: Phrase) -> (Weekday, time.Month) {
+  weekday = words.accept_one_of(weekdays) else fail words.expected("a day of the week")
+  if not words.accept("in") { words.need("of") }
+  month = words.accept_one_of(time.month_names) else fail words.expected("a month")
+  (weekday + 1, month + 1)
+}
+
+fn read_easter_offset(edit words: Phrase) -> EasterOffset {
+  if words.accept("easter") { return 0 }
+
+  days = words.accept_number() else fail words.expected(
+    "a date such as \"July 4\", \"last Monday of May\" or \"1 day after Easter\""
+  )
+  words.need_days()
+  is_before = words.accept("before")
+  if not (is_before or words.accept("after")) { fail words.expected("\"before\" or \"after\"") }
+  words.need("easter")
+
+  EasterOffset.of(if is_before { -days } else { days })
+    else fail BadRule { reason: "a holiday has to be within 365 days of Easter" }
+}
