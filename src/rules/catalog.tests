@@ -1,0 +1,47 @@
+// Each mistake in these files as "LINE: reason".
+fn mistakes_in(files: [Str]) -> List<Text> {
+  var catalog = Catalog(), found = List<Text>()
+  for file in files {
+    for mistake in catalog.add_file(file) { found.push("{mistake.line}: {mistake.reason}") }
+  }
+
+  found
+}
+
+test "each holiday belongs to the court above it" {
+  var catalog = Catalog()
+  expect catalog.add_file(
+    "\u{feff}# Two\r\n[A]\r\nx: Easter\r\n\r\n [ Île B ] \r\ny: last Monday of May"
+  ) == []
+  expect catalog.add_file("[C]\n") == []
+  expect catalog.courts == [
+    Court { name: "A", holidays: [:easter(0)] },
+    Court { name: "Île B", holidays: [:last(1, 5)] },
+    Court { name: "C", holidays: [] },
+  ]
+
+  expect catalog.find(" île b") == 1
+  expect catalog.find("D") is none
+}
+
+test "every mistake is given with its line" {
+  expect mistakes_in(["x: Easter\n[A]\n\n# no\nx: June 31\nJuly 4\n[]\nx: July 4 # why\n"]) == [
+    "1: this holiday has no [court] line above it",
+    "5: June has no day 31",
+    `6: expected "[court]" or "holiday's name: rule"`,
+    `7: expected "[court]" or "holiday's name: rule"`,
+    `8: expected the end of the rule, but found "#"`,
+  ]
+}
+
+test "a court has one set of rules" {
+  expect mistakes_in(["[A]", "\n[a]"]) == [`2: the court "a" already has rules`]
+}
+
+test "a file's holidays don't go to the last file's court" {
+  expect mistakes_in(["[A]", "x: Easter"]) == ["1: this holiday has no [court] line above it"]
+}
+
+test "a file needs a court" {
+  expect mistakes_in([each("", "# nothing")]) == ["1: the file has no [court] line"]
+}
