@@ -7,3 +7,4 @@ limits src/main.stet
 // The layers. Each can import only the ones that have an entry here, and never in a cycle.
 folder src/calendar restricted
 folder src/rules restricted
+folder src/docket restricted

@@ -1,0 +1,36 @@
+// Memorial Day is Monday, May 31.
+const friday: Day = dates.day_number(2027, 5, 28)
+
+fn one_court() -> Calendars {
+  Calendars([Court { name: "a", holidays: [:last(1, 5)] }], 1 << 20)
+}
+
+fn next_court_day(line: Size, event: Day, deadline: Day?) -> Entry {
+  Entry { line, row: line, id: "", court: 0, event, rule: :court_days(1, :later), deadline }
+}
+
+test "only a deadline that was there and has changed is a move" {
+  var calendars = one_court()
+  docket = [
+    next_court_day(2, friday, friday + 3),
+    next_court_day(3, friday, friday + 4),
+    next_court_day(4, friday, none),
+    next_court_day(5, friday, friday + 7),
+  ]
+
+  expect recompute(edit calendars, docket) == Outcome {
+    deadlines: List.filled(4, friday + 4),
+    moves: [
+      Move { at: 0, from: friday + 3, to: friday + 4, days: 1 },
+      Move { at: 3, from: friday + 7, to: friday + 4, days: -3 },
+    ],
+  }
+
+  expect calendars.expansions == 1
+}
+
+test "an entry with no deadline in range is named by its line" {
+  var calendars = one_court()
+  docket = [next_court_day(2, friday, none), next_court_day(7, dates.latest_day, none)]
+  expect recompute(edit calendars, docket) fails OutOfRange { line: 7 }
+}
