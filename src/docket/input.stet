@@ -1,0 +1,110 @@
+// Reads a docket from CSV.
+pub module
+
+import csv
+import time
+import unicode
+import calendar/dates { Day }
+import rules/catalog { Catalog, Mistake }
+import rules/deadline_rules
+import ./entries { Entry }
+
+// The text is kept so that all but the deadlines can be written back as it came.
+pub data Docket { text: Str, deadline_column: Size, entries: List<Entry> }
+
+pub data BadDocket { mistakes: List<Mistake> }
+
+type BadRow { reason: Text }
+type Columns { count: Size, id: Size?, court: Size, event_date: Size, rule: Size, deadline: Size }
+
+// Fails with a mistake for each bad row. A bad header or broken quoting ends the search for more.
+pub fn read(text: Str, known: Catalog) -> Docket fails BadDocket {
+  claim if succeeds {
+    every entry in result.entries { entry.court < known.courts.size }
+  }
+
+  var reader = csv.reader(text, ','), found = List<Entry>(), mistakes = List<Mistake>()
+  if not next_row(edit reader, mistakes) { fail ending_with(mistakes, 1, "there's no header row") }
+  columns = find_columns(reader.row) catch e { fail ending_with(mistakes, reader.line, e.reason) }
+
+  while next_row(edit reader, mistakes) {
+    // Spreadsheets save an empty row as a line of commas.
+    if reader.row.all(cell => cell.is_blank()) { continue }
+
+    entry = read_entry(reader, columns, known) catch e {
+      mistakes.push(Mistake { line: reader.line, reason: e.reason })
+      continue
+    }
+
+    found.push(entry)
+  }
+
+  if not mistakes.is_empty() { fail BadDocket { mistakes } }
+  Docket { text, deadline_column: columns.deadline, entries: found }
+}
+
+fn next_row(edit reader: csv.Reader, so_far: [Mistake]) -> Bool {
+  reader.next() catch e { fail ending_with(so_far, e.line, "{e.kind.message()}") }
+}
+
+fn ending_with(so_far: [Mistake], line: Int, reason: Str) -> BadDocket {
+  BadDocket { mistakes: so_far + [Mistake { line, reason }] }
+}
+
+fn find_columns(header: [Text]) -> Columns {
+  Columns {
+    count: header.size,
+    id: find_column(header, "id"),
+    court: need_column(header, "court"),
+    event_date: need_column(header, "event_date"),
+    rule: need_column(header, "rule"),
+    deadline: need_column(header, "deadline"),
+  }
+}
+
+fn find_column(header: [Text], name: Str) -> Size? {
+  headings = header.map(heading => unicode.name_key(heading).replace(" ", "_"))
+  if headings.count(heading => heading == name) > 1 {
+    fail BadRow { reason: "there's more than one \"{name}\" column" }
+  }
+
+  headings.find(name)
+}
+
+fn need_column(header: [Text], name: Str) -> Size {
+  find_column(header, name) else fail BadRow { reason: "there's no \"{name}\" column" }
+}
+
+fn read_entry(reader: csv.Reader, columns: Columns, known: Catalog) -> Entry {
+  claim if succeeds { result.court < known.courts.size }
+
+  cells = reader.row.map(cell => unicode.trim(cell))
+  if cells.size != columns.count {
+    hint = if cells.size > columns.count { " (a rule with a comma needs quotes)" } else { "" }
+    fail BadRow { reason: "expected {columns.count} cells, but found {cells.size}{hint}" }
+  }
+
+  rule = deadline_rules.parse(cells[columns.rule]) catch e {
+    fail BadRow { reason: "can't parse the rule: {e.reason}" }
+  }
+
+  court = known.find(cells[columns.court])
+    else fail BadRow { reason: "no rules file has the court \"{cells[columns.court]}\"" }
+  deadline = cells[columns.deadline]
+
+  Entry {
+    line: reader.line,
+    row: reader.row_number,
+    id: if columns.id is some(at) { cells[at] } else { "" },
+    court,
+    event: read_day(cells[columns.event_date], "event date"),
+    rule,
+    deadline: if deadline.is_empty() { none } else { read_day(deadline, "deadline") },
+  }
+}
+
+fn read_day(cell: Str, what: Str) -> Day {
+  date = time.Date.parse(cell)
+    else fail BadRow { reason: "the {what} \"{cell}\" isn't a date such as 2027-03-01" }
+  dates.day_of(date) else fail BadRow { reason: "the {what} {date} is before 1583" }
+}
