@@ -1,85 +1,118 @@
-// These tests run the real main on a simulated machine. Add your spec's examples here.
+// These tests run the real main on a simulated machine.
 import bytes
-import tasks
-import calendar/courts
 import calendar/dates
-import server/scenarios { CommandResult, check_concurrent, run_command, start_command }
+import server/scenarios {
+  CommandResult, check_all_or_nothing, read_file, run_command, start_command, write_file,
+}
 
-// Runs a test's commands on a machine that starts with these files.
+const moves_header = "line,id,court,old_deadline,new_deadline,days_moved\n"
+
+fn sample_docket(first: Str, second: Str) -> Text {
+  "id,court,event_date,rule,deadline\n"
+    + "a,North,2027-11-15,fourteen court days after service,{first}\n"
+    + "b,South,2027-12-01,\"thirty calendar days, moved forward past weekends and holidays\","
+    + "{second}\n"
+}
+
 fn with_tool(scene: fn()) {
-  scenarios.run(main, autostart: false, files: [("in", "a\nb\n")], scene)
-}
-
-// Commands that may run at the same time on the same files. List every command that writes, and one
-// that reads. The test pauses one command at each of its file operations in turn, and runs the
-// other meanwhile. If two runs never share a file, delete this table and its test.
-table Concurrent | arguments: Str {
-  read           | "in"
-}
-
-test "two commands at once act as if one ran after the other" (
-  first: Concurrent,
-  second: Concurrent,
-) with scenarios {
-  // `busy` lists the messages with which a command refuses to run beside another on purpose.
-  with_tool(() => check_concurrent(first.arguments, second.arguments, busy: ["it's busy"]))
-}
-
-// A test like this one suits a command that writes files. It tries a kill, a power loss and a
-// failing disk at each of the command's file operations, and then runs the command again. `reads`
-// are commands that print the state. Without them, it compares the files.
-//
-//   test "whatever fails, the state is the old one or the new one" with scenarios {
-//     with_tool(() => check_all_or_nothing("append in c", reads: ["show c"]))
-//   }
-
-// The generated input uses only a few words, so that the same word often appears more than once.
-table Word | text: Str {
-  a        | "a"
-  b        | "b"
-  blank    | ""
-}
-
-// Replace this with a model of your spec: work out the answer in a slow and obvious way, and
-// compare the whole output.
-test "matches a simple model" (words: List<Word>, ends_with_newline: Bool) with scenarios {
-  var input = words.map(word => word.text).join("\n")
-  if ends_with_newline { input += "\n" }
-  expected = input  // Compute this from `words`, as the spec describes.
-  with_tool(() => {
-    expect run_command("", input: input) == CommandResult { stdout: expected }
-  })
-}
-
-// Changes one byte of a valid input, or truncates the input there. A loop that stops making
-// progress runs into the limits and fails this test.
-test "damaged input doesn't hang the program" (position: u16, new_byte: u8?) {
-  var input = copy "a\nb\n".bytes  // Use an input that has every part of your format in it.
-  index = Int(position) % input.size
-  if new_byte is some(byte) { input[index] = byte } else { input.truncate(index) }
-  _ = tasks.isolated(
-    limits: tasks.Limits { cpu: :total(1s), memory: 1 << 28 },
-    () => rules.process(input).size,
+  docket = sample_docket("2027-12-03", "")
+  scenarios.run(
+    main,
+    autostart: false,
+    files: [
+      ("in", docket),
+      ("north", "[North]\nThanksgiving: fourth Thursday of November\n"),
+      ("south", "[South]\nNew Year's Day: January 1\n"),
+    ],
+    scene,
   )
 }
 
-// Write one line for each case. Keep long output in a file:
-// `const expected: [u8] = embed "../test/a.out"`.
-test "the spec's examples, and each exit code" with scenarios {
+test "it writes the deadlines and lists the moves, and a second run moves nothing" with scenarios {
   with_tool(() => {
-    expect run_command("in") == CommandResult { stdout: "a\nb\n" }
-    expect run_command("x")
-      == CommandResult { exit_code: 2, stderr: "program: \"x\": no such file or folder\n" }
+    expect run_command("in north south --out out") == CommandResult {
+      stdout: moves_header + "2,a,North,2027-12-03,2027-12-06,3\n",
+      stderr: "2 entries: 1 moved, 1 new, 0 unchanged (3 court-years expanded)\n",
+    }
+
+    expect read_file("out") == sample_docket("2027-12-06", "2028-01-03")
+
+    expect run_command("out south north -o again --cache 1K") == CommandResult {
+      stdout: moves_header,
+      stderr: "2 entries: 0 moved, 0 new, 2 unchanged (3 court-years expanded)\n",
+    }
+
+    expect read_file("again") == read_file("out")
+  })
+}
+
+test "mistakes in every file are listed, and nothing is written" with scenarios {
+  with_tool(() => {
+    write_file("out", "earlier")
+    write_file("south", "[South]\n\nx: January 32\n")
+    in_rules = "south:3: January has no day 32\n"
+    expect run_command("in north south -o out") == CommandResult {
+      exit_code: 1,
+      stderr: in_rules + "docket: 1 mistake, so nothing was written\n",
+    }
+
+    write_file("in", sample_docket("", "") + "c,South,2027-01-01,soon,\n")
+    expect run_command("in north south -o out") == CommandResult {
+      exit_code: 1,
+      stderr: in_rules
+        + "in:4: can't parse the rule: expected a number of days, but found \"soon\"\n"
+        + "docket: 2 mistakes, so nothing was written\n",
+    }
+
+    expect read_file("out") == "earlier"
+  })
+}
+
+test "a deadline after 9999 is rejected" with scenarios {
+  with_tool(() => {
+    write_file("in", sample_docket("", "") + "c,South,9999-12-31,1 calendar day,\n")
+    expect run_command("in north south -o out") == CommandResult {
+      exit_code: 1,
+      stderr: "in:4: the deadline is outside the years 1583 to 9999\n"
+        + "docket: 1 mistake, so nothing was written\n",
+    }
+
+    expect read_file("out") is none
+  })
+}
+
+fn refused(exit_code: u8, message: Str) -> CommandResult {
+  CommandResult { exit_code, stderr: "docket: {message}\n" }
+}
+
+test "bad options, and files that can't be read or written" with scenarios {
+  with_tool(() => {
+    expect run_command("in north west -o out") == refused(2, `"west": no such file or folder`)
+    expect run_command("in north south -o ./in") == refused(2, "--out is one of the inputs")
+    expect run_command("in north south -o south") == refused(2, "--out is one of the inputs")
+    for size in ["599", "lots"] {
+      expect run_command("in north south -o out --cache {size}")
+        == refused(2, "--cache has to be a size such as 16M, of at least 600 bytes")
+    }
+
+    expect run_command("in north south -o no/out") == refused(3, `"no/out": no such file or folder`)
+    expect run_command("in -o out").exit_code == 2
     expect run_command("--help").stdout.contains("usage")
   })
 }
 
-// To choose another code, print with `io.write_stdout`.
-test "a reader that goes away ends the tool with 141" with scenarios {
+test "a list of moves that's lost is an error" with scenarios {
   with_tool(() => {
-    process = start_command("in")
+    process = start_command("in north south -o out")
     process.close_output()
-    expect process.wait_for_exit(1m) == 141
+    expect process.wait_for_exit(1m) == 3
+  })
+}
+
+test "whatever fails, the output file is the old one or the new one" with scenarios {
+  with_tool(() => {
+    write_file("out", "earlier")
+    check_all_or_nothing("in north south -o out")
   })
 }
 

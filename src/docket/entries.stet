@@ -48,7 +48,7 @@ spec fn lists_moves(moves: [Move], entries: [Entry], days: [Day]) -> Bool {
 }
 
 pub fn recompute(edit calendars: Calendars, entries: [Entry]) -> Outcome fails OutOfRange {
-  require every entry in entries { entry.court < calendars.courts.size }
+  proved require every entry in entries { entry.court < calendars.courts.size }
   claim calendars.courts == old calendars.courts
   claim fails == any entry in entries { due(calendars.courts, entry) is none }
   claim if succeeds {
