@@ -2,6 +2,7 @@
 pub module
 
 import csv
+import printf
 import calendar/courts { Court }
 import calendar/dates
 import ./entries { Outcome }
@@ -22,15 +23,16 @@ pub fn docket_text(docket: Docket, outcome: Outcome) -> Text {
   }
 }
 
+// This goes to the terminal, so no control character from the input is passed on.
 pub fn moves_text(docket: Docket, outcome: Outcome, all_courts: [Court]) -> Text {
-  var writer = csv.Writer.for_people(',', line_ending: :lf)
+  var writer = csv.Writer.for_programs(',', line_ending: :lf)
   writer.write_row(["line", "id", "court", "old_deadline", "new_deadline", "days_moved"])
   for move in outcome.moves {
     entry = docket.entries[move.at]
     writer.write_row([
       "{entry.line}",
-      entry.id,
-      all_courts[entry.court].name,
+      printf.replace_control_chars(entry.id),
+      printf.replace_control_chars(all_courts[entry.court].name),
       "{dates.date_of(move.from)}",
       "{dates.date_of(move.to)}",
       "{move.days}",

@@ -15,10 +15,10 @@ fn outputs(text: Str) -> (Text, Text, Text) {
   )
 }
 
-// A docket as a spreadsheet might save it, with an id that a spreadsheet would run as a formula.
+// A docket as a spreadsheet might save it, with an id that would clear a terminal.
 fn awkward_docket(first: Str, second: Str, third: Str) -> Text {
   start = `"smith, j.",2027-01-08,1 court day`
-  "\u{feff}id,court,event_date,rule,deadline,note\r\n=1+1,{start},{first},\"two\r\nlines\"\r\n"
+  "\u{feff}id,court,event_date,rule,deadline,note\r\na\u{1b}[2J,{start},{first},\"two\r\nlines\"\r\n"
     + "\r\n,,,,,\r\nb,{start},{second}, é \r\nc,{start},\"{third}\","
 }
 
@@ -27,7 +27,7 @@ test "only the deadlines change" {
   expect docket == awkward_docket("2027-01-11", "2027-01-11", "2027-01-11")
   expect moves.lines() == [
     "line,id,court,old_deadline,new_deadline,days_moved",
-    `"2","'=1+1","Smith, J.","2027-01-12","2027-01-11","-1"`,
+    "2,a\u{fffd}[2J,\"Smith, J.\",2027-01-12,2027-01-11,-1",
     `7,c,"Smith, J.",2027-01-09,2027-01-11,2`,
   ]
 
