@@ -1,6 +1,8 @@
 // These tests run the real main on a simulated machine.
 import bytes
+import time
 import calendar/dates
+import ./model
 import server/scenarios {
   CommandResult, check_all_or_nothing, read_file, run_command, start_command, write_file,
 }
@@ -113,6 +115,61 @@ test "whatever fails, the output file is the old one or the new one" with scenar
   with_tool(() => {
     write_file("out", "earlier")
     check_all_or_nothing("in north south -o out")
+  })
+}
+
+data SampleCourt { holidays: List<model.Holiday>, rule: model.Rule }
+
+// Each court has an entry for every fifth day of 2027 and 2028, so that its holidays are met. The
+// old deadlines are those of a calendar with no holidays.
+test "matches a simple model" (first: SampleCourt, second: SampleCourt, is_cache_tiny: Bool)
+    with scenarios {
+  header = "court,event_date,rule,deadline\n"
+  var rules = "", before = copy header, after = copy header, moves = copy moves_header, line = 1
+  sample_courts = [first, second]
+  for name, court in sample_courts {
+    rules += "[{name}]\n" + court.holidays.map(holiday => "x: {holiday.wording()}\n").join("")
+  }
+
+  for days in 0..731 by 5 {
+    event = model.plus(time.Date { year: 2027, month: 1, day: 1 }, days)
+    for name, court in sample_courts {
+      from = model.deadline([], event, court.rule)
+      to = model.deadline(court.holidays, event, court.rule)
+      line += 1
+      before += "{name},{event},\"{court.rule.wording()}\",{from}\n"
+      after += "{name},{event},\"{court.rule.wording()}\",{to}\n"
+      if from != to {
+        moves += "{line},,{name},{from},{to},{time.days_between(from, to)}\n"
+      }
+    }
+  }
+
+  with_tool(() => {
+    write_file("in", before)
+    write_file("rules", rules)
+    ran = run_command("in rules -o out --cache {if is_cache_tiny { "600" } else { "1M" }}")
+    expect (ran.exit_code, ran.stdout) == (0, moves)
+    expect read_file("out") == after
+
+    expect run_command("out rules -o again").stdout == moves_header
+    expect read_file("again") == after
+  })
+}
+
+// Changes one byte of a valid input, or cuts the input off there.
+test "damaged input is recomputed or rejected" (in_rules: Bool, position: u16, byte: u8?)
+    with scenarios {
+  with_tool(() => {
+    name = if in_rules { "south" } else { "in" }
+    var damaged = copy (read_file(name) else panic("with_tool wrote it")).bytes
+    at = Int(position) % damaged.size
+    if byte is some(new) { damaged[at] = new } else { damaged.truncate(at) }
+    write_file(name, damaged)
+
+    code = run_command("in north south -o out").exit_code
+    was_written = read_file("out") is not none
+    expect code == if damaged.utf8() is none { 2 } else if was_written { 0 } else { 1 }
   })
 }
 
