@@ -46,6 +46,8 @@ pub fn summary(docket: Docket, outcome: Outcome) -> Text {
   total = docket.entries.size
   moved = outcome.moves.size
   added = docket.entries.count(entry => entry.deadline is none)
-  counts = "{moved} moved, {added} new, {total - moved - added} unchanged"
+  unchanged = total - moved - added
+  counts =
+    "{moved.with_commas()} moved, {added.with_commas()} new, {unchanged.with_commas()} unchanged"
   "{total.with_noun("entry", "entries")}: {counts}"
 }

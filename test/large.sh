@@ -1,0 +1,43 @@
+#!/bin/sh
+# Recomputes a large docket with the built program, $PROGRAM. It runs in an empty folder.
+set -eu
+
+# 200 courts with ten holidays each, and 200,000 entries spread over four years.
+awk 'BEGIN {
+  split("January February March April May June July August September October", months, " ")
+  for (court = 0; court < 200; court++) {
+    print "[court " court "]"
+    for (m = 1; m <= 8; m++) print "fixed: " months[m] " " (court + m) % 28 + 1
+    print "last: last Monday of October"
+    print "easter: " court % 60 " days after Easter"
+  }
+}' > courts.rules
+awk 'BEGIN {
+  print "id,court,event_date,rule,deadline"
+  for (i = 0; i < 200000; i++) {
+    n = int(i / 200)
+    rule = i % 3 ? " court days after service" : " calendar days, moved forward past weekends and holidays"
+    printf "%d,court %d,%d-%02d-%02d,\"%d%s\",\n", i, i % 200, 2025 + n % 4, n % 7 + 1, n % 27 + 1, i % 59 + 1, rule
+  }
+}' > docket.csv
+
+"$PROGRAM" docket.csv courts.rules --out first.csv > moves.csv 2> summary
+echo '200,000 entries: 0 moved, 200,000 new, 0 unchanged (800 court-years expanded)' | diff - summary
+
+# The same calendar gives the same file, even if the cache holds just one court-year.
+"$PROGRAM" first.csv courts.rules --out second.csv --cache 600 > moves.csv 2> summary
+cmp first.csv second.csv
+[ "$(wc -l < moves.csv)" -eq 1 ]
+
+# One more holiday for the last court. The list has just the rows that differ.
+echo 'new: second Tuesday of June' >> courts.rules
+"$PROGRAM" first.csv courts.rules --out third.csv > moves.csv 2> summary
+diff first.csv third.csv | sed -n 's/^> \([0-9]*\),court 199,.*/\1/p' > changed
+[ -s changed ]
+tail -n +2 moves.csv | cut -d, -f2 | diff changed -
+
+# The longest count that there can be: every weekday of the calendar after its first.
+echo '[bare]' > bare.rules
+printf 'court,event_date,rule,deadline\nbare,1583-01-03,2195889 court days,\n' > long.csv
+"$PROGRAM" long.csv bare.rules --out longest.csv > moves.csv 2> summary
+grep -q ',9999-12-31$' longest.csv
