@@ -43,6 +43,7 @@ pub fn weekday(day: Int) -> Weekday { (day.floor_mod(7) + 3) % 7 + 1 }
 // Western Easter Sunday, by the anonymous Gregorian algorithm (Meeus, Jones and Butcher).
 pub fn easter(year: RuleYear) -> MonthDay {
   claim result.month == 3 and result.day >= 22 or result.month == 4 and result.day <= 25
+  claim if year <= 9999 { is_on(year, result.month, result.day, sunday) }
 
   lunar_year = year % 19
   century = year / 100

@@ -59,6 +59,7 @@ pub fn deadline(edit calendars: Calendars, court: CourtId, event: Day, rule: Rul
   require court < calendars.courts.size
   claim calendars.courts == old calendars.courts
   claim result == due_day(calendars.courts[court], event, rule)
+  claim terminates
 
   // Nobody is told to file on a day when the court is closed, unless their rule asks for that.
   claim if result is some(day) and rule is not :calendar_days(_, _, none) {
@@ -109,6 +110,7 @@ fn find_open_day(
 
   var day: Day = try Day.of(start)
   while not calendars.is_open(court, day) {
+    decreases days_left(day, direction)
     invariant calendars.courts == old calendars.courts
     invariant first_court_day(calendars.courts[court], day, direction)
       == first_court_day(calendars.courts[court], start, direction)
