@@ -22,3 +22,22 @@
 5. Every deadline that moved is listed, with how far it moved, and no other is.
 6. A rule that can't be read is never guessed at or skipped. It's rejected with its line number.
 7. The holiday sets that are kept stay within the memory cap.
+
+## Other rules
+- Weekends are Saturday and Sunday in every court, and Easter is the Western one.
+- A shift goes to the nearest day of that name. If a line gives a shift for only one weekend day,
+  the holiday stays put on the other.
+- Two holidays that fall on the same day close just that day.
+- February 29, or a fifth weekday, is a holiday only in the years that have it.
+- A holiday has to be within 365 days of Easter, and a count of court days has to be at least one.
+- Plain calendar days can end on a weekend or a holiday.
+- Case doesn't matter in rules, courts' names or column headings, nor do spaces around a cell.
+- A court that's given rules twice is a mistake, and so is an entry whose court has none, or a rules
+  file with no court. A court with no holidays is fine.
+- A docket row's first mistake is the one that's listed. Broken CSV quoting hides any later ones.
+- A deadline outside 1583 to 9999 is a mistake. Only the first is listed, once there are no others.
+- Only the deadline cells that changed are rewritten. Rows of blank cells are kept, and not counted.
+- A move is measured in calendar days, and is negative if the deadline is now earlier. An entry that
+  had no deadline counts as new, and isn't listed.
+- `--out` can't be one of the inputs, since the old docket is the only other record of what moved.
+- The cap covers holiday sets alone, and has to hold at least one. The docket is read whole.

@@ -1,0 +1,10 @@
+# A sample, and not legal advice.
+[High Court]
+New Year's Day: January 1, Saturday to Monday, Sunday to Monday
+Good Friday: 2 days before Easter
+Easter Monday: 1 day after Easter
+Early May bank holiday: first Monday of May
+Spring bank holiday: last Monday of May
+Summer bank holiday: last Monday of August
+Christmas: December 25, Saturday to Monday, Sunday to Tuesday
+Boxing Day: December 26, Saturday to Monday, Sunday to Tuesday
