@@ -27,8 +27,14 @@ pub fn day_of(date: time.Date) -> Day? { Day.of(date.day_number()) }
 
 pub fn date_of(day: Day) -> time.Date { time.Date.from_day_number(day) }
 
+// The calendar repeats every 400 years, weekdays and all, so claims let 9600 stand for 10000.
+pub const days_in_400_years = 146_097
+
 pub fn day_number(year: RuleYear, month: time.Month, day: time.Day) -> Int {
   claim if time.Date.of(year, month, day) is some(date) { result == date.day_number() }
+  claim if year == 10_000 and time.Date.of(9600, month, day) is some(date) {
+    result == date.day_number() + days_in_400_years
+  }
 
   // Counting from March puts the leap day last.
   years = if month <= 2 { year - 1 } else { year }
@@ -38,12 +44,33 @@ pub fn day_number(year: RuleYear, month: time.Month, day: time.Day) -> Int {
 }
 
 // Day 0 was a Thursday.
-pub fn weekday(day: Int) -> Weekday { (day.floor_mod(7) + 3) % 7 + 1 }
+pub fn weekday(day: Int) -> Weekday {
+  claim if Day.of(day) is some(in_range) { result == date_of(in_range).weekday() }
+
+  (day.floor_mod(7) + 3) % 7 + 1
+}
+
+// The church's full moon as a day of March, so that 32 is April 1. It's from the table of epacts as
+// Knuth gives it, which is another method than the one that `easter` uses.
+spec fn full_moon_in_march(year: RuleYear) -> Int {
+  golden = year % 19 + 1
+  century = year / 100 + 1
+  age = (11 * golden + 20 + (8 * century + 5) / 25 - 5 - (3 * century / 4 - 12)).floor_mod(30)
+  epact = if age == 24 or age == 25 and golden > 11 { age + 1 } else { age }
+  if epact > 23 { 74 - epact } else { 44 - epact }
+}
+
+// Easter is the first Sunday after that full moon.
+pub spec fn is_easter(year: RuleYear, day: Int) -> Bool {
+  full_moon = day_number(year, 3, 1) - 1 + full_moon_in_march(year)
+  full_moon < day <= full_moon + 7 and weekday(day) == sunday
+}
 
 // Western Easter Sunday, by the anonymous Gregorian algorithm (Meeus, Jones and Butcher).
 pub fn easter(year: RuleYear) -> MonthDay {
   claim result.month == 3 and result.day >= 22 or result.month == 4 and result.day <= 25
   claim if year <= 9999 { is_on(year, result.month, result.day, sunday) }
+  claim is_easter(year, day_number(year, result.month, result.day))
 
   lunar_year = year % 19
   century = year / 100
@@ -54,8 +81,25 @@ pub fn easter(year: RuleYear) -> MonthDay {
   weeks_early = (lunar_year + 11 * to_full_moon + 22 * to_sunday) / 451
   march_day = 22 + to_full_moon + to_sunday - 7 * weeks_early
 
+  // The two methods find the same full moon.
+  prove moon_drift == (8 * century + 13) / 25
+  prove 3 * (century + 1) / 4 == century - century / 4
+  spec is_day_early = to_full_moon == 29 or to_full_moon == 28 and lunar_year > 10
+  prove full_moon_in_march(year) == 21 + to_full_moon - Int(is_day_early)
+  prove weeks_early == Int(is_day_early and to_sunday == 6)
+
+  proof weekday_of_march_first(year)
+  prove weekday(day_number(year, 3, 1) + march_day - 1) == sunday
+
   if march_day <= 31 { return MonthDay { month: 3, day: march_day } }
   MonthDay { month: 4, day: march_day - 31 }
+}
+
+// The terms of `to_sunday` that depend on the year alone give the weekday of March 1.
+proof fn weekday_of_march_first(year: RuleYear) {
+  claim (
+    day_number(year, 3, 1) + 1 + 2 * (year / 100 % 4) + 2 * (year % 100 / 4) - year % 4
+  ).floor_mod(7) == 0
 }
 
 // Whether std/time has this date, and puts it on this weekday.

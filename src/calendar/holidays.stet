@@ -1,6 +1,8 @@
 // A court's holiday rules, and the days of a year that they close.
 pub module
 
+part proofs/holidays
+
 import time
 import ./dates { Day, Nth, RuleYear, Weekday, Year }
 
@@ -17,10 +19,46 @@ pub type Holiday =
   | last(weekday: Weekday, month: time.Month)
   | easter(offset: EasterOffset)
 
+// What a holiday's rule means: whether it's observed on this day. This starts from the day, and
+// asks std/time for its date, where `observed` starts from a year and works the day out.
+pub spec fn Holiday.falls_on(self, day: Day) -> Bool {
+  date = dates.date_of(day)
+  match self {
+    :fixed(month, day_of_month, shift) => date.weekday() <= 5 and is_date(day, month, day_of_month)
+      or is_shifted_to(day, month, day_of_month, dates.saturday, shift.saturday)
+      or is_shifted_to(day, month, day_of_month, dates.sunday, shift.sunday)
+    :nth(nth, weekday, month) =>
+      date.month == month and date.weekday() == weekday and 7 * (nth - 1) < date.day <= 7 * nth
+    :last(weekday, month) => date.month == month
+      and date.weekday() == weekday
+      and date.day > time.days_in_month(date.year, month) - 7
+    :easter(offset) => any year: RuleYear { dates.is_easter(year, day - offset) }
+  }
+}
+
+// Whether the holiday's own date was `days` earlier, and on this day of the weekend.
+spec fn is_shifted_to(
+  day: Day,
+  month: Int,
+  day_of_month: Int,
+  from: Weekday,
+  days: ShiftDays,
+) -> Bool {
+  is_date(day - days, month, day_of_month) and dates.weekday(day - days) == from
+}
+
+spec fn is_date(day: Int, month: Int, day_of_month: Int) -> Bool {
+  number = if day > dates.latest_day { day - dates.days_in_400_years } else { day }
+  time.DayNumber.of(number) is some(valid)
+    and time.Date.from_day_number(valid).month == month
+    and time.Date.from_day_number(valid).day == day_of_month
+}
+
 // Returns the day on which that year's holiday is observed, which may be in the year before or
 // after. Returns none if the year has no such day, as with February 29 or a fifth Monday.
 pub fn Holiday.observed(self, year: RuleYear) -> Int? {
   claim if result is some(day) { new_year(year) - 365 <= day < new_year(year) + 2 * 365 }
+  claim if result is some(number) and Day.of(number) is some(day) { @falls_on(day) }
 
   match self {
     :fixed(month, day, shift) => {
@@ -46,11 +84,8 @@ fn Shift.applied_to(self, day: Int) -> Int {
 
 fn new_year(year: RuleYear) -> Int { dates.day_number(year, 1, 1) }
 
-// Whether any year's holiday is observed on this day.
 pub spec fn is_holiday(holidays: [Holiday], day: Int) -> Bool {
-  any holiday in holidays {
-    any year: RuleYear { holiday.observed(year) == some(day) }
-  }
+  Day.of(day) is some(valid) and any holiday in holidays { holiday.falls_on(valid) }
 }
 
 // The days of one year on which a holiday is observed.
@@ -67,7 +102,13 @@ pub fn expand(holidays: [Holiday], year: Year) -> HolidaySet {
   claim result.year == year and result.is_for(holidays)
 
   var days = [false; 366]
-  for holiday in holidays {
+  for done, holiday in holidays {
+    invariant every at in 0..new_year(year + 1) - new_year(year) {
+      days[at] == is_holiday(holidays[..done], new_year(year) + at)
+    }
+
+    proof three_years_suffice(holiday, year)
+
     // January 1 on a Saturday may be observed on December 31, so the years beside this one count.
     mark(edit days, year, holiday.observed(year - 1))
     mark(edit days, year, holiday.observed(year))
