@@ -34,6 +34,9 @@
 - Case doesn't matter in rules, courts' names or column headings, nor do spaces around a cell.
 - A court that's given rules twice is a mistake, and so is an entry whose court has none, or a rules
   file with no court. A court with no holidays is fine.
+- A holiday's name can't begin with `[`, and nothing can follow a `[court]` on its line.
+- A line of a rules file ends in LF or CR LF. Any other line break inside one is a mistake, even in
+  a comment. A byte-order mark at the start of any line is ignored.
 - A docket row's first mistake is the one that's listed. Broken CSV quoting hides any later ones.
 - A deadline outside 1583 to 9999 is a mistake. Only the first is listed, once there are no others.
 - Only the deadline cells that changed are rewritten. Rows of blank cells are kept, and not counted.

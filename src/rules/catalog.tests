@@ -45,3 +45,28 @@ test "a file's holidays don't go to the last file's court" {
 test "a file needs a court" {
   expect mistakes_in([each("", "# nothing")]) == ["1: the file has no [court] line"]
 }
+
+test "a court's line with more after it isn't taken for a holiday, or for another court" {
+  line = each("[B] New Year: January 1", "[B: January 1", "[B] x: July 4 [sic]")
+  expect mistakes_in(["[A]\n{line}\nx: Easter"]) == [`2: expected "[court]" alone on its line`]
+  expect mistakes_in(["[A] [B]"]) == [`1: expected "[court]" or "holiday's name: rule"`]
+}
+
+test "a name may have brackets in it" {
+  var catalog = Catalog()
+  expect catalog.add_file("[High Court [KB]]\nEaster [Western]: Easter") == []
+  expect catalog.courts == [Court { name: "High Court [KB]", holidays: [:easter(0)] }]
+}
+
+// An editor may show these as two or three lines.
+test "another kind of line break can't hide a holiday" {
+  line = each("# note|x: July 4", "July 4|x: Easter", "[B]|x: July 4|[C]")
+    .replace("|", each("\r", "\u{b}", "\u{c}", "\u{85}", "\u{2028}", "\u{2029}"))
+  expect mistakes_in(["[A]\n{line}\n"]) == ["2: this line has a line break that isn't LF or CR LF"]
+}
+
+test "files that were joined may each begin with a byte-order mark" {
+  var catalog = Catalog()
+  expect catalog.add_file("\u{feff}[A]\n\u{feff}# x: July 4\n\u{feff}[B]\n") == []
+  expect catalog.courts == [Court { name: "A", holidays: [] }, Court { name: "B", holidays: [] }]
+}
