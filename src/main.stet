@@ -73,6 +73,12 @@ fn refuse_to_overwrite_input(options: Options) {
 }
 
 fn recompute(options: Options, memory_cap: MemoryCap) -> Report {
+  // Every rules file is read, and no deadline is counted if any of them has a mistake.
+  claim if succeeds { Catalog.add_file.calls.size == options.rules.size }
+  claim if succeeds {
+    every Catalog.add_file(_, _) returned mistakes { mistakes.is_empty() }
+  }
+
   var known = Catalog(), messages = List<Text>()
   for file in options.rules { messages += located(file, known.add_file(read_input(file))) }
 

@@ -27,9 +27,33 @@ pub fn Catalog.find(self, name: Str) -> CourtId? {
 // Adds a file's courts, and returns all of its mistakes. A court with a mistake is still added, so
 // that its docket entries can be checked, but it's missing a holiday and mustn't be counted on.
 pub fn Catalog.add_file(edit self, text: Str) -> List<Mistake> {
+  spec all_lines = text.lines().map(line => read_line(line))
+
+  // A line that can't be read is never skipped.
+  claim every index, line in all_lines {
+    if line is :unreadable(_) {
+      any mistake in result { mistake.line == index + 1 }
+    }
+  }
+
+  // A file that's accepted adds just its own courts, each with just the holidays below its name.
+  claim if result.is_empty() { adds_courts(@courts, old @courts, all_lines) }
+
+  lines = text.lines().map(line => read_line(line))
   var mistakes = List<Mistake>(), current: CourtId? = none
-  for index, line in text.lines() {
-    if @add_line(edit current, read_line(line)) is some(reason) {
+  for index, line in lines {
+    invariant every done in 0..index {
+      if lines[done] is :unreadable(_) {
+        any mistake in mistakes { mistake.line == done + 1 }
+      }
+    }
+
+    invariant @courts.size == old @courts.size + count_courts(lines[..index])
+    invariant current
+      == if @courts.size == old @courts.size { none } else { some(@courts.size - 1) }
+    invariant if mistakes.is_empty() { adds_courts(@courts, old @courts, lines[..index]) }
+
+    if @add_line(edit current, line) is some(reason) {
       mistakes.push(Mistake { line: index + 1, reason })
     }
   }
@@ -39,6 +63,35 @@ pub fn Catalog.add_file(edit self, text: Str) -> List<Mistake> {
   }
 
   mistakes
+}
+
+spec fn count_courts(lines: [Line]) -> Int { lines.count(line => line is :court(_)) }
+
+// The holidays that have exactly `nth` courts' names above them, in order.
+spec fn holidays_below(lines: [Line], nth: Int) -> [Holiday] {
+  claim if nth > count_courts(lines) { result.size == 0 }
+
+  last = lines.last() else return []
+  above = lines[..lines.size - 1]
+  earlier = holidays_below(above, nth)
+  if last is :holiday(holiday) and count_courts(above) == nth {
+    earlier + [holiday]
+  } else {
+    earlier
+  }
+}
+
+// Whether `after` is `before` and then the courts in these lines, and no holiday was left over.
+spec fn adds_courts(after: [Court], before: [Court], lines: [Line]) -> Bool {
+  after.size == before.size + count_courts(lines)
+    and after[..before.size] == before
+    and holidays_below(lines, 0).size == 0
+    and (every id in before.size..after.size {
+      after[id].holidays == holidays_below(lines, id - before.size + 1)
+    })
+    and every at, line in lines {
+      if line is :court(name) { after[before.size + count_courts(lines[..at])].name == name }
+    }
 }
 
 // What one line of a rules file says.
