@@ -14,12 +14,22 @@ import ./holiday_rules
 pub data Mistake { line: Int, reason: Text }
 
 pub type Catalog { pub readonly courts: List<Court> = [], ids: Map<Text, CourtId> = Map() }
-  claim every _, id in @ids { id < @courts.size }
+  claim every key, id in @ids {
+    id < @courts.size and unicode.name_key(@courts[id].name) == key
+  }
+  claim every court in @courts { @ids.has(unicode.name_key(court.name)) }
 
 pub fn Catalog.new() -> Catalog { Catalog {} }
 
+pub spec fn is_named(court: Court, name: Str) -> Bool {
+  unicode.name_key(court.name) == unicode.name_key(name)
+}
+
 pub fn Catalog.find(self, name: Str) -> CourtId? {
-  claim if result is some(id) { id < @courts.size }
+  claim if result is some(id) { id < @courts.size and is_named(@courts[id], name) }
+  claim if result is none {
+    every court in @courts { not is_named(court, name) }
+  }
 
   @ids.get(unicode.name_key(name))
 }

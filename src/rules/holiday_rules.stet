@@ -18,11 +18,21 @@ const weekdays: [Str] = [
 const a_leap_year = 2000
 
 internal fn parse(text: Str) -> Holiday {
+  // A holiday that's shifted is never lost on the other day of the weekend.
+  claim if succeeds and result is :fixed(_, _, shift) { lands_on_weekdays(shift) }
+
   var words = Phrase(text)
   holiday = read_holiday(edit words)
   words.need_end()
   holiday
 }
+
+spec fn lands_on_weekdays(shift: Shift) -> Bool {
+  (shift.saturday == 0 or weekday_after(dates.saturday, shift.saturday) <= 5)
+    and (shift.sunday == 0 or weekday_after(dates.sunday, shift.sunday) <= 5)
+}
+
+spec fn weekday_after(from: Weekday, days: Int) -> Int { (from - 1 + days).floor_mod(7) + 1 }
 
 fn read_holiday(edit words: Phrase) -> Holiday {
   if words.accept_one_of(time.month_names) is some(at) { return read_fixed(edit words, at + 1) }
@@ -50,6 +60,8 @@ fn read_fixed(edit words: Phrase, month: time.Month) -> Holiday {
 }
 
 fn read_shift(edit words: Phrase) -> Shift {
+  claim if succeeds { lands_on_weekdays(result) }
+
   if not words.accept(",") { return Shift { saturday: -1, sunday: 1 } }
 
   var shift = Shift { saturday: 0, sunday: 0 }
@@ -59,6 +71,8 @@ fn read_shift(edit words: Phrase) -> Shift {
   }
 
   loop {
+    invariant lands_on_weekdays(shift)
+
     if shift.saturday == 0 and words.accept("saturday") {
       shift.saturday = read_target(edit words, dates.saturday)
     } else if shift.sunday == 0 and words.accept("sunday") {
@@ -73,9 +87,17 @@ fn read_shift(edit words: Phrase) -> Shift {
 
 // Reads "to Monday", and returns how far off the nearest such day is.
 fn read_target(edit words: Phrase, from: Weekday) -> ShiftDays {
+  claim if succeeds { weekday_after(from, result) <= 5 }
+
   words.need("to")
   at = words.accept_one_of(weekdays[..5]) else fail words.expected("a day from Monday to Friday")
-  (at + 1 - from + 3).floor_mod(7) - 3
+  days_to_nearest(from, at + 1)
+}
+
+fn days_to_nearest(from: Weekday, to: Weekday) -> ShiftDays {
+  claim weekday_after(from, result) == to
+
+  (to - from + 3).floor_mod(7) - 3
 }
 
 fn read_weekday_of_month(edit words: Phrase) -> (Weekday, time.Month) {
