@@ -17,19 +17,77 @@ pub data BadDocket { mistakes: List<Mistake> }
 type BadRow { reason: Text }
 type Columns { count: Size, id: Size?, court: Size, event_date: Size, rule: Size, deadline: Size }
 
+// Spreadsheets save an empty row as a line of commas.
+pub fn is_blank_row(row: [Text]) -> Bool { row.all(cell => cell.is_blank()) }
+
+// Whether a cell has this day, or is blank if there's none.
+pub spec fn shows(cell: Str, day: Day?) -> Bool {
+  trimmed = unicode.trim(cell)
+  if day is some(number) {
+    time.Date.parse(trimmed) == some(dates.date_of(number))
+  } else {
+    trimmed == ""
+  }
+}
+
+spec fn is_read_from(entry: Entry, row: [Text], columns: Columns, known: Catalog) -> Bool {
+  row.size == columns.count
+    and row.get(columns.court) is some(court)
+    and entry.court < known.courts.size
+    and catalog.is_named(known.courts[entry.court], unicode.trim(court))
+    and row.get(columns.event_date) is some(event)
+    and shows(event, entry.event)
+    and row.get(columns.rule) is some(wording)
+    and deadline_rules.parse(unicode.trim(wording)) returns rule
+    and rule == entry.rule
+    and row.get(columns.deadline) is some(deadline)
+    and shows(deadline, entry.deadline)
+}
+
+spec fn are_read_from(
+  found: [Entry],
+  rows: [List<Text>],
+  columns: Columns,
+  known: Catalog,
+) -> Bool {
+  filled = rows.filter(row => not is_blank_row(row))
+  found.size == filled.size
+    and every at in 0..found.size { is_read_from(found[at], filled[at], columns, known) }
+}
+
 // Fails with a mistake for each bad row. A bad header or broken quoting ends the search for more.
 pub fn read(text: Str, known: Catalog) -> Docket fails BadDocket {
   claim if succeeds {
     every entry in result.entries { entry.court < known.courts.size }
   }
 
+  // Each row that isn't blank is one entry, which has what that row's cells say.
+  claim if succeeds and csv.rows(text, ',') returns rows {
+    rows.size > 0
+      and find_columns(rows[0]) returns named
+      and result.text == text
+      and result.deadline_column == named.deadline
+      and are_read_from(result.entries, rows[1..], named, known)
+  }
+
+  spec table = csv.table_of(csv.without_bom(text, true), ',')
   var reader = csv.reader(text, ','), found = List<Entry>(), mistakes = List<Mistake>()
   if not next_row(edit reader, mistakes) { fail ending_with(mistakes, 1, "there's no header row") }
   columns = find_columns(reader.row) catch e { fail ending_with(mistakes, reader.line, e.reason) }
 
+  prove if csv.rows(text, ',') returns rows { rows.size > 0 and rows[0] == reader.row }
+  spec var done = 1
   while next_row(edit reader, mistakes) {
-    // Spreadsheets save an empty row as a line of commas.
-    if reader.row.all(cell => cell.is_blank()) { continue }
+    invariant reader.separator_byte() == ',' and not reader.is_exact()
+    invariant 1 <= done <= table.size and csv.table_of(reader.remaining(), ',') == table[done..]
+    invariant every entry in found { entry.court < known.courts.size }
+    invariant if mistakes.is_empty() and csv.rows(text, ',') returns rows {
+      are_read_from(found, rows[1..done], columns, known)
+    }
+
+    prove if csv.rows(text, ',') returns rows { done < rows.size and rows[done] == reader.row }
+    spec done += 1
+    if is_blank_row(reader.row) { continue }
 
     entry = read_entry(reader, columns, known) catch e {
       mistakes.push(Mistake { line: reader.line, reason: e.reason })
@@ -76,7 +134,10 @@ fn need_column(header: [Text], name: Str) -> Size {
 }
 
 fn read_entry(reader: csv.Reader, columns: Columns, known: Catalog) -> Entry {
-  claim if succeeds { result.court < known.courts.size }
+  claim if succeeds { is_read_from(result, reader.row, columns, known) }
+  claim if succeeds {
+    result.row == reader.row_number and result.line == reader.line
+  }
 
   cells = reader.row.map(cell => unicode.trim(cell))
   if cells.size != columns.count {
@@ -104,6 +165,8 @@ fn read_entry(reader: csv.Reader, columns: Columns, known: Catalog) -> Entry {
 }
 
 fn read_day(cell: Str, what: Str) -> Day {
+  claim if succeeds { time.Date.parse(cell) == some(dates.date_of(result)) }
+
   date = time.Date.parse(cell)
     else fail BadRow { reason: "the {what} \"{cell}\" isn't a date such as 2027-03-01" }
   dates.day_of(date) else fail BadRow { reason: "the {what} {date} is before 1583" }
