@@ -20,6 +20,22 @@ type Columns { count: Size, id: Size?, court: Size, event_date: Size, rule: Size
 // Spreadsheets save an empty row as a line of commas.
 pub fn is_blank_row(row: [Text]) -> Bool { row.all(cell => cell.is_blank()) }
 
+pub spec fn filled(rows: [List<Text>]) -> [List<Text>] { rows.filter(row => not is_blank_row(row)) }
+
+// Whether the reader has read `count` rows of this text, all of them well formed.
+internal spec fn has_read(reader: csv.Reader, text: Str, count: Int) -> Bool {
+  whole = csv.without_bom(text, true)
+  table = csv.table_of(whole, ',')
+  reader.separator_byte() == ','
+    and not reader.is_exact()
+    and reader.names.size == 0
+    and reader.max_cells == csv.reader(text, ',').max_cells
+    and 0 <= count <= table.size
+    and csv.table_of(reader.remaining(), ',') == table[count..]
+    and csv.is_table(reader.remaining(), ',', reader.max_cells)
+      == csv.is_table(whole, ',', reader.max_cells)
+}
+
 // Whether a cell has this day, or is blank if there's none.
 pub spec fn shows(cell: Str, day: Day?) -> Bool {
   trimmed = unicode.trim(cell)
@@ -50,9 +66,8 @@ spec fn are_read_from(
   columns: Columns,
   known: Catalog,
 ) -> Bool {
-  filled = rows.filter(row => not is_blank_row(row))
-  found.size == filled.size
-    and every at in 0..found.size { is_read_from(found[at], filled[at], columns, known) }
+  found.size == filled(rows).size
+    and every at in 0..found.size { is_read_from(found[at], filled(rows)[at], columns, known) }
 }
 
 // Fails with a mistake for each bad row. A bad header or broken quoting ends the search for more.
@@ -62,15 +77,15 @@ pub fn read(text: Str, known: Catalog) -> Docket fails BadDocket {
   }
 
   // Each row that isn't blank is one entry, which has what that row's cells say.
-  claim if succeeds and csv.rows(text, ',') returns rows {
-    rows.size > 0
+  claim if succeeds {
+    csv.rows(text, ',') returns rows
+      and rows.size > 0
       and find_columns(rows[0]) returns named
       and result.text == text
       and result.deadline_column == named.deadline
       and are_read_from(result.entries, rows[1..], named, known)
   }
 
-  spec table = csv.table_of(csv.without_bom(text, true), ',')
   var reader = csv.reader(text, ','), found = List<Entry>(), mistakes = List<Mistake>()
   if not next_row(edit reader, mistakes) { fail ending_with(mistakes, 1, "there's no header row") }
   columns = find_columns(reader.row) catch e { fail ending_with(mistakes, reader.line, e.reason) }
@@ -78,8 +93,7 @@ pub fn read(text: Str, known: Catalog) -> Docket fails BadDocket {
   prove if csv.rows(text, ',') returns rows { rows.size > 0 and rows[0] == reader.row }
   spec var done = 1
   while next_row(edit reader, mistakes) {
-    invariant reader.separator_byte() == ',' and not reader.is_exact()
-    invariant 1 <= done <= table.size and csv.table_of(reader.remaining(), ',') == table[done..]
+    invariant done >= 1 and has_read(reader, text, done)
     invariant every entry in found { entry.court < known.courts.size }
     invariant if mistakes.is_empty() and csv.rows(text, ',') returns rows {
       are_read_from(found, rows[1..done], columns, known)

@@ -3,13 +3,17 @@ pub module
 
 import csv
 import printf
+import time
+import unicode
 import calendar/courts { Court }
-import calendar/dates
+import calendar/dates { Day }
 import ./entries { Outcome }
 import ./input { Docket }
 
 // Only the deadline cells that changed are rewritten. Every other byte stays as it was.
 pub fn docket_text(docket: Docket, outcome: Outcome) -> Text {
+  claim is_rewritten(result, docket.text, docket.deadline_column, outcome.deadlines)
+
   var changes = List<csv.Change>()
   for at, entry in docket.entries {
     day = outcome.deadlines[at]
@@ -18,9 +22,91 @@ pub fn docket_text(docket: Docket, outcome: Outcome) -> Text {
     }
   }
 
-  csv.with_changes(docket.text, csv.Writer.for_programs(','), changes) catch _ {
+  text = csv.with_changes(docket.text, csv.Writer.for_programs(','), changes) catch _ {
     panic("these rows were read from this text")
   }
+
+  // The csv package claims nothing of its row numbers or of `with_changes`, so the text is read
+  // back.
+  is_right = reads_back(text, docket.text, docket.deadline_column, outcome.deadlines) catch _ {
+    false
+  }
+
+  if not is_right { panic("each deadline was written to its own cell") }
+  text
+}
+
+// Whether `text` has the header and entries of `original`, but with these deadlines in `column`.
+pub spec fn is_rewritten(text: Str, original: Str, column: Size, deadlines: [Day]) -> Bool {
+  csv.rows(text, ',') returns after
+    and csv.rows(original, ',') returns before
+    and after.size == before.size > 0
+    and after[0] == before[0]
+    and are_rewritten(input.filled(after[1..]), input.filled(before[1..]), column, deadlines)
+}
+
+spec fn are_rewritten(
+  after: [List<Text>],
+  before: [List<Text>],
+  column: Size,
+  deadlines: [Day],
+) -> Bool {
+  after.size == before.size == deadlines.size
+    and every at, day in deadlines { is_row_rewritten(after[at], before[at], column, day) }
+}
+
+spec fn is_row_rewritten(after: [Text], before: [Text], column: Size, day: Day) -> Bool {
+  column < after.size == before.size
+    and input.shows(after[column], day)
+    and every at in 0..after.size { at == column or after[at] == before[at] }
+}
+
+fn reads_back(text: Str, original: Str, column: Size, deadlines: [Day]) -> Bool {
+  claim if succeeds and result { is_rewritten(text, original, column, deadlines) }
+
+  var after = csv.reader(text, ','), before = csv.reader(original, ','), at = 0
+  if not (before.next() and after.next() and after.row == before.row) { return false }
+
+  prove if csv.rows(text, ',') returns rows { rows.size > 0 and rows[0] == after.row }
+  prove if csv.rows(original, ',') returns rows { rows.size > 0 and rows[0] == before.row }
+  spec var done = 1
+  while before.next() {
+    invariant input.has_read(after, text, done) and input.has_read(before, original, done)
+    invariant 1 <= done and 0 <= at <= deadlines.size
+    invariant if csv.rows(text, ',') returns new_rows and csv.rows(original, ',') returns old_rows {
+      are_rewritten(
+        input.filled(new_rows[1..done]),
+        input.filled(old_rows[1..done]),
+        column,
+        deadlines[..at],
+      )
+    }
+
+    if not after.next() { return false }
+    prove if csv.rows(text, ',') returns rows { done < rows.size and rows[done] == after.row }
+    prove if csv.rows(original, ',') returns rows { done < rows.size and rows[done] == before.row }
+    spec done += 1
+
+    is_blank = input.is_blank_row(before.row)
+    if input.is_blank_row(after.row) != is_blank { return false }
+    if is_blank { continue }
+
+    day = deadlines.get(at) else return false
+    if not row_reads_back(after.row, before.row, column, day) { return false }
+    at += 1
+  }
+
+  at == deadlines.size and not after.next()
+}
+
+fn row_reads_back(after: [Text], before: [Text], column: Size, day: Day) -> Bool {
+  claim result == is_row_rewritten(after, before, column, day)
+
+  column < after.size
+    and after.size == before.size
+    and after[..column] == before[..column]
+    and after[column + 1..] == before[column + 1..]
+    and time.Date.parse(unicode.trim(after[column])) == dates.date_of(day)
 }
 
 // This goes to the terminal, so no control character from the input is passed on.

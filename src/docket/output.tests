@@ -41,3 +41,23 @@ test "a docket that's up to date comes back byte for byte" {
   expect moves.lines().size == 1
   expect counts == "3 entries: 0 moved, 0 new, 3 unchanged"
 }
+
+fn four_rows(first: Str, second: Str) -> Text { "id,deadline\n{first}\n,\n{second}\n" }
+
+test "reading back notices a docket that was written wrongly" {
+  before = four_rows("a,", "b,1970-01-09")
+  right = four_rows("a,1970-01-02", "b,1970-01-03")
+  expect reads_back(right, before, 1, [1, 2])
+
+  wrong = each(
+    four_rows("a,1970-01-03", "b,1970-01-02"),
+    four_rows("a,1970-01-02", "b,1970-01-09"),
+    four_rows("a,1970-01-02", "c,1970-01-03"),
+    four_rows("a,1970-01-02", "b,1970-01-03,"),
+    four_rows("a,1970-01-02", ""),
+    right.replace("\n,\n", "\n,1970-01-03\n"),
+    right.replace("id", "ID"),
+    right + "c,1970-01-04\n",
+  )
+  expect not reads_back(wrong, before, 1, [1, 2])
+}
