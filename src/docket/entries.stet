@@ -29,6 +29,17 @@ spec fn due(all_courts: [Court], entry: Entry) -> Day? {
   deadlines.due_day(all_courts[entry.court], entry.event, entry.rule)
 }
 
+pub spec fn are_due(all_courts: [Court], entries: [Entry], days: [Day]) -> Bool {
+  entries.size == days.size
+    and every at, entry in entries { due(all_courts, entry) == some(days[at]) }
+}
+
+pub spec fn is_up_to_date(all_courts: [Court], entries: [Entry]) -> Bool {
+  every entry in entries {
+    entry.deadline is not none and entry.deadline == due(all_courts, entry)
+  }
+}
+
 // Whether `moves` has each entry whose deadline differs, once and in order, and no other.
 spec fn lists_moves(moves: [Move], entries: [Entry], days: [Day]) -> Bool {
   entries.size == days.size
@@ -52,15 +63,12 @@ pub fn recompute(edit calendars: Calendars, entries: [Entry]) -> Outcome fails O
   claim calendars.courts == old calendars.courts
   claim fails == any entry in entries { due(calendars.courts, entry) is none }
   claim if succeeds {
-    lists_moves(result.moves, entries, result.deadlines) and every at in 0..entries.size {
-      due(calendars.courts, entries[at]) == some(result.deadlines[at])
-    }
+    lists_moves(result.moves, entries, result.deadlines)
+      and are_due(calendars.courts, entries, result.deadlines)
   }
 
   // If the docket holds what an earlier run gave with these courts, nothing changes.
-  claim if every entry in entries {
-    entry.deadline is not none and entry.deadline == due(calendars.courts, entry)
-  } {
+  claim if is_up_to_date(calendars.courts, entries) {
     succeeds
       and result.moves.is_empty()
       and every at in 0..entries.size { entries[at].deadline == some(result.deadlines[at]) }

@@ -15,7 +15,20 @@ pub data Docket { text: Str, deadline_column: Size, entries: List<Entry> }
 pub data BadDocket { mistakes: List<Mistake> }
 
 type BadRow { reason: Text }
-type Columns { count: Size, id: Size?, court: Size, event_date: Size, rule: Size, deadline: Size }
+
+internal data Columns {
+  count: Size,
+  id: Size?,
+  court: Size,
+  event_date: Size,
+  rule: Size,
+  deadline: Size,
+}
+
+// Whether a deadline can be written without overwriting what it's counted from.
+internal spec fn Columns.has_own_deadline(self) -> Bool {
+  @deadline != @court and @deadline != @event_date and @deadline != @rule
+}
 
 // Spreadsheets save an empty row as a line of commas.
 pub fn is_blank_row(row: [Text]) -> Bool { row.all(cell => cell.is_blank()) }
@@ -38,6 +51,7 @@ internal spec fn has_read(reader: csv.Reader, text: Str, count: Int) -> Bool {
 
 // Whether a cell has this day, or is blank if there's none.
 pub spec fn shows(cell: Str, day: Day?) -> Bool {
+  if cell.size > Size.max_items() { return false }  // Only a proof's text can be so long.
   trimmed = unicode.trim(cell)
   if day is some(number) {
     time.Date.parse(trimmed) == some(dates.date_of(number))
@@ -46,11 +60,11 @@ pub spec fn shows(cell: Str, day: Day?) -> Bool {
   }
 }
 
-spec fn is_read_from(entry: Entry, row: [Text], columns: Columns, known: Catalog) -> Bool {
+internal spec fn is_read_from(entry: Entry, row: [Text], columns: Columns, known: Catalog) -> Bool {
+  opaque
   row.size == columns.count
     and row.get(columns.court) is some(court)
-    and entry.court < known.courts.size
-    and catalog.is_named(known.courts[entry.court], unicode.trim(court))
+    and known.find(unicode.trim(court)) == some(entry.court)
     and row.get(columns.event_date) is some(event)
     and shows(event, entry.event)
     and row.get(columns.rule) is some(wording)
@@ -60,7 +74,7 @@ spec fn is_read_from(entry: Entry, row: [Text], columns: Columns, known: Catalog
     and shows(deadline, entry.deadline)
 }
 
-spec fn are_read_from(
+internal spec fn are_read_from(
   found: [Entry],
   rows: [List<Text>],
   columns: Columns,
@@ -80,6 +94,7 @@ pub fn read(text: Str, known: Catalog) -> Docket fails BadDocket {
   claim if succeeds {
     csv.rows(text, ',') returns rows
       and rows.size > 0
+      and find_columns(rows[0]) returns _
       and find_columns(rows[0]) returns named
       and result.text == text
       and result.deadline_column == named.deadline
@@ -123,7 +138,9 @@ fn ending_with(so_far: [Mistake], line: Int, reason: Str) -> BadDocket {
   BadDocket { mistakes: so_far + [Mistake { line, reason }] }
 }
 
-fn find_columns(header: [Text]) -> Columns {
+internal fn find_columns(header: [Text]) -> Columns {
+  claim if succeeds { result.has_own_deadline() }
+
   Columns {
     count: header.size,
     id: find_column(header, "id"),
@@ -135,13 +152,17 @@ fn find_columns(header: [Text]) -> Columns {
 }
 
 fn find_column(header: [Text], name: Str) -> Size? {
-  headings = header.map(heading => unicode.name_key(heading).replace(" ", "_"))
+  claim if succeeds and result is some(at) { at < header.size and heading_key(header[at]) == name }
+
+  headings = header.map(heading => heading_key(heading))
   if headings.count(heading => heading == name) > 1 {
     fail BadRow { reason: "there's more than one \"{name}\" column" }
   }
 
   headings.find(name)
 }
+
+fn heading_key(heading: Str) -> Text { unicode.name_key(heading).replace(" ", "_") }
 
 fn need_column(header: [Text], name: Str) -> Size {
   find_column(header, name) else fail BadRow { reason: "there's no \"{name}\" column" }

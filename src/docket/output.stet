@@ -1,14 +1,17 @@
 // Writes the recomputed docket, and the list of deadlines that moved.
 pub module
 
+part proofs/output
+
 import csv
 import printf
 import time
 import unicode
 import calendar/courts { Court }
 import calendar/dates { Day }
-import ./entries { Outcome }
-import ./input { Docket }
+import rules/catalog { Catalog }
+import ./entries { Entry, Outcome }
+import ./input { Columns, Docket }
 
 // Only the deadline cells that changed are rewritten. Every other byte stays as it was.
 pub fn docket_text(docket: Docket, outcome: Outcome) -> Text {
@@ -56,6 +59,7 @@ spec fn are_rewritten(
 }
 
 spec fn is_row_rewritten(after: [Text], before: [Text], column: Size, day: Day) -> Bool {
+  opaque
   column < after.size == before.size
     and input.shows(after[column], day)
     and every at in 0..after.size { at == column or after[at] == before[at] }
@@ -107,6 +111,34 @@ fn row_reads_back(after: [Text], before: [Text], column: Size, day: Day) -> Bool
     and after[..column] == before[..column]
     and after[column + 1..] == before[column + 1..]
     and time.Date.parse(unicode.trim(after[column])) == dates.date_of(day)
+}
+
+// With an unchanged calendar, a docket that was written reads back with all of its entries, and
+// each is up to date. So by the last claim of `entries.recompute`, no deadline changes.
+pub proof fn saved_docket_is_up_to_date(text: Str, saved: Str, known: Catalog, days: [Day]) {
+  claim if input.read(text, known) returns first
+      and entries.are_due(known.courts, first.entries, days)
+      and is_rewritten(saved, text, first.deadline_column, days)
+      and input.read(saved, known) returns again {
+    again.entries.size == first.entries.size and entries.is_up_to_date(known.courts, again.entries)
+  }
+
+  if input.read(text, known) returns first
+      and input.read(saved, known) returns again
+      and csv.rows(text, ',') returns before
+      and csv.rows(saved, ',') returns after
+      and is_rewritten(saved, text, first.deadline_column, days)
+      and input.find_columns(before[0]) returns columns {
+    prove input.find_columns(after[0]) == columns
+    prove input.are_read_from(first.entries, before[1..], columns, known)
+    prove input.are_read_from(again.entries, after[1..], columns, known)
+    prove are_rewritten(input.filled(after[1..]), input.filled(before[1..]), columns.deadline, days)
+    rows_keep_entries(again.entries, first.entries, after[1..], before[1..], columns, known, days)
+    prove again.entries.size == first.entries.size
+    prove if entries.are_due(known.courts, first.entries, days) {
+      entries.is_up_to_date(known.courts, again.entries)
+    }
+  }
 }
 
 // This goes to the terminal, so no control character from the input is passed on.
