@@ -120,25 +120,34 @@ test "whatever fails, the output file is the old one or the new one" with scenar
 
 data SampleCourt { holidays: List<model.Holiday>, rule: model.Rule }
 
-// Each court has an entry for every fifth day of 2027 and 2028, so that its holidays are met. The
-// old deadlines are those of a calendar with no holidays.
-test "matches a simple model" (first: SampleCourt, second: SampleCourt, is_cache_tiny: Bool)
-    with scenarios {
+type FirstYear = Int where 1583 <= it <= 9998
+
+fn rules_text(name: Str, holidays: [model.Holiday]) -> Text {
+  "[{name}]\n" + holidays.map(holiday => "x: {holiday.wording()}\n").join("")
+}
+
+// Each court has an entry for every fifth day of two years, so that its holidays are met. A long
+// count meets them with fewer. The old deadlines are those of a calendar with no holidays.
+fn compare_with_model(sample_courts: [SampleCourt], year: FirstYear, cache: Str) {
   header = "court,event_date,rule,deadline\n"
   var rules = "", before = copy header, after = copy header, moves = copy moves_header, line = 1
-  sample_courts = [first, second]
-  for name, court in sample_courts {
-    rules += "[{name}]\n" + court.holidays.map(holiday => "x: {holiday.wording()}\n").join("")
-  }
+  var out_of_range: Text? = none
+  for name, court in sample_courts { rules += rules_text("{name}", court.holidays) }
 
   for days in 0..731 by 5 {
-    event = model.plus(time.Date { year: 2027, month: 1, day: 1 }, days)
+    event = model.plus(time.Date { year, month: 1, day: 1 }, days) else break
     for name, court in sample_courts {
-      from = model.deadline([], event, court.rule)
-      to = model.deadline(court.holidays, event, court.rule)
+      if days / 5 % (1 + court.rule.count / 46) != 0 { continue }
+      start = "{name},{event},\"{court.rule.wording()}\","
+      to = model.deadline(court.holidays, event, court.rule) else {
+        out_of_range = start
+        continue
+      }
+
+      from = model.deadline([], event, court.rule) else to
       line += 1
-      before += "{name},{event},\"{court.rule.wording()}\",{from}\n"
-      after += "{name},{event},\"{court.rule.wording()}\",{to}\n"
+      before += "{start}{from}\n"
+      after += "{start}{to}\n"
       if from != to {
         moves += "{line},,{name},{from},{to},{time.days_between(from, to)}\n"
       }
@@ -148,13 +157,73 @@ test "matches a simple model" (first: SampleCourt, second: SampleCourt, is_cache
   with_tool(() => {
     write_file("in", before)
     write_file("rules", rules)
-    ran = run_command("in rules -o out --cache {if is_cache_tiny { "600" } else { "1M" }}")
+    ran = run_command("in rules -o out --cache {cache}")
     expect (ran.exit_code, ran.stdout) == (0, moves)
     expect read_file("out") == after
 
     expect run_command("out rules -o again").stdout == moves_header
     expect read_file("again") == after
+
+    if out_of_range is some(row) {
+      write_file("in", before + row)
+      expect run_command("in rules -o none").stderr.lines().first()
+        == "in:{line + 1}: the deadline is outside the years 1583 to 9999"
+    }
   })
+}
+
+test "matches a simple model" (
+  first: SampleCourt,
+  second: SampleCourt,
+  year: FirstYear,
+  is_cache_tiny: Bool,
+) with scenarios {
+  compare_with_model([first, second], year, if is_cache_tiny { "600" } else { "1M" })
+}
+
+test "matches the model at both ends of the calendar, and where a century ends" with scenarios {
+  holidays: List<model.Holiday> = [
+    :fixed(1, 1, none),
+    :fixed(2, 29, none),
+    :nth(5, 5, 12),
+    :last(1, 2),
+    :easter(-100),
+    :easter(270),
+  ]
+  is_before = each(false, true)
+  rules = [
+    model.Rule { count: 5, kind: :court, is_before },
+    model.Rule { count: 600, kind: :court, is_before },
+    model.Rule { count: 0, kind: :moved_forward, is_before },
+    model.Rule { count: 3, kind: :moved_back, is_before },
+  ]
+
+  sample_courts = rules.map(rule => SampleCourt { holidays, rule })
+  compare_with_model(sample_courts, each(1583, 1999, 2099, 9998), "1200")
+}
+
+// In twelve years, a date falls on both days of the weekend.
+test "every shift that a line can give matches the model, across New Year" {
+  shift = model.Shift {
+    saturday: model.Workday.of(each(0..=5)),
+    sunday: model.Workday.of(each(0..=5)),
+  }
+
+  for (month, day) in [(12, 29), (12, 31), (1, 1), (1, 3)] {
+    holidays: List<model.Holiday> = [:fixed(month, day, shift)]
+    var known = Catalog()
+    expect known.add_file(rules_text("a", holidays)) == []
+
+    var calendars = Calendars(known.courts, 1 << 20)
+    for first_year in [1582, 9988] {
+      for year in first_year..first_year + 12 {
+        for days in -7..=7 {
+          date = model.plus(time.Date { year, month: 12, day: 31 }, days) else continue
+          expect calendars.is_open(0, date.day_number()) != model.is_closed(holidays, date)
+        }
+      }
+    }
+  }
 }
 
 // Changes one byte of a valid input, or cuts the input off there.

@@ -5,17 +5,16 @@ import time { Date }
 pub type Weekday = Int where 1 <= it <= 7
 pub type Nth = Int where 1 <= it <= 5
 pub type Offset = Int where -365 <= it <= 365
-pub type Count = Int where 1 <= it <= 45
+pub type Count = Int where 0 <= it <= 1200
+pub type Workday = Int where 1 <= it <= 5
 
-pub table Shift | text: Str                                 | saturday: Int | sunday: Int {
-  usual         | ""                                        | -1            | 1
-  stays         | ", not shifted"                           | 0             | 0
-  later         | ", Saturday to Monday, Sunday to Tuesday" | 2             | 2
-  only_sunday   | ", Sunday to Friday"                      | 0             | -2
-}
+// The weekday that the holiday goes to from each day of the weekend, or none if it stays.
+pub data Shift { saturday: Workday?, sunday: Workday? }
+
+pub const usual_shift = Shift { saturday: 5, sunday: 1 }
 
 pub type Holiday =
-  | fixed(time.Month, time.Day, Shift)
+  | fixed(time.Month, time.Day, Shift?)  // With none, the line says nothing of a shift.
   | nth(Nth, Weekday, time.Month)
   | last(Weekday, time.Month)
   | easter(Offset)
@@ -27,17 +26,44 @@ pub table Kind  | text: Str {
   moved_back    | "calendar days"
 }
 
-pub data Rule { count: Count, kind: Kind, is_before: Bool }
+pub data Rule { count: Count, kind: Kind, is_before: Bool } where kind is not :court or count > 0
 
 const weekdays = ["Monday", "Tuesday", "Wednesday", "Thursday", "Friday", "Saturday", "Sunday"]
 const ordinals = ["first", "second", "third", "fourth", "fifth"]
 
-// From the published tables, for 2025 to 2030.
-const easters = ["2025-04-20", "2026-04-05", "2027-03-28", "2028-04-16", "2029-04-01", "2030-04-21"]
+// Easter's day number by Gauss's method, which neither the program nor its claims use.
+fn easter_number(year: Int) -> Int {
+  century = year / 100
+  moon = (19 * (year % 19) + 15 + century - (13 + 8 * century) / 25 - century / 4) % 30
+  sunday = (2 * (year % 4) + 4 * (year % 7) + 6 * moon + 4 + century - century / 4) % 7
+  is_week_early = sunday == 6 and (moon == 29 or moon == 28 and year % 19 > 10)
+
+  // A Date can't be in 10000, so this counts from the end of the year before.
+  new_years_eve = Date { year: year - 1, month: 12, day: 31 }.day_number()
+  march_22 = new_years_eve + 31 + time.days_in_month(year, 2) + 22
+  march_22 + moon + sunday - if is_week_early { 7 } else { 0 }
+}
+
+test "the model's Easter is the published one" {
+  for date in [
+    "1583-04-10", "1818-03-22", "1954-04-18", "1981-04-19", "2025-04-20", "2026-04-05",
+    "2027-03-28", "2028-04-16", "2029-04-01", "2030-04-21", "2038-04-25",
+  ].filter_map(text => Date.parse(text)) {
+    expect easter_number(date.year) == date.day_number()
+  }
+}
+
+fn Shift.wording(self) -> Text {
+  var text = ""
+  if @saturday is some(to) { text += ", Saturday to {weekdays[to - 1]}" }
+  if @sunday is some(to) { text += ", Sunday to {weekdays[to - 1]}" }
+  if text.is_empty() { ", not shifted" } else { text }
+}
 
 pub fn Holiday.wording(self) -> Text {
   match self {
-    :fixed(month, day, shift) => "{time.month_names[month - 1]} {real_day(month, day)}{shift.text}"
+    :fixed(month, day, shift) =>
+      "{time.month_names[month - 1]} {real_day(month, day)}{shift?.wording() else ""}"
     :nth(nth, weekday, month) =>
       "{ordinals[nth - 1]} {weekdays[weekday - 1]} of {time.month_names[month - 1]}"
     :last(weekday, month) => "last {weekdays[weekday - 1]} of {time.month_names[month - 1]}"
@@ -57,40 +83,54 @@ pub fn Rule.wording(self) -> Text {
   }
 }
 
-pub fn plus(date: Date, days: Int) -> Date { date.plus_days(days) else panic("it's near 2027") }
+// Returns none outside the years 1583 to 9999.
+pub fn plus(date: Date, days: Int) -> Date? {
+  later = try date.plus_days(days)
+  if later.year >= 1583 { later } else { none }
+}
+
+// A date that's a few days off, for its month, day and weekday. Those repeat every 400 years.
+fn near(date: Date, days: Int) -> Date {
+  start = if date.year == 9999 { Date { ..date, year: 9599 } } else { date }
+  start.plus_days(days) else panic("it's in the years 1582 to 9999")
+}
 
 fn Holiday.closes(self, date: Date) -> Bool {
   match self {
-    :fixed(month, day, shift) => [-2, -1, 0, 1, 2].any(moved => {
-      own = plus(date, -moved)
-      due = match own.weekday() {
-        6 => shift.saturday
-        7 => shift.sunday
-        else => 0
-      }
+    // The nearest day of any name is at most three days off.
+    :fixed(month, day, given) => [-3, -2, -1, 0, 1, 2, 3].any(days => {
+      own = near(date, days)
+      if own.month != month or own.day != real_day(month, day) { return false }
 
-      own.month == month and own.day == real_day(month, day) and moved == due
+      shift = given else usual_shift
+      date.weekday() == match own.weekday() {
+        6 => shift.saturday else 6
+        7 => shift.sunday else 7
+        else => own.weekday()
+      }
     })
     :nth(nth, weekday, month) =>
       date.month == month and date.weekday() == weekday and (date.day + 6) / 7 == nth
     :last(weekday, month) =>
-      date.month == month and date.weekday() == weekday and plus(date, 7).month != month
-    :easter(offset) => easters.any(easter => easter == "{plus(date, -offset)}")
+      date.month == month and date.weekday() == weekday and near(date, 7).month != month
+    :easter(offset) =>
+      [-1, 0, 1].any(years => easter_number(date.year + years) + offset == date.day_number())
   }
 }
 
-fn is_closed(holidays: [Holiday], date: Date) -> Bool {
+pub fn is_closed(holidays: [Holiday], date: Date) -> Bool {
   date.weekday() >= 6 or holidays.any(holiday => holiday.closes(date))
 }
 
-pub fn deadline(holidays: [Holiday], event: Date, rule: Rule) -> Date {
+// Returns none if the count leaves the years 1583 to 9999.
+pub fn deadline(holidays: [Holiday], event: Date, rule: Rule) -> Date? {
   var date = event, left: Int = rule.count
   while left > 0 {
-    date = plus(date, if rule.is_before { -1 } else { 1 })
+    date = try plus(date, if rule.is_before { -1 } else { 1 })
     if rule.kind is not :court or not is_closed(holidays, date) { left -= 1 }
   }
 
-  while rule.kind is :moved_forward and is_closed(holidays, date) { date = plus(date, 1) }
-  while rule.kind is :moved_back and is_closed(holidays, date) { date = plus(date, -1) }
+  while rule.kind is :moved_forward and is_closed(holidays, date) { date = try plus(date, 1) }
+  while rule.kind is :moved_back and is_closed(holidays, date) { date = try plus(date, -1) }
   date
 }
