@@ -1,0 +1,261 @@
+// A plain model of the wordings that README.md allows. It calls none of the parsers, and matches a
+// rule's words as a whole, so it says exactly which texts are rejected and what the others mean.
+import time
+import calendar/deadlines { Direction, Rule }
+import calendar/holidays { Holiday, Shift }
+import rules/catalog { Catalog }
+import rules/deadline_rules
+
+const small = words_of(
+  "zero one two three four five six seven eight nine ten eleven twelve thirteen fourteen fifteen"
+    + " sixteen seventeen eighteen nineteen"
+)
+
+const tens = words_of("twenty thirty forty fifty sixty seventy eighty ninety")
+const ordinals = words_of("first second third fourth fifth 1st 2nd 3rd 4th 5th")
+const weekdays = words_of("monday tuesday wednesday thursday friday saturday sunday")
+
+const months =
+  words_of("january february march april may june july august september october november december")
+
+fn words_of(text: Str) -> List<Text> {
+  var words: List<Text> = [""]
+  for c in text.chars {
+    if c is ',' {
+      words += [",", ""]
+    } else if c is ' ' | '\t' | '\n' | '\u{c}' | '\r' | '\u{a0}' {
+      words.push("")
+    } else {
+      words[words.size - 1].push_char(c.lower_ascii())
+    }
+  }
+
+  words.retain(word => not word.is_empty())
+  if words.last() is some(last) and last.ends_with(".") {
+    _ = words[words.size - 1].pop()
+    words.retain(word => not word.is_empty())
+  }
+
+  words
+}
+
+// Every way to write a number below a thousand in words.
+fn spellings(number: Int) -> List<Text> {
+  if number < 20 { return [small[number]] }
+  if number < 100 {
+    (round, ones) = (tens[number / 10 - 2], small[number % 10])
+    return if number % 10 == 0 { [round] } else { ["{round}-{ones}", "{round} {ones}"] }
+  }
+
+  hundreds = "{small[number / 100]} hundred"
+  var found: List<Text> = if number % 100 == 0 { [hundreds] } else { [] }
+  for rest in spellings(number % 100) { found += ["{hundreds} {rest}", "{hundreds} and {rest}"] }
+  found
+}
+
+fn all_spellings() -> Map<Text, Int> {
+  var found = Map<Text, Int>()
+  for number in 0..1000 {
+    for spelling in spellings(number) { found[spelling] = number }
+  }
+
+  found
+}
+
+const numbers = all_spellings()
+
+fn number_in(words: [Text]) -> Int? {
+  text = words.join(" ")
+  if text.bytes.all(byte => byte.is_digit()) { return Size.of(try text.to_int()) }
+  try numbers.get(text)
+}
+
+fn is_event(words: [Text]) -> Bool {
+  start = if words.first() == "the" { 1 } else { 0 }
+  name = words.get(start) else return false
+  rest = words[start + 1..]
+  name.chars.all(c => c is 'a'..='z' | '-' | '\'')
+    and (rest.is_empty() or rest[0] == "of" and is_event(rest[1..]))
+}
+
+// What a deadline's rule means, or none if it has to be rejected.
+pub fn rule_in(text: Str) -> Rule? {
+  var words = words_of(text), moved: Direction? = none
+  if words.last_items(6) is ["moved", way, "past", "weekends", "and", "holidays"] {
+    if not ["forward", "back", "backward"].has(way) { return none }
+    moved = if way == "forward" { :later } else { :earlier }
+    words.truncate(words.size - 6)
+    if words.last() == "," { _ = words.pop() }
+  }
+
+  unit = try words.find_where(word => word == "court" or word == "calendar")
+  count = try number_in(words[..unit])
+  direction: Direction = match words[unit + 1..] {
+    ["day" | "days"] => :later
+    ["day" | "days", "after", ..] if is_event(words[unit + 3..]) => :later
+    ["day" | "days", "before", ..] if is_event(words[unit + 3..]) => :earlier
+    else => return none
+  }
+
+  if words[unit] == "calendar" { return :calendar_days(count, direction, moved) }
+  if count == 0 { none } else { :court_days(count, direction) }
+}
+
+// What a holiday's rule means, or none if it has to be rejected.
+pub fn holiday_in(text: Str) -> Holiday? {
+  words = words_of(text)
+  if words is [which, weekday, "of" | "in", month] {
+    (day, in_month) = (1 + try weekdays.find(weekday), 1 + try months.find(month))
+    if which == "last" { return :last(day, in_month) }
+    return :nth(1 + (try ordinals.find(which)) % 5, day, in_month)
+  }
+
+  if words is ["easter"] { return :easter(0) }
+  if words.last_items(3) is ["day" | "days", side, "easter"] {
+    days = try number_in(words[..words.size - 3])
+    if days > 365 or not ["before", "after"].has(side) { return none }
+    return :easter(if side == "before" { -days } else { days })
+  }
+
+  month = 1 + try months.find(try words.first())
+  comma = words.find(",") else words.size
+  day = try number_in(words[1..comma])
+  if day < 1 or day > time.days_in_month(2028, month) { return none }
+  :fixed(month, day, try shift_in(words[comma..]))
+}
+
+fn shift_in(words: [Text]) -> Shift? {
+  match words {
+    [] => Shift { saturday: -1, sunday: 1 }
+    [",", "not", "shifted"] => Shift { saturday: 0, sunday: 0 }
+    [",", "saturday", "to", day] => Shift { saturday: try from_saturday(day), sunday: 0 }
+    [",", "sunday", "to", day] => Shift { saturday: 0, sunday: try from_sunday(day) }
+    [",", "saturday", "to", first, ",", "sunday", "to", second]
+      | [",", "sunday", "to", second, ",", "saturday", "to", first] => Shift {
+        saturday: try from_saturday(first),
+        sunday: try from_sunday(second),
+      }
+    else => none
+  }
+}
+
+fn from_saturday(day: Str) -> Int? { [2, 3, -3, -2, -1][try weekdays[..5].find(day)] }
+
+fn from_sunday(day: Str) -> Int? { [1, 2, 3, -3, -2][try weekdays[..5].find(day)] }
+
+fn parsed_rule(text: Str) -> Rule? {
+  deadline_rules.parse(text) catch _ { none }
+}
+
+fn parsed_holiday(text: Str) -> Holiday? {
+  var known = Catalog()
+  if known.add_file("[a]\nx: {text}").is_empty() { known.courts[0].holidays[0] } else { none }
+}
+
+// Each text is tried as both kinds of rule.
+fn expect_as_modeled(text: Str) {
+  expect (text, parsed_rule(text)) == (text, rule_in(text))
+  expect (text, parsed_holiday(text)) == (text, holiday_in(text))
+}
+
+const samples: [Str] = [
+  "fourteen court days after service",
+  "1 court day",
+  "One hundred and twenty five calendar days before the entry of the final-judgment.",
+  "thirty calendar days, moved forward past weekends and holidays",
+  "two hundred court days before trial moved back past weekends and holidays",
+  "July 4",
+  "February twenty-nine, not shifted",
+  "May 1, Sunday to Thursday",
+  "December 26, Saturday to Tuesday, Sunday to Wednesday",
+  "December 31, Sunday to Friday, Saturday to Wednesday",
+  "fourth Thursday of November",
+  "last Monday in May",
+  "Easter",
+  "three hundred sixty-five days before Easter",
+]
+
+// Every word that the rules use, and some that they don't.
+const vocabulary = small
+  + tens
+  + ordinals
+  + weekdays
+  + months
+  + words_of(
+    "hundred and court calendar day days after before the of in moved forward back backward past"
+      + " weekends holidays not shifted to last easter , . 0 1 29 30 31 32 365 366 007 -1 +1 1.5 6th"
+      + " twenty-one twenty- thirty-ten thousand plus or business weeks service+3 party's é #"
+  )
+
+test "the samples are accepted, and read as the model reads them" {
+  for sample in samples {
+    expect (rule_in(sample) is none) != (holiday_in(sample) is none)
+    expect_as_modeled(sample)
+  }
+}
+
+test "every number has its value, however it's spelled" {
+  for spelling, number in numbers {
+    expect parsed_rule("{spelling} calendar days") == :calendar_days(number, :later, none)
+  }
+}
+
+// A place is taken modulo the number of places that the rule has.
+type Slip =
+  | insert(at: u8, word: Word)
+  | replace(at: u8, word: Word)
+  | drop(at: u8)
+  | swap(at: u8)
+  | join(at: u8)
+  | cut_off(at: u8)
+
+type Word = Int where 0 <= it < vocabulary.size
+type Sample = Int where 0 <= it < samples.size
+type Slips = List<Slip> where it.size <= 3
+
+fn with_slips(sample: Str, slips: [Slip]) -> Text {
+  var words = sample.replace(",", " ,").words().map(word => copy word)
+  for slip in slips {
+    size = words.size
+    match slip {
+      :insert(at, word) => words.insert(Int(at) % (size + 1), vocabulary[word])
+      :replace(at, word) => if size > 0 { words[Int(at) % size] = vocabulary[word] }
+      :drop(at) => if size > 0 { _ = words.remove(Int(at) % size) }
+      :swap(at) => if size > 1 { words.swap(Int(at) % (size - 1), Int(at) % (size - 1) + 1) }
+      :join(at) => if size > 1 {
+        second = words.remove(Int(at) % (size - 1) + 1)
+        words[Int(at) % (size - 1)] += second
+      }
+      :cut_off(at) => words.truncate(Int(at) % (size + 1))
+    }
+  }
+
+  words.join(" ")
+}
+
+test "a rule with any one slip is rejected, unless it's another rule" {
+  sample = samples[each(0..samples.size)]
+  for place in 0..=words_of(sample).size {
+    at = u8(place)
+    var slips: List<Slip> = [:drop(at), :swap(at), :join(at), :cut_off(at)]
+    for word in 0..vocabulary.size { slips += [:insert(at, word), :replace(at, word)] }
+    for slip in slips { expect_as_modeled(with_slips(sample, [slip])) }
+  }
+}
+
+test "a rule with several slips is rejected, unless it's another rule" (
+  sample: Sample,
+  slips: Slips,
+) {
+  expect_as_modeled(with_slips(samples[sample], slips))
+}
+
+test "a rule with a wrong character is rejected, unless it's another rule" {
+  sample = samples[each(0..samples.size)]
+  for at in 0..=sample.size {
+    for wrong in ["", " ", "\t", "\u{a0}", ",", ".", "-", "'", "0", "s", "S", "é", ":", "#"] {
+      expect_as_modeled("{sample[..at]}{wrong}{sample[at..]}")
+      if at < sample.size { expect_as_modeled("{sample[..at]}{wrong}{sample[at + 1..]}") }
+    }
+  }
+}
