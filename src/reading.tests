@@ -1,0 +1,165 @@
+// A plain model of how the two kinds of file are read, which says what each line has to come to.
+// The model uses the program's types, and none of its functions.
+import csv
+import time
+import unicode
+import calendar/courts { Court }
+import docket/entries { Entry }
+import docket/input
+import rules/catalog { Catalog }
+import ./grammar
+
+pub data Rules { courts: List<Court>, bad_lines: List<Int> }
+
+fn court_named(all_courts: [Court], name: Str) -> Size? {
+  all_courts.find_where(court => unicode.name_key(court.name) == unicode.name_key(name))
+}
+
+// `earlier` has the courts of the files before this one.
+pub fn rules_in(text: Str, earlier: [Court] = []) -> Rules {
+  var all_courts = copy earlier, bad_lines = List<Int>()
+  for index, whole_line in text.split('\n').list() {
+    line = unicode.trim(whole_line.trim_prefix("\u{feff}"))
+    if "\r\u{b}\u{c}\u{85}\u{2028}\u{2029}".chars.any(c => line.contains("{c}")) {
+      bad_lines.push(index + 1)
+    } else if line.starts_with("[") {
+      name = if line.ends_with("]") { unicode.trim(line[1..line.size - 1]) } else { "" }
+      is_heading = name != "" and name.chars.first_where(c => c is '[' | ']') != ']'
+      if not is_heading or court_named(all_courts, name) is not none { bad_lines.push(index + 1) }
+      if is_heading { all_courts.push(Court { name, holidays: [] }) }
+    } else if line != "" and not line.starts_with("#") {
+      if all_courts.size > earlier.size
+          and line.find(':') is some(colon)
+          and grammar.holiday_in(line[colon + 1..]) is some(holiday) {
+        all_courts[all_courts.size - 1].holidays.push(holiday)
+      } else {
+        bad_lines.push(index + 1)
+      }
+    }
+  }
+
+  if all_courts.size == earlier.size and bad_lines.is_empty() { bad_lines.push(1) }
+  Rules { courts: all_courts, bad_lines }
+}
+
+// A docket that has a bad line has no entries.
+pub data Rows { entries: List<Entry> = [], bad_lines: List<Int> = [] }
+
+pub fn rows_in(text: Str, all_courts: [Court]) -> Rows {
+  var reader = csv.reader(text, ','), found = Rows {}
+  has_header = reader.next() catch e { return Rows { bad_lines: [e.line] } }
+  if not has_header { return Rows { bad_lines: [1] } }
+
+  header = reader.row.map(cell => unicode.name_key(cell).replace(" ", "_"))
+  if ["court", "event_date", "rule", "deadline"].any(name => header.count(h => h == name) != 1)
+      or header.count(h => h == "id") > 1 {
+    return Rows { bad_lines: [reader.line] }
+  }
+
+  while reader.next() catch e { return Rows { bad_lines: found.bad_lines + [e.line] } } {
+    if reader.row.join("").is_blank() { continue }
+    match entry_in(reader, header, all_courts) {
+      some(entry) => found.entries.push(entry)
+      none => found.bad_lines.push(reader.line)
+    }
+  }
+
+  if found.bad_lines.is_empty() { found } else { Rows { bad_lines: found.bad_lines } }
+}
+
+fn entry_in(reader: csv.Reader, header: [Text], all_courts: [Court]) -> Entry? {
+  if reader.row.size != header.size { return none }
+  var cells = Map<Text, Text>()
+  for at, name in header { cells[name] = unicode.trim(reader.row[at]) }
+
+  deadline = try cells.get("deadline")
+  Entry {
+    line: reader.line,
+    row: reader.row_number,
+    id: cells.get("id") else "",
+    court: try court_named(all_courts, try cells.get("court")),
+    event: try day_in(try cells.get("event_date")),
+    rule: try grammar.rule_in(try cells.get("rule")),
+    deadline: if deadline == "" { none } else { try day_in(deadline) },
+  }
+}
+
+fn day_in(cell: Str) -> Int? {
+  date = try time.Date.parse(cell)
+  if date.year >= 1583 { date.day_number() } else { none }
+}
+
+const sample_rules = "# Two courts: a sample\n[North]\nNew Year: January 1\r\n"
+  + "Good Friday: 2 days before Easter\n\n# x: May 1\n[South]\nx: last Monday of May\n"
+  + "y: July 4, Sunday to Monday\n"
+
+const sample_docket = "id,court,event_date,rule,deadline,note\n"
+  + "a,North,2027-11-15,14 court days after service,2027-12-03,\"two\nlines\"\r\n,,,,,\n"
+  + "b,South,1583-01-01,\"two calendar days, moved back past weekends and holidays\",,\n"
+
+// Each copy of the text that's cut off, or has one character added, changed or left out.
+fn for_each_damage(text: Str, check: fn(Str)) {
+  for at in 0..=text.size {
+    check(text[..at])
+    for wrong in [
+      "",
+      " ",
+      "\n",
+      "\r",
+      "\u{2028}",
+      "\u{feff}",
+      "#",
+      "[",
+      "]",
+      ":",
+      ",",
+      "\"",
+      "0",
+      "2",
+      "x",
+    ] {
+      check("{text[..at]}{wrong}{text[at..]}")
+      if at < text.size { check("{text[..at]}{wrong}{text[at + 1..]}") }
+    }
+  }
+}
+
+fn expect_rules_as_modeled(text: Str) {
+  var known = Catalog()
+  bad_lines = known.add_file(text).map(mistake => mistake.line)
+  expect (text, Rules { courts: known.courts, bad_lines }) == (text, rules_in(text))
+}
+
+fn rows_read(text: Str, known: Catalog) -> Rows {
+  docket = input.read(text, known) catch e {
+    return Rows { bad_lines: e.mistakes.map(mistake => mistake.line) }
+  }
+
+  Rows { entries: docket.entries }
+}
+
+test "each line of a damaged rules file is read as the model reads it, or is rejected" {
+  expect rules_in(sample_rules).bad_lines == []
+  expect rules_in(sample_rules).courts.map(court => court.holidays.size) == [2, 2]
+  for_each_damage(sample_rules, text => expect_rules_as_modeled(text))
+}
+
+test "each row of a damaged docket is read as the model reads it, or is rejected" {
+  var known = Catalog()
+  expect known.add_file(sample_rules) == []
+  expect rows_in(sample_docket, known.courts).entries.size == 2
+  for_each_damage(sample_docket, text => {
+    expect (text, rows_read(text, known)) == (text, rows_in(text, known.courts))
+  })
+}
+
+// This doesn't rely on the model, which could share a mistake with the program.
+test "two lines that have run together are rejected, unless the first is blank or a comment" {
+  lines = sample_rules.lines()
+  for at in 1..lines.size {
+    if lines[at - 1] == "" or lines[at - 1].starts_with("#") or lines[at] == "" { continue }
+    text = lines[..at].join("\n") + each("", " ", "\r") + lines[at..].join("\n")
+    var known = Catalog()
+    expect known.add_file(text).first()?.line == at
+  }
+}
