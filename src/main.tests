@@ -330,3 +330,22 @@ test "a full cache takes no more memory than its cap" {
   expect calendars.expansions > 2000
   expect bytes.memory_size(calendars) is some(size) and size <= 600_000
 }
+
+test "each court-year takes no more than its share of a cap, however small" {
+  cap = each(1, 2, 3, 17, 129) * courts.bytes_per_set
+  var calendars = courts.Calendars([courts.Court { name: "a", holidays: [] }], cap)
+  empty = bytes.memory_size(calendars) else panic("it can be measured")
+  for day in 0..dates.day_number(2200, 1, 1) by 100 { _ = calendars.is_open(0, day) }
+  expect bytes.memory_size(calendars) is some(size) and size - empty <= cap
+}
+
+test "--cache sets how many court-years are kept" with scenarios {
+  with_tool(() => {
+    rows = "North,2027-03-01,1 court day,\nSouth,2027-03-01,1 court day,\n"
+    write_file("in", "court,event_date,rule,deadline\n" + rows.repeat(3))
+    for (option, expanded) in [("--cache 1199", 6), ("--cache 1200", 2), ("", 2)] {
+      expect run_command("in north south -o out {option}").stderr
+        == "6 entries: 0 moved, 6 new, 0 unchanged ({expanded} court-years expanded)\n"
+    }
+  })
+}
