@@ -163,3 +163,20 @@ pub proof fn court_days_are_exact(
     search_passes_one_court_day(court, before + direction.step, direction)
   }
 }
+
+// A deadline that's moved goes the way that its rule says, and never passes a day when it could
+// have been filed.
+pub proof fn moves_stop_at_first_court_day(
+  court: Court,
+  event: Day,
+  count: CalendarDays,
+  direction: Direction,
+  moved: Direction,
+) {
+  spec counted = if direction is :later { event + count } else { event - count }
+  claim if due_day(court, event, :calendar_days(count, direction, some(moved))) is some(day) {
+    is_court_day(court, day) and court_days_passed(court, counted, day, moved) == 1
+  }
+
+  search_passes_one_court_day(court, counted, moved)
+}
