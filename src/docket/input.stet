@@ -31,7 +31,12 @@ internal spec fn Columns.has_own_deadline(self) -> Bool {
 }
 
 // Spreadsheets save an empty row as a line of commas.
-pub fn is_blank_row(row: [Text]) -> Bool { row.all(cell => cell.is_blank()) }
+pub fn is_blank_row(row: [Text]) -> Bool {
+  // The claims below use this too, so it has to be said that no row with any text is skipped.
+  claim result == every cell in row { cell.is_blank() }
+
+  row.all(cell => cell.is_blank())
+}
 
 pub spec fn filled(rows: [List<Text>]) -> [List<Text>] { rows.filter(row => not is_blank_row(row)) }
 
