@@ -44,23 +44,45 @@ Monday, unless its line gives other shifts.
     Good Friday: 2 days before Easter
 
 ## What's proved
-- Easter is a Sunday from March 22 to April 25, in every year from 1583 to 9999.
+The proofs rely on the claims of Stet's own libraries, for dates, CSV, Unicode and the cache.
+
+- Easter is the first Sunday after the church's full moon, and falls from March 22 to April 25, in
+  every year from 1583 to 9999.
 - The nth weekday of a month is in that month, on that weekday and in the nth seven days, and it's
   found whenever it exists. The last weekday is on that weekday, in the month's final seven days.
-- A deadline that's counted in court days, or moved past weekends and holidays, never lands on a
-  weekend or on a day when one of its court's holidays is observed, even another year's. A count of
-  court days is exact, and every count ends.
+- A court is closed on weekends, on the days that its holidays' rules describe, and on no others.
+  That covers weekend shifts and Easter offsets, even across New Year. A holiday that's shifted
+  lands on a Monday to Friday.
+- A deadline that's counted in court days, or moved past weekends and holidays, never lands on a day
+  when its court is closed. A count of court days is exact, a move stops at the first court day, and
+  every count ends.
 - A deadline depends only on its court's holidays, its event and its rule, whatever the cache holds.
-  So recomputing with an unchanged calendar gives the same deadlines, and no moves.
 - The moves are exactly the entries whose deadline changed, each once, with the right distance.
+  Printing them is only tested.
+- A line of a rules file that can't be read is reported with its number, and then no docket is
+  saved. Otherwise each court gets just the holidays below its name. What a single line means, and
+  which lines are comments or can't be read, is only tested.
+- In a docket that's accepted, each row that isn't blank is one entry, with the court, dates and
+  rule from its own cells. What a rule's words mean is only tested.
+- If a saved docket is accepted again with the same calendar, it has as many entries, and no
+  deadline changes. That rests on the check below. That it is accepted again is only tested.
 - The cache stays within its cap, at 600 bytes for each court-year.
 
+## What's checked on every run
+The new docket is read back before it's saved. Each deadline has to be in its own entry's cell, and
+the header and the entries' other cells have to be as they were. The check is proved, but the writing
+isn't. If the check ever failed, the command would stop with exit code 101, and write nothing.
+
 ## What's only tested
-- That Easter is the right Sunday, against a second method for every year.
-- The day on which a holiday is observed, once its weekend shift or Easter offset is applied.
-- Reading rules and CSV, finding an entry's court, the line numbers of mistakes, and the text that's
-  written. The whole command is compared with a plain model on generated calendars.
-- That a court-year is expanded only once while there's room, and really fits in 600 bytes.
+- What a rule's words mean, and which are rejected. The parsers are compared with a model of the
+  grammar, on every number below 1,000, and on sample rules with a word or a character wrong.
+- Which lines of a damaged file are rejected, and what the others mean, against a model.
+- Matching a docket's headings, its line numbers, and that quotes, spaces, blank rows and line
+  endings are kept. Dockets are generated with their columns in any order and line breaks in cells.
+- That the command passes each step's answer to the next, and prints the right list. It's compared
+  with a plain model in any year, with any shift, and with counts of up to 1,200 days.
+- That `--cache` sets the cap, and that a court-year is expanded only once while there's room. That
+  one fits in 600 bytes is tested by an estimate, which leaves out the cache's spare capacity.
 - That bad input writes nothing, and a crash or a failing disk never leaves half an output file.
 
 The code is in three layers: src/calendar does the arithmetic, src/rules parses rules, and

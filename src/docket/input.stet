@@ -95,7 +95,8 @@ pub fn read(text: Str, known: Catalog) -> Docket fails BadDocket {
     every entry in result.entries { entry.court < known.courts.size }
   }
 
-  // Each row that isn't blank is one entry, which has what that row's cells say.
+  // Each row that isn't blank is one entry, which has what that row's cells say. Without
+  // `returns _`, other proofs would have to allow for `find_columns` never returning.
   claim if succeeds {
     csv.rows(text, ',') returns rows
       and rows.size > 0

@@ -29,8 +29,7 @@ pub fn docket_text(docket: Docket, outcome: Outcome) -> Text {
     panic("these rows were read from this text")
   }
 
-  // The csv package claims nothing of its row numbers or of `with_changes`, so the text is read
-  // back.
+  // The csv package claims nothing of row numbers or of `with_changes`, so the text is read back.
   is_right = reads_back(text, docket.text, docket.deadline_column, outcome.deadlines) catch _ {
     false
   }
