@@ -70,8 +70,8 @@ The proofs rely on the claims of Stet's own libraries, for dates, CSV, Unicode a
 
 ## What's checked on every run
 The new docket is read back before it's saved. Each deadline has to be in its own entry's cell, and
-the header and the entries' other cells have to be as they were. The check is proved, but the writing
-isn't. If the check ever failed, the command would stop with exit code 101, and write nothing.
+the header and the entries' other cells have to be as they were. The check is proved, but the
+writing isn't. If the check ever failed, the command would exit with 101, and write nothing.
 
 ## What's only tested
 - What a rule's words mean, and which are rejected. The parsers are compared with a model of the
