@@ -1,5 +1,6 @@
 // These tests run the real main on a simulated machine.
 import bytes
+import sim
 import time
 import calendar/dates
 import calendar/deadlines
@@ -337,6 +338,21 @@ test "each court-year takes no more than its share of a cap, however small" {
   empty = bytes.memory_size(calendars) else panic("it can be measured")
   for day in 0..dates.day_number(2200, 1, 1) by 100 { _ = calendars.is_open(0, day) }
   expect bytes.memory_size(calendars) is some(size) and size - empty <= cap
+}
+
+// The bytes that a cache asks the heap for, spare capacity and all, as it's filled and then turned
+// over twice.
+fn heap_used(cap: MemoryCap) -> Int {
+  var calendars = Calendars([courts.Court { name: "a", holidays: [] }], cap)
+  sim.bytes_allocated(() => {
+    for years in 0..3 * (cap / courts.bytes_per_set) {
+      _ = calendars.is_open(0, dates.earliest_day + 2 + years * 53 * 7)  // a Monday
+    }
+  })
+}
+
+test "a cache whose lists have just doubled is still within its cap" {
+  expect heap_used(160_000) <= 160_000
 }
 
 test "--cache sets how many court-years are kept" with scenarios {
