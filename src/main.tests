@@ -355,6 +355,18 @@ test "a cache whose lists have just doubled is still within its cap" {
   expect heap_used(160_000) <= 160_000
 }
 
+// Three times as many court-years as the largest of these holds still fit in the calendar.
+type SampleCap = Int where courts.bytes_per_set <= it <= 1_600_000
+
+test "whatever the cap, the cache never asks for more" (cap: SampleCap) {
+  expect heap_used(cap) <= cap
+}
+
+test "no cache of up to 140 court-years asks for more than its cap" {
+  cap = each(1..=140) * courts.bytes_per_set
+  expect heap_used(cap) <= cap
+}
+
 test "--cache sets how many court-years are kept" with scenarios {
   with_tool(() => {
     rows = "North,2027-03-01,1 court day,\nSouth,2027-03-01,1 court day,\n"
