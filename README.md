@@ -82,7 +82,7 @@ writing isn't. If the check ever failed, the command would exit with 101, and wr
 - That the command passes each step's answer to the next, and prints the right list. It's compared
   with a plain model in any year, with any shift, and with counts of up to 1,200 days.
 - That `--cache` sets the cap, and that a court-year is expanded only once while there's room. That
-  one fits in 600 bytes is tested by an estimate, which leaves out the cache's spare capacity.
+  one fits in 600 bytes is tested by counting what the cache allocates, spare capacity and all.
 - That bad input writes nothing, and a crash or a failing disk never leaves half an output file.
 
 The code is in three layers: src/calendar does the arithmetic, src/rules parses rules, and

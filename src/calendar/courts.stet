@@ -13,7 +13,8 @@ pub type CourtId = Size
 
 type CourtYear { court: CourtId, year: Year }
 
-// A HolidaySet takes 376 bytes, its key is stored twice, and the cache adds about 160.
+// A HolidaySet takes about 175 bytes with its key and its place in the cache, and twice that just
+// after the cache's lists have doubled. While they grow, the old lists are there too.
 pub const bytes_per_set = 600
 
 pub type MemoryCap = Int where it >= bytes_per_set

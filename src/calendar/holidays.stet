@@ -89,22 +89,34 @@ pub spec fn is_holiday(holidays: [Holiday], day: Int) -> Bool {
 }
 
 // The days of one year on which a holiday is observed.
-pub type HolidaySet { pub readonly year: Year, days: [Bool; 366] }
+pub type HolidaySet { pub readonly year: Year, days: DayBits }
+
+// A bit for each day of a year, which keeps a set within `courts.bytes_per_set`.
+type DayBits { bytes: [u8; 46] = [0; 46] }
+type DayOfYear = Int where 0 <= it < 366
+
+fn DayBits.has(self, at: DayOfYear) -> Bool { @bytes[at / 8] & (1 << (at % 8)) != 0 }
+
+fn DayBits.add(edit self, added: DayOfYear) {
+  claim every at: DayOfYear { @has(at) == (at == added or (old self).has(at)) }
+
+  @bytes[added / 8] |= 1 << (added % 8)
+}
 
 // Whether the set has each of these holidays that falls in its year, and no other day.
 pub spec fn HolidaySet.is_for(self, holidays: [Holiday]) -> Bool {
   every at in 0..365 + Int(time.days_in_month(@year, 2) == 29) {
-    @days[at] == is_holiday(holidays, new_year(@year) + at)
+    @days.has(at) == is_holiday(holidays, new_year(@year) + at)
   }
 }
 
 pub fn expand(holidays: [Holiday], year: Year) -> HolidaySet {
   claim result.year == year and result.is_for(holidays)
 
-  var days = [false; 366]
+  var days = DayBits {}
   for done, holiday in holidays {
     invariant every at in 0..new_year(year + 1) - new_year(year) {
-      days[at] == is_holiday(holidays[..done], new_year(year) + at)
+      days.has(at) == is_holiday(holidays[..done], new_year(year) + at)
     }
 
     proof three_years_suffice(holiday, year)
@@ -118,14 +130,14 @@ pub fn expand(holidays: [Holiday], year: Year) -> HolidaySet {
   HolidaySet { year, days }
 }
 
-fn mark(edit days: [Bool; 366], year: Year, observed: Int?) {
+fn mark(edit days: DayBits, year: Year, observed: Int?) {
   if observed is some(day) and new_year(year) <= day < new_year(year + 1) {
-    days[day - new_year(year)] = true
+    days.add(day - new_year(year))
   }
 }
 
 pub fn HolidaySet.has(self, day: Day) -> Bool {
   proved require dates.date_of(day).year == @year
 
-  @days[day - new_year(@year)]
+  @days.has(day - new_year(@year))
 }
