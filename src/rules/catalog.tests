@@ -70,3 +70,11 @@ test "files that were joined may each begin with a byte-order mark" {
   expect catalog.add_file("\u{feff}[A]\n\u{feff}# x: July 4\n\u{feff}[B]\n") == []
   expect catalog.courts == [Court { name: "A", holidays: [] }, Court { name: "B", holidays: [] }]
 }
+
+test "a character that can't be seen doesn't turn a comment or a court's line into a holiday" {
+  unseen = each("\u{200b}", "\u{200e}", "\u{feff}\u{feff}", " \u{feff}")
+  var catalog = Catalog()
+  expect catalog.add_file("[A]\n{unseen}# x: July 4") == []
+  expect catalog.courts == [Court { name: "A", holidays: [] }]
+  expect mistakes_in(["[A]\n{unseen}[B] x: July 4"]) == [`2: expected "[court]" alone on its line`]
+}
