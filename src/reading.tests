@@ -163,3 +163,33 @@ test "two lines that have run together are rejected, unless the first is blank o
     expect known.add_file(text).first()?.line == at
   }
 }
+
+// Spaces, and each character that Unicode says isn't shown.
+fn unseen_characters() -> List<Char> {
+  var found: List<Char> = [' ', '\t', '\u{a0}', '\u{3000}']
+  ranges = unicode.property_ranges("Default_Ignorable_Code_Point") else panic("Unicode has it")
+  for range in ranges.chunks(2) {
+    for code in range[0]..=range[1] {
+      found.push(Char.of(u32(code)) else panic("it's a character"))
+    }
+  }
+
+  found
+}
+
+fn catalog_of(text: Str) -> (List<Court>, List<catalog.Mistake>) {
+  var known = Catalog()
+  mistakes = known.add_file(text)
+  (known.courts, mistakes)
+}
+
+// This doesn't rely on the model either.
+test "what can't be seen in front of a line doesn't change how it's read" {
+  lines = sample_rules.lines() + ["[West] x: May 1", "x: May 32", "July 4"]
+  expected = catalog_of(lines.join("\n"))
+  for c in unseen_characters() {
+    for start in ["{c}", "{c} {c}"] {
+      expect (start, catalog_of(start + lines.join("\n{start}"))) == (start, expected)
+    }
+  }
+}
