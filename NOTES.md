@@ -36,7 +36,9 @@
   file with no court. A court with no holidays is fine.
 - A holiday's name can't begin with `[`, and nothing can follow a `[court]` on its line.
 - A line of a rules file ends in LF or CR LF. Any other line break inside one is a mistake, even in
-  a comment. A byte-order mark at the start of any line is ignored.
+  a comment.
+- Invisible characters at the start of a rules line, such as a byte-order mark or a zero-width
+  space, are ignored.
 - A docket row's first mistake is the one that's listed. Broken CSV quoting hides any later ones.
 - A deadline outside 1583 to 9999 is a mistake. Only the first is listed, once there are no others.
 - Only the deadline cells that changed are rewritten. Rows of blank cells are kept, and not counted.

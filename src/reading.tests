@@ -19,7 +19,11 @@ fn court_named(all_courts: [Court], name: Str) -> Size? {
 pub fn rules_in(text: Str, earlier: [Court] = []) -> Rules {
   var all_courts = copy earlier, bad_lines = List<Int>()
   for index, whole_line in text.split('\n').list() {
-    line = unicode.trim(whole_line.trim_prefix("\u{feff}"))
+    var line = unicode.trim(whole_line)
+    while line.chars.first() is some(c) and unicode.is_default_ignorable(c) {
+      line = unicode.trim(line[c.utf8_size()..])
+    }
+
     if "\r\u{b}\u{c}\u{85}\u{2028}\u{2029}".chars.any(c => line.contains("{c}")) {
       bad_lines.push(index + 1)
     } else if line.starts_with("[") {

@@ -108,8 +108,11 @@ spec fn adds_courts(after: [Court], before: [Court], lines: [Line]) -> Bool {
 type Line = nothing | court(name: Text) | holiday(Holiday) | unreadable(reason: Text)
 
 fn read_line(whole_line: Str) -> Line {
-  // Each of several files that were joined may have begun with a byte-order mark.
-  line = unicode.trim(whole_line.trim_prefix("\u{feff}"))
+  // The first character that can be seen says what kind of line it is. Pasted text may begin with a
+  // zero-width space, and each of several files that were joined with a byte-order mark.
+  (_, from_first_seen) =
+    unicode.split_prefix_where(whole_line, c => c.is_space() or unicode.is_default_ignorable(c))
+  line = unicode.trim(from_first_seen)
 
   // What follows one would be lost in a comment or a name, though an editor shows it as a line.
   if line.chars.any(c => c is '\u{b}'..='\r' | '\u{85}' | '\u{2028}' | '\u{2029}') {
