@@ -78,3 +78,13 @@ test "a character that can't be seen doesn't turn a comment or a court's line in
   expect catalog.courts == [Court { name: "A", holidays: [] }]
   expect mistakes_in(["[A]\n{unseen}[B] x: July 4"]) == [`2: expected "[court]" alone on its line`]
 }
+
+test "a comment at the end of one file can't hide the court that begins the next" {
+  expect mistakes_in(["[A]\n# The end" + "\u{feff}[B]\nx: July 4"])
+    == ["2: this line has a control character or a byte-order mark inside it"]
+}
+
+test "a comment can't hide lines that were overwritten with zeros" {
+  expect mistakes_in(["[A]\n# Holi{"\u{0}".repeat(30)}y 4\nx: Easter"])
+    == ["2: this line has a control character or a byte-order mark inside it"]
+}
