@@ -168,10 +168,9 @@ test "two lines that have run together are rejected, unless the first is blank o
   }
 }
 
-// Spaces, and each character that Unicode says isn't shown.
-fn unseen_characters() -> List<Char> {
-  var found: List<Char> = [' ', '\t', '\u{a0}', '\u{3000}']
-  ranges = unicode.property_ranges("Default_Ignorable_Code_Point") else panic("Unicode has it")
+fn characters_with(property: Str) -> List<Char> {
+  var found = List<Char>()
+  ranges = unicode.property_ranges(property) else panic("Unicode has this property")
   for range in ranges.chunks(2) {
     for code in range[0]..=range[1] {
       found.push(Char.of(u32(code)) else panic("it's a character"))
@@ -191,9 +190,20 @@ fn catalog_of(text: Str) -> (List<Court>, List<catalog.Mistake>) {
 test "what can't be seen in front of a line doesn't change how it's read" {
   lines = sample_rules.lines() + ["[West] x: May 1", "x: May 32", "July 4"]
   expected = catalog_of(lines.join("\n"))
-  for c in unseen_characters() {
+  for c in characters_with("Default_Ignorable_Code_Point") + [' ', '\t', '\u{a0}', '\u{3000}'] {
     for start in ["{c}", "{c} {c}"] {
       expect (start, catalog_of(start + lines.join("\n{start}"))) == (start, expected)
+    }
+  }
+}
+
+test "no line, not even a comment, can hide the next behind a character that isn't text" {
+  lines = sample_rules.lines().filter(line => line != "")
+  joins = ["Cc", "Zl", "Zp"].flat_map(category => characters_with(category)) + ['\u{feff}']
+  for c in joins.filter(c => c is not '\t' | '\n') {
+    for at in 1..lines.size {
+      text = "{lines[..at].join("\n")}{c}{lines[at..].join("\n")}"
+      expect (Int(c), catalog_of(text).1.first()?.line) == (Int(c), some(at))
     }
   }
 }
