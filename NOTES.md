@@ -36,7 +36,7 @@
   file with no court. A court with no holidays is fine.
 - A holiday's name can't begin with `[`, and nothing can follow a `[court]` on its line.
 - A line of a rules file ends in LF or CR LF. Any other line break inside one is a mistake, even in
-  a comment.
+  a comment, and so is a byte-order mark or any control character but a tab.
 - Invisible characters at the start of a rules line, such as a byte-order mark or a zero-width
   space, are ignored.
 - A docket row's first mistake is the one that's listed. Broken CSV quoting hides any later ones.

@@ -15,6 +15,10 @@ fn court_named(all_courts: [Court], name: Str) -> Size? {
   all_courts.find_where(court => unicode.name_key(court.name) == unicode.name_key(name))
 }
 
+fn is_not_text(c: Char) -> Bool {
+  c == '\u{feff}' or c != '\t' and ["Cc", "Zl", "Zp"].has(unicode.category(c).label)
+}
+
 // `earlier` has the courts of the files before this one.
 pub fn rules_in(text: Str, earlier: [Court] = []) -> Rules {
   var all_courts = copy earlier, bad_lines = List<Int>()
@@ -24,7 +28,7 @@ pub fn rules_in(text: Str, earlier: [Court] = []) -> Rules {
       line = unicode.trim(line[c.utf8_size()..])
     }
 
-    if "\r\u{b}\u{c}\u{85}\u{2028}\u{2029}".chars.any(c => line.contains("{c}")) {
+    if line.chars.any(c => is_not_text(c)) {
       bad_lines.push(index + 1)
     } else if line.starts_with("[") {
       name = if line.ends_with("]") { unicode.trim(line[1..line.size - 1]) } else { "" }

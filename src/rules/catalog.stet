@@ -119,6 +119,11 @@ fn read_line(whole_line: Str) -> Line {
     return :unreadable("this line has a line break that isn't LF or CR LF")
   }
 
+  // So would what follows one of these, which show where files were joined or damaged.
+  if line.chars.any(c => c != '\t' and c is '\u{0}'..='\u{1f}' | '\u{7f}'..='\u{9f}' | '\u{feff}') {
+    return :unreadable("this line has a control character or a byte-order mark inside it")
+  }
+
   if line.is_empty() or line.starts_with("#") { return :nothing }
   if heading(line) is some(name) { return :court(name) }
 
