@@ -58,6 +58,13 @@ test "a name may have brackets in it" {
   expect catalog.courts == [Court { name: "High Court [KB]", holidays: [:easter(0)] }]
 }
 
+test "nothing can follow a court's line when its name has brackets, either" {
+  expect mistakes_in(["[High Court [KB]] [County]\nx: Easter"]).first()
+    == `1: expected "[court]" or "holiday's name: rule"`
+  expect mistakes_in(["[High Court [KB]] x: July 4 [sic]"])
+    == [`1: expected "[court]" alone on its line`]
+}
+
 // An editor may show these as two or three lines.
 test "another kind of line break can't hide a holiday" {
   line = each("# note|x: July 4", "July 4|x: Easter", "[B]|x: July 4|[C]")
