@@ -211,3 +211,22 @@ test "no line, not even a comment, can hide the next behind a character that isn
     }
   }
 }
+
+// Every text of up to `most` of these pieces, apart from the empty one.
+fn texts_of(pieces: [Str], most: Int) -> List<Text> {
+  if most == 0 { return [] }
+  rests = [""] + texts_of(pieces, most - 1)
+  pieces.flat_map(first => rests.map(rest => "{first}{rest}"))
+}
+
+test "whatever a court's line is, it's rejected if anything follows it" {
+  accepted = texts_of(["[", "]", "a"], 7).filter(line => catalog_of(line).1.is_empty())
+  expect ["[a]", "[a[a]]", "[[a]a]", "[[][a]]"].all(line => accepted.has(line))
+
+  for more in texts_of(["[", "]", "a", " x: May 1"], 3) {
+    for line in accepted {
+      expect (line, more, catalog_of(line + more).1.map(mistake => mistake.line))
+        == (line, more, [1])
+    }
+  }
+}
