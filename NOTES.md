@@ -34,7 +34,8 @@
 - Case doesn't matter in rules, courts' names or column headings, nor do spaces around a cell.
 - A court that's given rules twice is a mistake, and so is an entry whose court has none, or a rules
   file with no court. A court with no holidays is fine.
-- A holiday's name can't begin with `[`, and nothing can follow a `[court]` on its line.
+- A holiday's name can't begin with `[`, and nothing can follow a `[court]` on its line. Any
+  brackets in a court's name have to be in pairs.
 - A line of a rules file ends in LF or CR LF. Any other line break inside one is a mistake, even in
   a comment, and so is a byte-order mark or any control character but a tab.
 - Invisible characters at the start of a rules line, such as a byte-order mark or a zero-width

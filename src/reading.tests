@@ -19,6 +19,12 @@ fn is_not_text(c: Char) -> Bool {
   c == '\u{feff}' or c != '\t' and ["Cc", "Zl", "Zp"].has(unicode.category(c).label)
 }
 
+fn unpaired_brackets(name: Str) -> Text {
+  var brackets = name.chars.filter(c => c is '[' | ']').map(c => "{c}").join("")
+  while brackets.contains("[]") { brackets = brackets.replace("[]", "") }
+  brackets
+}
+
 // `earlier` has the courts of the files before this one.
 pub fn rules_in(text: Str, earlier: [Court] = []) -> Rules {
   var all_courts = copy earlier, bad_lines = List<Int>()
@@ -32,7 +38,7 @@ pub fn rules_in(text: Str, earlier: [Court] = []) -> Rules {
       bad_lines.push(index + 1)
     } else if line.starts_with("[") {
       name = if line.ends_with("]") { unicode.trim(line[1..line.size - 1]) } else { "" }
-      is_heading = name != "" and name.chars.first_where(c => c is '[' | ']') != ']'
+      is_heading = name != "" and unpaired_brackets(name) == ""
       if not is_heading or court_named(all_courts, name) is not none { bad_lines.push(index + 1) }
       if is_heading { all_courts.push(Court { name, holidays: [] }) }
     } else if line != "" and not line.starts_with("#") {

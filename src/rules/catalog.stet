@@ -139,9 +139,18 @@ fn read_line(whole_line: Str) -> Line {
 
 fn heading(line: Str) -> Str? {
   name = unicode.trim(try (try line.strip_prefix("[")).strip_suffix("]"))
-  (before, after) = name.cut(']')
-  is_closed_early = after is not none and not before.has('[')
-  if name.is_empty() or is_closed_early { none } else { name }
+  if name.is_empty() or not has_paired_brackets(name) { none } else { name }
+}
+
+fn has_paired_brackets(name: Str) -> Bool {
+  var depth = 0
+  for byte in name.bytes {
+    if byte == '[' { depth += 1 }
+    if byte == ']' { depth -= 1 }
+    if depth < 0 { return false }
+  }
+
+  depth == 0
 }
 
 // Returns why the line is a mistake, if it is. `current` is the file's latest court.
