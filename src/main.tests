@@ -108,6 +108,19 @@ test "bad options, and files that can't be read or written" with scenarios {
   })
 }
 
+// Excel's plain CSV, on Windows, saves a non-breaking space as this one byte.
+test "a rule that isn't UTF-8 is rejected with its line" with scenarios {
+  with_tool(() => {
+    write_file("in", concat([
+      sample_docket("", ""),
+      "c,South,2027-01-01,14",
+      [0xa0],
+      "court days,",
+    ]))
+    expect run_command("in north south -o out") == refused(2, "in:4: this line isn't UTF-8 text")
+  })
+}
+
 test "a list of moves that's lost is an error" with scenarios {
   with_tool(() => {
     process = start_command("in north south -o out")
