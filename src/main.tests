@@ -121,6 +121,21 @@ test "a rule that isn't UTF-8 is rejected with its line" with scenarios {
   })
 }
 
+test "wherever a file stops being UTF-8, that line is named" with scenarios {
+  lines = ["\u{feff}é\r\n", "\n", "\"a\n", "b\"\n", "c"]
+  (name, bad_line) = (each("in", "south"), each(0..lines.size))
+  with_tool(() => {
+    // A byte that begins no character, and characters that are cut short.
+    for bad in [concat([[0xa0]]), concat([[0xc3]]), concat([[0xe2, 0x80]])] {
+      (before, after) = (lines[..bad_line].join(""), lines[bad_line..].join(""))
+      write_file(name, concat([before, bad, after, bad]))
+      expect run_command("in north south -o out")
+        == refused(2, "{name}:{bad_line + 1}: this line isn't UTF-8 text")
+      expect read_file("out") is none
+    }
+  })
+}
+
 test "a list of moves that's lost is an error" with scenarios {
   with_tool(() => {
     process = start_command("in north south -o out")
@@ -320,7 +335,11 @@ test "damaged input is recomputed or rejected" (in_rules: Bool, position: u16, b
     ran = run_command("in north south -o out")
     was_written = read_file("out") is not none
     expect ran.exit_code == if damaged.utf8() is none { 2 } else if was_written { 0 } else { 1 }
-    if damaged.utf8() is none { return }
+    if damaged.utf8() is none {
+      line = 1 + damaged[..at].count(before => before == '\n')
+      expect ran == refused(2, "{name}:{line}: this line isn't UTF-8 text")
+      return
+    }
 
     // It rejects just the lines that the model does, and otherwise keeps every entry.
     north = reading.rules_in(text_of("north"))
