@@ -14,7 +14,8 @@ are worked out once and kept, in at most 16 MiB, or the size given by `--cache`,
 docket of 200,000 entries takes about half a second and 100 MB.
 
 Mistakes in the input are listed as `FILE:LINE: reason`, nothing is written, and the exit code is 1.
-It's 2 for a bad option or a file that can't be read, and 3 if the output couldn't be written.
+It's 2 for a bad option or a file that can't be read, and 3 if the output couldn't be written. A
+file that isn't UTF-8 can't be read, and its first bad line is named.
 
 ## The docket
 It's a UTF-8 CSV file with the columns `court`, `event_date`, `rule` and `deadline`, and optionally

@@ -104,7 +104,12 @@ fn recompute(options: Options, memory_cap: MemoryCap) -> Report {
 }
 
 fn read_input(file: cli.File) -> Text {
-  io.read_text(file.path()) catch e { fail Failure.cannot_start("{e}") }
+  contents = io.read(file.path()) catch e { fail Failure.cannot_start("{e}") }
+  if contents.utf8() is some(text) { return text }
+
+  index = contents.split('\n').list().find_where(line => line.utf8() is none)
+    else panic("a line break is never part of another character")
+  fail Failure.cannot_start("{file.text()}:{index + 1}: this line isn't UTF-8 text")
 }
 
 fn located(file: cli.File, mistakes: [Mistake]) -> List<Text> {
