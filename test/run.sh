@@ -16,3 +16,10 @@ code=0
 [ "$code" = 1 ]
 grep -q "^old.csv:3: can't parse the rule" errors
 [ ! -e rejected.csv ]
+
+# The new docket would replace the file that the moves are printed to.
+head -n 2 old.csv > good.csv
+code=0
+"$PROGRAM" good.csv north.rules --out both.csv > both.csv 2> errors || code=$?
+[ "$code" = 2 ]
+echo 'docket: --out is the file that the moves are printed to' | diff - errors
