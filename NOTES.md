@@ -46,4 +46,5 @@
 - A move is measured in calendar days, and is negative if the deadline is now earlier. An entry that
   had no deadline counts as new, and isn't listed.
 - `--out` can't be one of the inputs, since the old docket is the only other record of what moved.
+  Nor can it be the file that the moves are printed to, though they can share a pipe or a terminal.
 - The cap covers holiday sets alone, and has to hold at least one. The docket is read whole.

@@ -39,6 +39,7 @@ fn run(options: Options) {
 
   memory_cap = parse_cap(options.cache)
   refuse_to_overwrite_input(options)
+  refuse_to_overwrite_moves(options.out)
   report = recompute(options, memory_cap)
 
   io.save_or_print(options.out.path(), add => add(report.docket)) catch e {
@@ -69,6 +70,18 @@ fn refuse_to_overwrite_input(options: Options) {
     }
 
     if is_input { fail Failure.cannot_start("--out is one of the inputs") }
+  }
+}
+
+// Saving replaces a file, so what's printed to it afterward is lost. A pipe or a terminal can take
+// both.
+fn refuse_to_overwrite_moves(out: cli.File) {
+  printed = io.stat("/dev/stdout") catch e { fail Failure.cannot_start("{e}") }
+  if printed?.kind != :file { return }
+
+  is_same = io.is_same_file("/dev/stdout", out.path()) catch e { fail Failure.cannot_start("{e}") }
+  if is_same {
+    fail Failure.cannot_start("--out is the file that the moves are printed to")
   }
 }
 

@@ -1,6 +1,6 @@
 #!/bin/sh
 # Tries each name for --out with each name for standard output. A run that succeeds has to leave
-# both the docket and the list of moves, whole. Where one file would have to hold both, it's refused.
+# both the docket and the list of moves, whole. If one file would have to hold both, it's refused.
 set -eu
 
 printf '[North]\n' > north.rules
