@@ -61,8 +61,8 @@ The proofs rely on the claims of Stet's own libraries, for dates, CSV, Unicode a
 - The moves are exactly the entries whose deadline changed, each once, with the right distance.
   Printing them is only tested.
 - A line of a rules file that can't be read is reported with its number, and then no docket is
-  saved. Otherwise each court gets just the holidays below its name. What a single line means, and
-  which lines are comments or can't be read, is only tested.
+  saved. Otherwise each court gets just the holidays below its name, and no two courts share a name.
+  What a single line means, and which lines are comments or can't be read, is only tested.
 - In a docket that's accepted, each row that isn't blank is one entry, with the court, dates and
   rule from its own cells. What a rule's words mean is only tested.
 - If a saved docket is accepted again with the same calendar, it has as many entries, and no

@@ -49,6 +49,9 @@ pub fn Catalog.add_file(edit self, text: Str) -> List<Mistake> {
   // A file that's accepted adds just its own courts, each with just the holidays below its name.
   claim if result.is_empty() { adds_courts(@courts, old @courts, all_lines) }
 
+  // Each of their names finds that court, so no calendar is hidden behind another of the same name.
+  claim if result.is_empty() { @finds_each_from(old @courts.size) }
+
   lines = text.lines().map(line => read_line(line))
   var mistakes = List<Mistake>(), current: CourtId? = none
   for index, line in lines {
@@ -62,6 +65,7 @@ pub fn Catalog.add_file(edit self, text: Str) -> List<Mistake> {
     invariant current
       == if @courts.size == old @courts.size { none } else { some(@courts.size - 1) }
     invariant if mistakes.is_empty() { adds_courts(@courts, old @courts, lines[..index]) }
+    invariant if mistakes.is_empty() { @finds_each_from(old @courts.size) }
 
     if @add_line(edit current, line) is some(reason) {
       mistakes.push(Mistake { line: index + 1, reason })
@@ -73,6 +77,10 @@ pub fn Catalog.add_file(edit self, text: Str) -> List<Mistake> {
   }
 
   mistakes
+}
+
+spec fn Catalog.finds_each_from(self, first: CourtId) -> Bool {
+  every id in first..@courts.size { @find(@courts[id].name) == some(id) }
 }
 
 spec fn count_courts(lines: [Line]) -> Int { lines.count(line => line is :court(_)) }
