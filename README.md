@@ -67,8 +67,8 @@ The proofs rely on the claims of Stet's own libraries, for dates, CSV, Unicode a
   rule from its own cells. What a rule's words mean is only tested.
 - If a saved docket is accepted again with the same calendar, it has as many entries, and no
   deadline changes. That rests on the check below. That it is accepted again is only tested.
-- No file is written but by the one save, which comes after `--out` has been checked. That the
-  checks refuse an input, or the file that the moves are printed to, is only tested.
+- No file is written until the input has been accepted and `--out` has been checked. That the checks
+  refuse an input, or the file that the moves are printed to, is only tested.
 - The cache stays within its cap, at 600 bytes for each court-year.
 
 ## What's checked on every run

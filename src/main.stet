@@ -140,6 +140,8 @@ fn report_error(exit_code: u8, message: Str) -> u8 {
 }
 
 fn main() -> u8 {
+  claim never uses files except [run]
+
   options = cli.read<Options>("docket") catch e { return cli.report(e) }
   run(options) catch failure {
     return match failure {

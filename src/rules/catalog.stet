@@ -49,8 +49,8 @@ pub fn Catalog.add_file(edit self, text: Str) -> List<Mistake> {
   // A file that's accepted adds just its own courts, each with just the holidays below its name.
   claim if result.is_empty() { adds_courts(@courts, old @courts, all_lines) }
 
-  // Each of their names finds that court, so no calendar is hidden behind another of the same name.
-  claim if result.is_empty() { @finds_each_from(old @courts.size) }
+  // No calendar is hidden behind another of the same name, in this file or an earlier one.
+  claim if result.is_empty() and (old self).finds_each_court() { @finds_each_court() }
 
   lines = text.lines().map(line => read_line(line))
   var mistakes = List<Mistake>(), current: CourtId? = none
@@ -65,7 +65,7 @@ pub fn Catalog.add_file(edit self, text: Str) -> List<Mistake> {
     invariant current
       == if @courts.size == old @courts.size { none } else { some(@courts.size - 1) }
     invariant if mistakes.is_empty() { adds_courts(@courts, old @courts, lines[..index]) }
-    invariant if mistakes.is_empty() { @finds_each_from(old @courts.size) }
+    invariant if mistakes.is_empty() and (old self).finds_each_court() { @finds_each_court() }
 
     if @add_line(edit current, line) is some(reason) {
       mistakes.push(Mistake { line: index + 1, reason })
@@ -79,8 +79,8 @@ pub fn Catalog.add_file(edit self, text: Str) -> List<Mistake> {
   mistakes
 }
 
-spec fn Catalog.finds_each_from(self, first: CourtId) -> Bool {
-  every id in first..@courts.size { @find(@courts[id].name) == some(id) }
+spec fn Catalog.finds_each_court(self) -> Bool {
+  every id, court in @courts { @find(court.name) == some(id) }
 }
 
 spec fn count_courts(lines: [Line]) -> Int { lines.count(line => line is :court(_)) }
