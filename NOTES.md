@@ -10,6 +10,16 @@
 - **Should a holiday apply to just some years?** SPEC.md's three kinds come every year, so adding
   one moves old entries' deadlines too. One-off closures and "the day after Thanksgiving" can't be
   written, and are rejected.
+- **Should a holiday's name be restricted?** Here nearly any text before the colon will do, and only
+  `#` begins a comment. So `; Columbus Day: …` and `// Columbus Day: …` are still holidays, and make
+  deadlines later. Requiring a letter or a digit first would reject those, but also `'Id al-Fitr`.
+- **Should a comment be able to end in a `[court]` or a holiday?** Here it can, so that a line can
+  be commented out. But if a line break is lost after a comment, the next line is lost with it, and
+  the holidays below `# [court]` go to the court above. Allowing one court in a file, named before
+  any holiday, would protect the courts. Only banning such comments would protect the holidays.
+- **Should an event's name come from a list?** Here it's never interpreted, and the count starts at
+  `event_date`. So "after the end of the month of service" and "after service-plus-three-days" count
+  from that date as it's given. A list of events would reject both.
 
 ## Rules that must always hold
 1. Easter falls between March 22 and April 25, in every year from 1583 to 9999.
@@ -41,7 +51,8 @@
 - Invisible characters at the start of a rules line, such as a byte-order mark or a zero-width
   space, are ignored.
 - A docket row's first mistake is the one that's listed. Broken CSV quoting hides any later ones.
-- A deadline outside 1583 to 9999 is a mistake. Only the first is listed, once there are no others.
+- A deadline outside 1583 to 9999 is a mistake, even if it would be moved back inside. Only the
+  first is listed, once there are no others.
 - Only the deadline cells that changed are rewritten. Rows of blank cells are kept, and not counted.
 - A move is measured in calendar days, and is negative if the deadline is now earlier. An entry that
   had no deadline counts as new, and isn't listed.
