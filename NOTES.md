@@ -11,8 +11,8 @@
   one moves old entries' deadlines too. One-off closures and "the day after Thanksgiving" can't be
   written, and are rejected.
 - **Should a holiday's name be restricted?** Here nearly any text before the colon will do, and only
-  `#` begins a comment. So `; Columbus Day: …` and `// Columbus Day: …` are still holidays, and make
-  deadlines later. Requiring a letter or a digit first would reject those, but also `'Id al-Fitr`.
+  `#` begins a comment. So `; Columbus Day: …` and `// Columbus Day: …` are still holidays, and
+  move deadlines. Requiring a letter or a digit first would reject those, but also `'Id al-Fitr`.
 - **Should a comment be able to end in a `[court]` or a holiday?** Here it can, so that a line can
   be commented out. But if a line break is lost after a comment, the next line is lost with it, and
   the holidays below `# [court]` go to the court above. Allowing one court in a file, named before

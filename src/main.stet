@@ -37,7 +37,7 @@ fn run(options: Options) {
   // Input that's rejected leaves no output, since part of a docket could pass for all of it.
   claim before io.save_or_print(_, _) { recompute returned _ }
 
-  // There's no other way to a file, and that one is checked against the inputs and the moves.
+  // Nothing else writes a file, and --out is checked before it's written.
   claim never uses files except [files.read, io.save_or_print]
   claim before io.save_or_print(_, _) {
     refuse_to_overwrite_input returned _ and refuse_to_overwrite_moves returned _
