@@ -88,6 +88,61 @@ test "a deadline after 9999 is rejected" with scenarios {
   })
 }
 
+const columbus_day = "Columbus Day: second Monday of October"
+const ten_court_days = "a,A,2027-10-01,10 court days after service,2027-10-18"
+
+fn run_on(rules: Str, rows: [Str]) -> CommandResult {
+  write_file("rules", rules)
+  write_file("in", "id,court,event_date,rule,deadline\n{rows.join("\n")}\n")
+  run_command("in rules -o out")
+}
+
+fn expect_mistakes(rules: Str, rows: [Str], messages: [Str]) {
+  with_tool(() => {
+    count = messages.size.with_noun("mistake", "mistakes")
+    stderr = "{messages.join("\n")}\ndocket: {count}, so nothing was written\n"
+    expect run_on(rules, rows) == CommandResult { exit_code: 1, stderr }
+    expect read_file("out") is none
+  })
+}
+
+fn expect_moves(rules: Str, rows: [Str], moves: [Str]) {
+  with_tool(() => {
+    ran = run_on(rules, rows)
+    expect (ran.exit_code, ran.stdout) == (0, "{moves_header}{moves.join("\n")}\n")
+  })
+}
+
+const bad_name = "a holiday's name has to begin with a letter or a digit (comments begin with #)"
+
+test "a holiday that's commented out with another mark than # is rejected" with scenarios {
+  rules = "[A]\nChristmas: December 25\n{each("; ", "// ", "-- ", "* ")}{columbus_day}\n"
+  expect_mistakes(rules, [ten_court_days], ["rules:3: {bad_name}"])
+}
+
+test "a holiday with no name is rejected too" with scenarios {
+  rules = "[A]\n//{columbus_day}\nChristmas: December 25\n: July 4\n"
+  expect_mistakes(rules, [ten_court_days], ["rules:2: {bad_name}", "rules:4: {bad_name}"])
+}
+
+test "a holiday's name may begin with a letter or a digit of any script" with scenarios {
+  expect_moves(
+    "[A]\n# {columbus_day}\n  Épiphanie: January 6\n4th of July: July 4\n文化の日: November 3\n",
+    [
+      ten_court_days,
+      "b,A,2027-01-05,1 court day after service,2027-01-06",
+      "c,A,2027-07-02,1 court day after service,2027-07-05",
+      "d,A,2027-11-02,1 court day after service,2027-11-03",
+    ],
+    [
+      "2,a,A,2027-10-18,2027-10-15,-3",
+      "3,b,A,2027-01-06,2027-01-07,1",
+      "4,c,A,2027-07-05,2027-07-06,1",
+      "5,d,A,2027-11-03,2027-11-04,1",
+    ],
+  )
+}
+
 fn refused(exit_code: u8, message: Str) -> CommandResult {
   CommandResult { exit_code, stderr: "docket: {message}\n" }
 }
