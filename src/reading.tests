@@ -207,6 +207,30 @@ test "what can't be seen in front of a line doesn't change how it's read" {
   }
 }
 
+// The characters of these Unicode categories that can be seen.
+fn visible_characters(categories: [Str]) -> List<Char> {
+  categories
+    .flat_map(name => characters_with(name))
+    .filter(c => not unicode.is_default_ignorable(c))
+}
+
+test "no mark in front of a holiday leaves it counting, and any but # is rejected with a hint" {
+  (gap, name) = (each("", " "), each("x", ""))
+  for c in visible_characters(["P", "S", "M", "Nl", "No", "Cf"]).filter(c => c != '#') {
+    (found, mistakes) = catalog_of("[A]\n{gap}{c}{gap}{name}: July 4")
+    hints =
+      mistakes.map(mistake => (mistake.line, mistake.reason.contains("comments begin with #")))
+    expect (c, found, hints) == (c, [Court { name: "A", holidays: [] }], [(2, true)])
+  }
+}
+
+test "every letter and digit can begin a holiday's name" {
+  for c in visible_characters(["L", "Nd"]) {
+    expect (c, catalog_of("[A]\n{c}: Easter"))
+      == (c, ([Court { name: "A", holidays: [:easter(0)] }], []))
+  }
+}
+
 test "no line, not even a comment, can hide the next behind a character that isn't text" {
   lines = sample_rules.lines().filter(line => line != "")
   joins = ["Cc", "Zl", "Zp"].flat_map(category => characters_with(category)) + ['\u{feff}']
