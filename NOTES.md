@@ -10,9 +10,6 @@
 - **Should a holiday apply to just some years?** SPEC.md's three kinds come every year, so adding
   one moves old entries' deadlines too. One-off closures and "the day after Thanksgiving" can't be
   written, and are rejected.
-- **Should a holiday's name be restricted?** Here nearly any text before the colon will do, and only
-  `#` begins a comment. So `; Columbus Day: …` and `// Columbus Day: …` are still holidays, and
-  move deadlines. Requiring a letter or a digit first would reject those, but also `'Id al-Fitr`.
 - **Should a comment be able to end in a `[court]` or a holiday?** Here it can, so that a line can
   be commented out. But if a line break is lost after a comment, the next line is lost with it, and
   the holidays below `# [court]` go to the court above. Allowing one court in a file, named before
@@ -44,8 +41,9 @@
 - Case doesn't matter in rules, courts' names or column headings, nor do spaces around a cell.
 - A court that's given rules twice is a mistake, and so is an entry whose court has none, or a rules
   file with no court. A court with no holidays is fine.
-- A holiday's name can't begin with `[`, and nothing can follow a `[court]` on its line. Any
-  brackets in a court's name have to be in pairs.
+- The letter or digit that begins a holiday's name is one by Unicode's categories L and Nd, so `Ⅳ`
+  and `½` aren't. A word such as `REM` is part of the name, and comments nothing out.
+- Nothing can follow a `[court]` on its line. Any brackets in a court's name have to be in pairs.
 - A line of a rules file ends in LF or CR LF. Any other line break inside one is a mistake, even in
   a comment, and so is a byte-order mark or any control character but a tab.
 - Invisible characters at the start of a rules line, such as a byte-order mark or a zero-width

@@ -44,6 +44,9 @@ Monday, unless its line gives other shifts.
     Memorial Day: last Monday of May
     Good Friday: 2 days before Easter
 
+Only `#` begins a comment. A holiday's name has to begin with a letter or a digit, in any script, so
+`; Columbus Day: …` is a mistake, and `'Id al-Fitr` has to be written without its first mark.
+
 ## What's proved
 The proofs rely on the claims of Stet's own libraries, for dates, CSV, Unicode and the cache.
 
@@ -79,7 +82,8 @@ writing isn't. If the check ever failed, the command would exit with 101, and wr
 ## What's only tested
 - What a rule's words mean, and which are rejected. The parsers are compared with a model of the
   grammar, on every number below 1,000, and on sample rules with a word or a character wrong.
-- Which lines of a damaged file are rejected, and what the others mean, against a model.
+- Which lines of a damaged file are rejected, and what the others mean, against a model. Every
+  letter, digit, punctuation mark and symbol in Unicode is tried at the start of a holiday's name.
 - Matching a docket's headings, its line numbers, and that quotes, spaces, blank rows and line
   endings are kept. Dockets are generated with their columns in any order and line breaks in cells.
 - That the command passes each step's answer to the next, and prints the right list. It's compared

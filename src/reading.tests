@@ -43,6 +43,8 @@ pub fn rules_in(text: Str, earlier: [Court] = []) -> Rules {
       if is_heading { all_courts.push(Court { name, holidays: [] }) }
     } else if line != "" and not line.starts_with("#") {
       if all_courts.size > earlier.size
+          and line.chars.first() is some(first)
+          and ["Lu", "Ll", "Lt", "Lm", "Lo", "Nd"].has(unicode.category(first).label)
           and line.find(':') is some(colon)
           and grammar.holiday_in(line[colon + 1..]) is some(holiday) {
         all_courts[all_courts.size - 1].holidays.push(holiday)

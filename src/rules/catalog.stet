@@ -139,10 +139,23 @@ fn read_line(whole_line: Str) -> Line {
     line.cut(':') else return :unreadable("expected \"[court]\" or \"holiday's name: rule\"")
 
   // Taking this for a holiday would give the court's holidays to the court above it.
-  if line.starts_with("[") { return :unreadable("expected \"[court]\" alone on its line") }
+  if line.starts_with("[") {
+    return :unreadable("expected \"[court]\" alone on its line (comments begin with #)")
+  }
+
+  // Any other mark, such as ";" or "//", may have been meant to comment the holiday out.
+  if not begins_with_letter_or_digit(line) {
+    return :unreadable(
+      "a holiday's name has to begin with a letter or a digit (comments begin with #)"
+    )
+  }
 
   holiday = holiday_rules.parse(rule) catch e { return :unreadable(e.reason) }
   :holiday(holiday)
+}
+
+fn begins_with_letter_or_digit(line: Str) -> Bool {
+  line.chars.first() is some(c) and (unicode.is_letter(c) or unicode.is_digit(c))
 }
 
 fn heading(line: Str) -> Str? {

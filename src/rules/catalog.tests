@@ -48,8 +48,17 @@ test "a file needs a court" {
 
 test "a court's line with more after it isn't taken for a holiday, or for another court" {
   line = each("[B] New Year: January 1", "[B: January 1", "[B] x: July 4 [sic]")
-  expect mistakes_in(["[A]\n{line}\nx: Easter"]) == [`2: expected "[court]" alone on its line`]
+  expect mistakes_in(["[A]\n{line}\nx: Easter"])
+    == [`2: expected "[court]" alone on its line (comments begin with #)`]
   expect mistakes_in(["[A] [B]"]) == [`1: expected "[court]" or "holiday's name: rule"`]
+}
+
+test "a holiday's name is checked before its rule, and after what can't be seen" {
+  line =
+    each("'Id al-Fitr: March 9", "; x: June 31", " : July 4", "\u{3164}: July 4", "\u{200b}* x:")
+  expect mistakes_in(["[A]\n{line}"])
+    == ["2: a holiday's name has to begin with a letter or a digit (comments begin with #)"]
+  expect mistakes_in(["[A]\n \u{200b}Id al-Fitr: March 9"]) == []
 }
 
 test "a name may have brackets in it" {
@@ -62,7 +71,7 @@ test "nothing can follow a court's line when its name has brackets, either" {
   expect mistakes_in(["[High Court [KB]] [County]\nx: Easter"]).first()
     == `1: expected "[court]" or "holiday's name: rule"`
   expect mistakes_in(["[High Court [KB]] x: July 4 [sic]"])
-    == [`1: expected "[court]" alone on its line`]
+    == [`1: expected "[court]" alone on its line (comments begin with #)`]
 }
 
 // An editor may show these as two or three lines.
@@ -83,7 +92,8 @@ test "a character that can't be seen doesn't turn a comment or a court's line in
   var catalog = Catalog()
   expect catalog.add_file("[A]\n{unseen}# x: July 4") == []
   expect catalog.courts == [Court { name: "A", holidays: [] }]
-  expect mistakes_in(["[A]\n{unseen}[B] x: July 4"]) == [`2: expected "[court]" alone on its line`]
+  expect mistakes_in(["[A]\n{unseen}[B] x: July 4"])
+    == [`2: expected "[court]" alone on its line (comments begin with #)`]
 }
 
 test "a comment at the end of one file can't hide the court that begins the next" {
