@@ -143,6 +143,23 @@ test "a holiday's name may begin with a letter or a digit of any script" with sc
   )
 }
 
+test "a holiday whose court is commented out doesn't go to the court above" with scenarios {
+  expect_mistakes(
+    "[A]\nChristmas: December 25\n\n# [B]\n# Its own days\n{columbus_day}\n",
+    [ten_court_days],
+    ["rules:6: this holiday's court is commented out"],
+  )
+}
+
+test "a court may be commented out with its holidays, and other comments end none" with scenarios {
+  expect_moves(
+    "[A]\n# See order [12]\nChristmas: December 25\n##[B]\n# {columbus_day}\n"
+      + "[C]\n# [12] is the order\n{columbus_day}\n",
+    [ten_court_days, "b,C,2027-10-01,10 court days after service,2027-10-15"],
+    ["2,a,A,2027-10-18,2027-10-15,-3", "3,b,C,2027-10-15,2027-10-18,3"],
+  )
+}
+
 fn refused(exit_code: u8, message: Str) -> CommandResult {
   CommandResult { exit_code, stderr: "docket: {message}\n" }
 }
