@@ -262,3 +262,36 @@ test "whatever a court's line is, it's rejected if anything follows it" {
     }
   }
 }
+
+// This doesn't rely on the model. It comments out every choice of a file's lines.
+test "commenting lines out never gives a court another's holiday, and just strays are rejected" {
+  marks = each("#", "# ", "## ", " # #\t", "#\u{a0}", "\u{200b}#\u{200b}")
+  sample = [("[A]", 2), ("[ B [2] ]", 2), ("[C]", 1)]
+  for chosen in 0..1 << 8 {
+    var lines = List<Text>(), kept = List<Court>(), strays = List<Int>()
+    for (heading, holiday_count) in sample {
+      is_court_out = (chosen >> lines.size & 1) == 1
+      lines.push(if is_court_out { marks + heading } else { copy heading })
+      if not is_court_out {
+        kept.push(Court { name: heading[1..heading.size - 1].trim(), holidays: [] })
+      }
+
+      for _ in 0..holiday_count {
+        days = lines.size
+        is_out = (chosen >> lines.size & 1) == 1
+        lines.push("{if is_out { marks } else { "" }}x: {days} days after Easter")
+        if is_out { continue }
+
+        if is_court_out {
+          strays.push(lines.size)
+        } else {
+          kept[kept.size - 1].holidays.push(:easter(days))
+        }
+      }
+    }
+
+    if kept.is_empty() and strays.is_empty() { strays.push(1) }  // A file needs a court.
+    (found, mistakes) = catalog_of(lines.join("\n"))
+    expect (lines, found, mistakes.map(mistake => mistake.line)) == (lines, kept, strays)
+  }
+}

@@ -49,6 +49,13 @@ pub fn Catalog.add_file(edit self, text: Str) -> List<Mistake> {
   // A file that's accepted adds just its own courts, each with just the holidays below its name.
   claim if result.is_empty() { adds_courts(@courts, old @courts, all_lines) }
 
+  // Nor does a court get a holiday from below a name that's commented out.
+  claim every index, line in all_lines {
+    if line is :holiday(_) and ends_in_commented_court(all_lines[..index]) {
+      any mistake in result { mistake.line == index + 1 }
+    }
+  }
+
   // No calendar is hidden behind another of the same name, in this file or an earlier one.
   claim if result.is_empty() and (old self).finds_each_court() { @finds_each_court() }
 
@@ -85,6 +92,13 @@ spec fn Catalog.finds_each_court(self) -> Bool {
 
 spec fn count_courts(lines: [Line]) -> Int { lines.count(line => line is :court(_)) }
 
+// Whether the last court's name in these lines is one that's commented out.
+spec fn ends_in_commented_court(lines: [Line]) -> Bool {
+  last = lines.last() else return false
+  if last is :court(_) { return false }
+  last is :commented_court or ends_in_commented_court(lines[..lines.size - 1])
+}
+
 // The holidays that have exactly `nth` courts' names above them, in order.
 spec fn holidays_below(lines: [Line], nth: Int) -> [Holiday] {
   claim if nth > count_courts(lines) { result.size == 0 }
@@ -113,13 +127,17 @@ spec fn adds_courts(after: [Court], before: [Court], lines: [Line]) -> Bool {
 }
 
 // What one line of a rules file says.
-type Line = nothing | court(name: Text) | holiday(Holiday) | unreadable(reason: Text)
+type Line =
+  | nothing
+  | court(name: Text)
+  | commented_court
+  | holiday(Holiday)
+  | unreadable(reason: Text)
 
 fn read_line(whole_line: Str) -> Line {
   // The first character that can be seen says what kind of line it is. Pasted text may begin with a
   // zero-width space, and each of several files that were joined with a byte-order mark.
-  (_, from_first_seen) =
-    unicode.split_prefix_where(whole_line, c => c.is_space() or unicode.is_default_ignorable(c))
+  (_, from_first_seen) = unicode.split_prefix_where(whole_line, c => is_unseen(c))
   line = unicode.trim(from_first_seen)
 
   // What follows one would be lost in a comment or a name, though an editor shows it as a line.
@@ -132,7 +150,12 @@ fn read_line(whole_line: Str) -> Line {
     return :unreadable("this line has a control character or a byte-order mark inside it")
   }
 
-  if line.is_empty() or line.starts_with("#") { return :nothing }
+  if line.is_empty() { return :nothing }
+  if line.starts_with("#") {
+    (_, comment) = unicode.split_prefix_where(line, c => c == '#' or is_unseen(c))
+    return if heading(comment) is none { :nothing } else { :commented_court }
+  }
+
   if heading(line) is some(name) { return :court(name) }
 
   (_, some(rule)) =
@@ -153,6 +176,8 @@ fn read_line(whole_line: Str) -> Line {
   holiday = holiday_rules.parse(rule) catch e { return :unreadable(e.reason) }
   :holiday(holiday)
 }
+
+fn is_unseen(c: Char) -> Bool { c.is_space() or unicode.is_default_ignorable(c) }
 
 fn begins_with_letter_or_digit(line: Str) -> Bool {
   line.chars.first() is some(c) and (unicode.is_letter(c) or unicode.is_digit(c))
@@ -177,7 +202,7 @@ fn has_paired_brackets(name: Str) -> Bool {
 // Returns why the line is a mistake, if it is. `current` is the file's latest court.
 fn Catalog.add_line(edit self, edit current: CourtId?, line: Line) -> Text? {
   match line {
-    :nothing => none
+    :nothing | :commented_court => none
     :unreadable(reason) => reason
     :court(name) => {
       current = @courts.size
