@@ -11,9 +11,10 @@
   one moves old entries' deadlines too. One-off closures and "the day after Thanksgiving" can't be
   written, and are rejected.
 - **Should a comment be able to end in a `[court]` or a holiday?** Here it can, so that a line can
-  be commented out. But if a line break is lost after a comment, the next line is lost with it, and
-  the holidays below `# [court]` go to the court above. Allowing one court in a file, named before
-  any holiday, would protect the courts. Only banning such comments would protect the holidays.
+  be commented out. But if a line break is lost after a comment, the next line is lost with it.
+- **May a file's only court be commented out?** A court may be commented out with all its holidays,
+  but a rules file with no court is a mistake. Here the second rule wins, so leave that file off the
+  command line.
 - **Should an event's name come from a list?** Here it's never interpreted, and the count starts at
   `event_date`. So "after the end of the month of service" and "after service-plus-three-days" count
   from that date as it's given. A list of events would reject both.
@@ -29,6 +30,7 @@
 5. Every deadline that moved is listed, with how far it moved, and no other is.
 6. A rule that can't be read is never guessed at or skipped. It's rejected with its line number.
 7. The holiday sets that are kept stay within the memory cap.
+8. A court never gets a holiday from below another court's name, even a name that's commented out.
 
 ## Other rules
 - Weekends are Saturday and Sunday in every court, and Easter is the Western one.
@@ -47,7 +49,8 @@
 - A line of a rules file ends in LF or CR LF. Any other line break inside one is a mistake, even in
   a comment, and so is a byte-order mark or any control character but a tab.
 - Invisible characters at the start of a rules line, such as a byte-order mark or a zero-width
-  space, are ignored.
+  space, are ignored. So are those among a comment's leading `#` marks and spaces.
+- A court that's commented out ends the court above it, even if the two have the same name.
 - A docket row's first mistake is the one that's listed. Broken CSV quoting hides any later ones.
 - A deadline outside 1583 to 9999 is a mistake, even if it would be moved back inside. Only the
   first is listed, once there are no others.

@@ -47,6 +47,10 @@ Monday, unless its line gives other shifts.
 Only `#` begins a comment. A holiday's name has to begin with a letter or a digit, in any script, so
 `; Columbus Day: …` is a mistake, and `'Id al-Fitr` has to be written without its first mark.
 
+To comment out a court, comment out its holidays too. A comment such as `# [B]`, which would be a
+court's line without its leading `#` marks and spaces, ends the court above it, and each holiday from
+there to the next court is a mistake. Any other comment changes nothing, even `# [B] has closed`.
+
 ## What's proved
 The proofs rely on the claims of Stet's own libraries, for dates, CSV, Unicode and the cache.
 
@@ -65,7 +69,8 @@ The proofs rely on the claims of Stet's own libraries, for dates, CSV, Unicode a
   Printing them is only tested.
 - A line of a rules file that can't be read is reported with its number, and then no docket is
   saved. Otherwise each court gets just the holidays below its name, and no two courts share a name.
-  What a single line means, and which lines are comments or can't be read, is only tested.
+  A holiday whose court is commented out is reported in the same way. What a single line means, and
+  which lines are comments, commented-out courts or can't be read, is only tested.
 - In a docket that's accepted, each row that isn't blank is one entry, with the court, dates and
   rule from its own cells. What a rule's words mean is only tested.
 - If a saved docket is accepted again with the same calendar, it has as many entries, and no

@@ -25,24 +25,37 @@ fn unpaired_brackets(name: Str) -> Text {
   brackets
 }
 
+fn from_first_seen(text: Str) -> Str {
+  var line = unicode.trim(text)
+  while line.chars.first() is some(c) and unicode.is_default_ignorable(c) {
+    line = unicode.trim(line[c.utf8_size()..])
+  }
+
+  line
+}
+
+fn name_in(line: Str) -> Str? {
+  if not (line.starts_with("[") and line.ends_with("]")) { return none }
+  name = unicode.trim(line[1..line.size - 1])
+  if name != "" and unpaired_brackets(name) == "" { name } else { none }
+}
+
 // `earlier` has the courts of the files before this one.
 pub fn rules_in(text: Str, earlier: [Court] = []) -> Rules {
-  var all_courts = copy earlier, bad_lines = List<Int>()
+  var all_courts = copy earlier, bad_lines = List<Int>(), is_in_court = false
   for index, whole_line in text.split('\n').list() {
-    var line = unicode.trim(whole_line)
-    while line.chars.first() is some(c) and unicode.is_default_ignorable(c) {
-      line = unicode.trim(line[c.utf8_size()..])
-    }
-
+    var line = from_first_seen(whole_line)
     if line.chars.any(c => is_not_text(c)) {
       bad_lines.push(index + 1)
-    } else if line.starts_with("[") {
-      name = if line.ends_with("]") { unicode.trim(line[1..line.size - 1]) } else { "" }
-      is_heading = name != "" and unpaired_brackets(name) == ""
-      if not is_heading or court_named(all_courts, name) is not none { bad_lines.push(index + 1) }
-      if is_heading { all_courts.push(Court { name, holidays: [] }) }
-    } else if line != "" and not line.starts_with("#") {
-      if all_courts.size > earlier.size
+    } else if name_in(line) is some(name) {
+      if court_named(all_courts, name) is not none { bad_lines.push(index + 1) }
+      all_courts.push(Court { name, holidays: [] })
+      is_in_court = true
+    } else if line.starts_with("#") {
+      while line.starts_with("#") { line = from_first_seen(line[1..]) }
+      if name_in(line) is not none { is_in_court = false }
+    } else if line != "" {
+      if is_in_court
           and line.chars.first() is some(first)
           and ["Lu", "Ll", "Lt", "Lm", "Lo", "Nd"].has(unicode.category(first).label)
           and line.find(':') is some(colon)

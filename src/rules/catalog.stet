@@ -60,7 +60,7 @@ pub fn Catalog.add_file(edit self, text: Str) -> List<Mistake> {
   claim if result.is_empty() and (old self).finds_each_court() { @finds_each_court() }
 
   lines = text.lines().map(line => read_line(line))
-  var mistakes = List<Mistake>(), current: CourtId? = none
+  var mistakes = List<Mistake>(), section = Section.top
   for index, line in lines {
     invariant every done in 0..index {
       if lines[done] is :unreadable(_) {
@@ -68,18 +68,24 @@ pub fn Catalog.add_file(edit self, text: Str) -> List<Mistake> {
       }
     }
 
+    invariant every done in 0..index {
+      if lines[done] is :holiday(_) and ends_in_commented_court(lines[..done]) {
+        any mistake in mistakes { mistake.line == done + 1 }
+      }
+    }
+
     invariant @courts.size == old @courts.size + count_courts(lines[..index])
-    invariant current
-      == if @courts.size == old @courts.size { none } else { some(@courts.size - 1) }
+    invariant (section is :commented_court) == ends_in_commented_court(lines[..index])
+    invariant if section is :court(id) { old @courts.size <= id and id == @courts.size - 1 }
     invariant if mistakes.is_empty() { adds_courts(@courts, old @courts, lines[..index]) }
     invariant if mistakes.is_empty() and (old self).finds_each_court() { @finds_each_court() }
 
-    if @add_line(edit current, line) is some(reason) {
+    if @add_line(edit section, line) is some(reason) {
       mistakes.push(Mistake { line: index + 1, reason })
     }
   }
 
-  if current is none and mistakes.is_empty() {
+  if not lines.any(line => line is :court(_)) and mistakes.is_empty() {
     mistakes.push(Mistake { line: 1, reason: "the file has no [court] line" })
   }
 
@@ -199,19 +205,29 @@ fn has_paired_brackets(name: Str) -> Bool {
   depth == 0
 }
 
-// Returns why the line is a mistake, if it is. `current` is the file's latest court.
-fn Catalog.add_line(edit self, edit current: CourtId?, line: Line) -> Text? {
+// The part of a file that a line is in, which is set by the nearest court's name above it.
+type Section = top | court(CourtId) | commented_court
+
+// Returns why the line is a mistake, if it is.
+fn Catalog.add_line(edit self, edit section: Section, line: Line) -> Text? {
   match line {
-    :nothing | :commented_court => none
+    :nothing => none
     :unreadable(reason) => reason
     :court(name) => {
-      current = @courts.size
+      section = :court(@courts.size)
       if @add_court(name) { none } else { "the court \"{name}\" already has rules" }
     }
-    :holiday(holiday) => {
-      id = current else return "this holiday has no [court] line above it"
-      @courts[id].holidays.push(holiday)
+    :commented_court => {
+      section = :commented_court
       none
+    }
+    :holiday(holiday) => match section {
+      :top => "this holiday has no [court] line above it"
+      :commented_court => "this holiday's court is commented out"
+      :court(id) => {
+        @courts[id].holidays.push(holiday)
+        none
+      }
     }
   }
 }

@@ -43,7 +43,27 @@ test "a file's holidays don't go to the last file's court" {
 }
 
 test "a file needs a court" {
-  expect mistakes_in([each("", "# nothing")]) == ["1: the file has no [court] line"]
+  expect mistakes_in([each("", "# nothing", "# [A]\n# x: Easter")])
+    == ["1: the file has no [court] line"]
+}
+
+test "each holiday of a court that's commented out is a mistake, up to the next court" {
+  expect mistakes_in([
+    "# [A]\nx: Easter\n[B]\nx: Easter\n#[B]\nx: Easter\n\ny: Easter\n[C]\nx: May 1",
+  ]) == [2, 6, 8].map(line => "{line}: this holiday's court is commented out")
+}
+
+test "a file may end in a court that's commented out, and the next file starts afresh" {
+  expect mistakes_in(["[A]\n# [B]", "x: Easter\n[B]\nx: Easter"])
+    == ["1: this holiday has no [court] line above it"]
+}
+
+test "a comment that wouldn't be a court's line ends no court" {
+  comment =
+    each("#", "# See [12]", "# [12] says so", "# []", "# [ ]", "# [B] [C]", "# [B", "# ; [B]")
+  var catalog = Catalog()
+  expect catalog.add_file("[A]\n{comment}\nx: Easter") == []
+  expect catalog.courts == [Court { name: "A", holidays: [:easter(0)] }]
 }
 
 test "a court's line with more after it isn't taken for a holiday, or for another court" {
