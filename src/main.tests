@@ -160,6 +160,42 @@ test "a court may be commented out with its holidays, and other comments end non
   )
 }
 
+const moved_forward = "moved forward past weekends and holidays"
+const moved_back = "moved back past weekends and holidays"
+
+fn reaches_event(line: Int, landed: Str) -> Text {
+  "in:{line}: moving the deadline to {landed} would reach or pass its event"
+}
+
+test "a deadline before a trial can't be moved to the trial's day" with scenarios {
+  row = "a,A,2027-10-12,\"3 calendar days before trial, {moved_forward}\","
+  expect_mistakes("[A]\n{columbus_day}\n", [row], [reaches_event(2, "2027-10-12")])
+}
+
+test "a deadline after service can't be moved to before it" with scenarios {
+  row = "a,A,2027-10-09,\"2 calendar days after service, {moved_back}\",2027-10-08"
+  expect_mistakes("[A]\n{columbus_day}\n", [row], [reaches_event(2, "2027-10-08")])
+}
+
+test "a move may stop short of its event, and a count of zero may move either way" with scenarios {
+  expect_moves(
+    "[A]\n{columbus_day}\n",
+    [
+      "a,A,2027-10-13,\"4 calendar days before trial, {moved_forward}\",2027-10-11",
+      "b,A,2027-10-12,\"3 calendar days before trial, {moved_back}\",2027-10-12",
+      "c,A,2027-10-09,\"0 calendar days after service, {moved_back}\",2027-10-09",
+      "d,A,2027-10-07,\"4 calendar days after service, {moved_back}\",2027-10-11",
+      "e,A,2027-10-08,\"0 calendar days before trial, {moved_forward}\",2027-10-08",
+    ],
+    [
+      "2,a,A,2027-10-11,2027-10-12,1",
+      "3,b,A,2027-10-12,2027-10-08,-4",
+      "4,c,A,2027-10-09,2027-10-08,-1",
+      "5,d,A,2027-10-11,2027-10-08,-3",
+    ],
+  )
+}
+
 fn refused(exit_code: u8, message: Str) -> CommandResult {
   CommandResult { exit_code, stderr: "docket: {message}\n" }
 }
