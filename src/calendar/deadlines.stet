@@ -54,6 +54,16 @@ pub spec fn due_day(court: Court, event: Day, rule: Rule) -> Day? {
   }
 }
 
+// A deadline that's counted one or more days after its event is after it, and one that's counted
+// before is before.
+pub spec fn is_on_counted_side(event: Day, rule: Rule, day: Day) -> Bool {
+  match rule {
+    :calendar_days(0, _, _) => true
+    :court_days(_, :later) | :calendar_days(_, :later, _) => day > event
+    :court_days(_, :earlier) | :calendar_days(_, :earlier, _) => day < event
+  }
+}
+
 // Returns none if the deadline would be outside the years 1583 to 9999.
 pub fn deadline(edit calendars: Calendars, court: CourtId, event: Day, rule: Rule) -> Day? {
   require court < calendars.courts.size

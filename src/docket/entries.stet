@@ -67,6 +67,13 @@ pub fn recompute(edit calendars: Calendars, entries: [Entry]) -> Outcome fails O
       and are_due(calendars.courts, entries, result.deadlines)
   }
 
+  // Nothing that has to precede a trial is due once it has begun, nor is an answer before service.
+  claim if succeeds {
+    every at, entry in entries {
+      deadlines.is_on_counted_side(entry.event, entry.rule, result.deadlines[at])
+    }
+  }
+
   // If the docket holds what an earlier run gave with these courts, nothing changes.
   claim if is_up_to_date(calendars.courts, entries) {
     succeeds
