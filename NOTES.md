@@ -5,8 +5,6 @@
   is listed and nothing is written, since a docket that's partly stale looks like a finished one.
 - **Where does a fixed holiday shift to?** SPEC.md doesn't say. Saturday goes to Friday and Sunday to
   Monday, as in the US federal courts, unless the holiday's line says otherwise.
-- **What does "moved forward" mean for a count before an event?** Here it always means later, so
-  such a deadline can land on or after its event. "Moved back" is there for these rules.
 - **Should a holiday apply to just some years?** SPEC.md's three kinds come every year, so adding
   one moves old entries' deadlines too. One-off closures and "the day after Thanksgiving" can't be
   written, and are rejected.
@@ -31,6 +29,8 @@
 6. A rule that can't be read is never guessed at or skipped. It's rejected with its line number.
 7. The holiday sets that are kept stay within the memory cap.
 8. A court never gets a holiday from below another court's name, even a name that's commented out.
+9. A deadline counted one or more days after its event is after that event, and one counted one or
+   more days before is before it.
 
 ## Other rules
 - Weekends are Saturday and Sunday in every court, and Easter is the Western one.

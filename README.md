@@ -31,6 +31,10 @@ deadline blank. A rule is like one of these, with its number in digits or in wor
 The event's own day isn't counted, and a rule with no "after" or "before" counts forward. An event's
 name is single words joined by "of", so write a longer one with hyphens, as in `final-judgment`.
 
+"Moved forward" always means later, and "moved back" earlier. If the count is one or more, and the
+move would take the deadline to its event's own day or beyond it, that row is a mistake. A count of
+zero may move either way.
+
 ## A rules file
 It has one or more courts. A fixed date on a Saturday is observed on Friday, and one on a Sunday on
 Monday, unless its line gives other shifts.
@@ -64,6 +68,9 @@ The proofs rely on the claims of Stet's own libraries, for dates, CSV, Unicode a
 - A deadline that's counted in court days, or moved past weekends and holidays, never lands on a day
   when its court is closed. A count of court days is exact, a move stops at the first court day, and
   every count ends.
+- A deadline that's counted one or more days after its event is after it, and one that's counted
+  before is before. An entry is refused a deadline only if it would break that rule, or leave the
+  years 1583 to 9999.
 - A deadline depends only on its court's holidays, its event and its rule, whatever the cache holds.
 - The moves are exactly the entries whose deadline changed, each once, with the right distance.
   Printing them is only tested.

@@ -7,7 +7,8 @@ import printf
 import settings
 import system
 import calendar/courts { Calendars, MemoryCap }
-import docket/entries
+import calendar/dates
+import docket/entries { BadEntry }
 import docket/input
 import docket/output
 import rules/catalog { Catalog, Mistake }
@@ -110,8 +111,7 @@ fn recompute(options: Options, memory_cap: MemoryCap) -> Report {
 
   var calendars = Calendars(known.courts, memory_cap)
   outcome = entries.recompute(edit calendars, docket.entries) catch e {
-    mistake = Mistake { line: e.line, reason: "the deadline is outside the years 1583 to 9999" }
-    fail Failure.rejected(located(options.docket, [mistake]))
+    fail Failure.rejected(located(options.docket, [mistake_in(e)]))
   }
 
   expanded = calendars.expansions.with_noun("court-year", "court-years")
@@ -120,6 +120,16 @@ fn recompute(options: Options, memory_cap: MemoryCap) -> Report {
     moves: output.moves_text(docket, outcome, known.courts),
     summary: "{output.summary(docket, outcome)} ({expanded} expanded)",
   }
+}
+
+fn mistake_in(entry: BadEntry) -> Mistake {
+  reason = match entry.problem {
+    :out_of_range => "the deadline is outside the years 1583 to 9999"
+    :reaches_event(landed) =>
+      "moving the deadline to {dates.date_of(landed)} would reach or pass its event"
+  }
+
+  Mistake { line: entry.line, reason }
 }
 
 fn read_input(file: cli.File) -> Text {

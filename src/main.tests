@@ -2,7 +2,6 @@
 import bytes
 import sim
 import time
-import calendar/dates
 import calendar/deadlines
 import docket/entries { Entry }
 import ./layout { Layout }
@@ -272,7 +271,7 @@ fn rules_text(name: Str, holidays: [model.Holiday]) -> Text {
 fn compare_with_model(sample_courts: [SampleCourt], year: FirstYear, cache: Str) {
   header = "court,event_date,rule,deadline\n"
   var rules = "", before = copy header, after = copy header, moves = copy moves_header, line = 1
-  var out_of_range: Text? = none
+  var out_of_range: Text? = none, moved_too_far: (Text, time.Date)? = none
   for name, court in sample_courts { rules += rules_text("{name}", court.holidays) }
 
   for days in 0..731 by 5 {
@@ -282,6 +281,11 @@ fn compare_with_model(sample_courts: [SampleCourt], year: FirstYear, cache: Str)
       start = "{name},{event},\"{court.rule.wording()}\","
       to = model.deadline(court.holidays, event, court.rule) else {
         out_of_range = start
+        continue
+      }
+
+      if model.reaches_event(event, court.rule, to) {
+        moved_too_far = (start, to)
         continue
       }
 
@@ -310,6 +314,12 @@ fn compare_with_model(sample_courts: [SampleCourt], year: FirstYear, cache: Str)
       expect run_command("in rules -o none").stderr.lines().first()
         == "in:{line + 1}: the deadline is outside the years 1583 to 9999"
     }
+
+    if moved_too_far is some((row, landed)) {
+      write_file("in", before + row)
+      expect run_command("in rules -o none").stderr.lines().first()
+        == reaches_event(line + 1, "{landed}")
+    }
   })
 }
 
@@ -336,6 +346,7 @@ test "matches the model at both ends of the calendar, and where a century ends" 
     model.Rule { count: 5, kind: :court, is_before },
     model.Rule { count: 600, kind: :court, is_before },
     model.Rule { count: 0, kind: :moved_forward, is_before },
+    model.Rule { count: 2, kind: :moved_forward, is_before },
     model.Rule { count: 3, kind: :moved_back, is_before },
   ]
 

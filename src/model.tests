@@ -134,3 +134,8 @@ pub fn deadline(holidays: [Holiday], event: Date, rule: Rule) -> Date? {
   while rule.kind is :moved_back and is_closed(holidays, date) { date = try plus(date, -1) }
   date
 }
+
+// Whether a deadline was moved to its event's own day or beyond it, which only a count of zero may.
+pub fn reaches_event(event: Date, rule: Rule, date: Date) -> Bool {
+  rule.count >= 1 and if rule.is_before { date >= event } else { date <= event }
+}

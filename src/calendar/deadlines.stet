@@ -39,13 +39,15 @@ spec fn first_court_day(court: Court, start: Int, direction: Direction) -> Day? 
 
 // The event's own day isn't counted.
 spec fn nth_court_day(court: Court, event: Day, count: Int, direction: Direction) -> Day? {
+  claim if count > 0 and result is some(day) { (day - event) * direction.step > 0 }
+
   if count <= 0 { return event }
   before = try nth_court_day(court, event, count - 1, direction)
   first_court_day(court, before + direction.step, direction)
 }
 
-// What a rule means. It depends on the court's holidays alone, and not on any cache.
-pub spec fn due_day(court: Court, event: Day, rule: Rule) -> Day? {
+// Where a rule's count and its move end, or none if that's outside the calendar.
+pub spec fn landing_day(court: Court, event: Day, rule: Rule) -> Day? {
   match rule {
     :court_days(count, direction) => nth_court_day(court, event, count, direction)
     :calendar_days(count, direction, none) => Day.of(event + count * direction.step)
@@ -64,17 +66,55 @@ pub spec fn is_on_counted_side(event: Day, rule: Rule, day: Day) -> Bool {
   }
 }
 
-// Returns none if the deadline would be outside the years 1583 to 9999.
-pub fn deadline(edit calendars: Calendars, court: CourtId, event: Day, rule: Rule) -> Day? {
+// What a rule means. It depends on the court's holidays alone, and not on any cache.
+pub spec fn due_day(court: Court, event: Day, rule: Rule) -> Day? {
+  day = try landing_day(court, event, rule)
+  if is_on_counted_side(event, rule, day) { day } else { none }
+}
+
+// Why a rule gives no deadline.
+pub type Problem =
+  | out_of_range                // It would be outside the years 1583 to 9999.
+  | reaches_event(landed: Day)  // It would be moved to its event's own day, or beyond it.
+
+pub spec fn problem_with(court: Court, event: Day, rule: Rule) -> Problem? {
+  day = landing_day(court, event, rule) else return :out_of_range
+  if is_on_counted_side(event, rule, day) { none } else { :reaches_event(day) }
+}
+
+pub fn deadline(edit calendars: Calendars, court: CourtId, event: Day, rule: Rule) -> Day
+    fails Problem {
   require court < calendars.courts.size
   claim calendars.courts == old calendars.courts
-  claim result == due_day(calendars.courts[court], event, rule)
+  claim if succeeds {
+    due_day(calendars.courts[court], event, rule) == some(result)
+  }
+
+  claim if fails Problem(problem) {
+    problem_with(calendars.courts[court], event, rule) == some(problem)
+  }
+
   claim terminates
 
   // Nobody is told to file on a day when the court is closed, unless their rule asks for that.
-  claim if result is some(day) and rule is not :calendar_days(_, _, none) {
-    is_court_day(calendars.courts[court], day)
+  claim if succeeds and rule is not :calendar_days(_, _, none) {
+    is_court_day(calendars.courts[court], result)
   }
+
+  day = count_and_move(edit calendars, court, event, rule) else fail Problem.out_of_range
+  if rule is :calendar_days(count, direction, some(_))
+      and count > 0
+      and (day - event) * direction.step <= 0 {
+    fail Problem.reaches_event(day)
+  }
+
+  day
+}
+
+fn count_and_move(edit calendars: Calendars, court: CourtId, event: Day, rule: Rule) -> Day? {
+  require court < calendars.courts.size
+  claim calendars.courts == old calendars.courts
+  claim result == landing_day(calendars.courts[court], event, rule)
 
   match rule {
     :court_days(count, direction) =>
@@ -163,7 +203,7 @@ pub proof fn court_days_are_exact(
   count: CourtDays,
   direction: Direction,
 ) {
-  claim if due_day(court, event, :court_days(count, direction)) is some(day) {
+  claim if landing_day(court, event, :court_days(count, direction)) is some(day) {
     (day - event) * direction.step > 0
       and court_days_passed(court, event + direction.step, day, direction) == count
   }
@@ -184,7 +224,7 @@ pub proof fn moves_stop_at_first_court_day(
   moved: Direction,
 ) {
   spec counted = if direction is :later { event + count } else { event - count }
-  claim if due_day(court, event, :calendar_days(count, direction, some(moved))) is some(day) {
+  claim if landing_day(court, event, :calendar_days(count, direction, some(moved))) is some(day) {
     is_court_day(court, day) and court_days_passed(court, counted, day, moved) == 1
   }
 

@@ -10,7 +10,13 @@ const two_holidays: List<Holiday> = [
 fn due(event: Str, rule: Rule, closed: [Holiday] = two_holidays) -> Text {
   var calendars = Calendars([Court { name: "a", holidays: copy closed }], 1 << 20)
   date = time.Date.parse(event) else panic("the event is a date")
-  day = deadline(edit calendars, 0, date.day_number(), rule) else return "out of range"
+  day = deadline(edit calendars, 0, date.day_number(), rule) catch problem {
+    return match problem {
+      :out_of_range => "out of range"
+      :reaches_event(landed) => "refused on {dates.date_of(landed)}"
+    }
+  }
+
   "{dates.date_of(day)}"
 }
 
@@ -36,6 +42,22 @@ test "calendar days move only if the rule says so and the court is closed" {
   expect due("2027-12-01", :calendar_days(29, :later, :later)) == "2027-12-30"
   expect due("2027-12-01", :calendar_days(3, :earlier, :earlier)) == "2027-11-26"
   expect due("2027-11-25", :calendar_days(0, :later, :later)) == "2027-11-26"
+}
+
+test "a move can't take a deadline to its event's day or beyond, in either direction" {
+  expect due("2027-11-26", :calendar_days(1, :earlier, :later)) == "refused on 2027-11-26"
+  expect due("2027-11-28", :calendar_days(1, :earlier, :later)) == "refused on 2027-11-29"
+  expect due("2027-11-24", :calendar_days(1, :later, :earlier)) == "refused on 2027-11-24"
+  expect due("2028-01-01", :calendar_days(1, :later, :earlier)) == "refused on 2027-12-30"
+  expect due("2027-11-27", :calendar_days(2, :earlier, :later)) == "2027-11-26"
+  expect due("2027-11-23", :calendar_days(2, :later, :earlier)) == "2027-11-24"
+}
+
+test "a count of zero may stay on its event, or move to either side" {
+  direction = each(Direction.all)
+  expect due("2027-11-24", :calendar_days(0, direction, each(Direction.all))) == "2027-11-24"
+  expect due("2027-11-25", :calendar_days(0, direction, :earlier)) == "2027-11-24"
+  expect due("2027-11-25", :calendar_days(0, direction, :later)) == "2027-11-26"
 }
 
 test "a deadline can't leave the calendar" {

@@ -3,7 +3,7 @@ pub module
 
 import calendar/courts { Calendars, Court, CourtId }
 import calendar/dates { Day }
-import calendar/deadlines { Rule }
+import calendar/deadlines { Problem, Rule }
 
 pub data Entry {
   line: Size,  // where it starts in the file
@@ -21,8 +21,8 @@ pub data Move { at: Size, from: Day, to: Day, days: Int }
 // There's a deadline for each entry, in the same order.
 pub data Outcome { deadlines: List<Day>, moves: List<Move> }
 
-// The entry on this line has no deadline within the years 1583 to 9999.
-pub data OutOfRange { line: Size }
+// The entry on this line has no deadline.
+pub data BadEntry { line: Size, problem: Problem }
 
 spec fn due(all_courts: [Court], entry: Entry) -> Day? {
   if entry.court >= all_courts.size { return none }
@@ -58,7 +58,7 @@ spec fn lists_moves(moves: [Move], entries: [Entry], days: [Day]) -> Bool {
     and every at in 1..moves.size { moves[at - 1].at < moves[at].at }
 }
 
-pub fn recompute(edit calendars: Calendars, entries: [Entry]) -> Outcome fails OutOfRange {
+pub fn recompute(edit calendars: Calendars, entries: [Entry]) -> Outcome fails BadEntry {
   proved require every entry in entries { entry.court < calendars.courts.size }
   claim calendars.courts == old calendars.courts
   claim fails == any entry in entries { due(calendars.courts, entry) is none }
@@ -86,8 +86,10 @@ pub fn recompute(edit calendars: Calendars, entries: [Entry]) -> Outcome fails O
     invariant calendars.courts == old calendars.courts and days.size == at
     invariant every done in 0..at { due(calendars.courts, entries[done]) == some(days[done]) }
 
-    day = deadlines.deadline(edit calendars, entry.court, entry.event, entry.rule)
-      else fail OutOfRange { line: entry.line }
+    day = deadlines.deadline(edit calendars, entry.court, entry.event, entry.rule) catch problem {
+      fail BadEntry { line: entry.line, problem }
+    }
+
     days.push(day)
   }
 

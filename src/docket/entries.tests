@@ -32,5 +32,5 @@ test "only a deadline that was there and has changed is a move" {
 test "an entry with no deadline in range is named by its line" {
   var calendars = one_court()
   docket = [next_court_day(2, friday, none), next_court_day(7, dates.latest_day, none)]
-  expect recompute(edit calendars, docket) fails OutOfRange { line: 7 }
+  expect recompute(edit calendars, docket) fails BadEntry { line: 7, problem: :out_of_range }
 }
