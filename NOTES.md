@@ -52,8 +52,9 @@
   space, are ignored. So are those among a comment's leading `#` marks and spaces.
 - A court that's commented out ends the court above it, even if the two have the same name.
 - A docket row's first mistake is the one that's listed. Broken CSV quoting hides any later ones.
-- A deadline outside 1583 to 9999 is a mistake, even if it would be moved back inside. Only the
-  first is listed, once there are no others.
+- A deadline outside 1583 to 9999 is a mistake, even if it would be moved back inside.
+- Rows whose deadline is out of range, or is moved to its event or beyond, are found once there's no
+  other mistake. Each is listed, in order of line. One that's both is listed as out of range.
 - Only the deadline cells that changed are rewritten. Rows of blank cells are kept, and not counted.
 - A move is measured in calendar days, and is negative if the deadline is now earlier. An entry that
   had no deadline counts as new, and isn't listed.

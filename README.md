@@ -70,7 +70,8 @@ The proofs rely on the claims of Stet's own libraries, for dates, CSV, Unicode a
   every count ends.
 - A deadline that's counted one or more days after its event is after it, and one that's counted
   before is before. An entry is refused a deadline only if it would break that rule, or leave the
-  years 1583 to 9999.
+  years 1583 to 9999. Each such entry is found, in order, with its reason. Printing them is only
+  tested.
 - A deadline depends only on its court's holidays, its event and its rule, whatever the cache holds.
 - The moves are exactly the entries whose deadline changed, each once, with the right distance.
   Printing them is only tested.

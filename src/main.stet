@@ -111,7 +111,7 @@ fn recompute(options: Options, memory_cap: MemoryCap) -> Report {
 
   var calendars = Calendars(known.courts, memory_cap)
   outcome = entries.recompute(edit calendars, docket.entries) catch e {
-    fail Failure.rejected(located(options.docket, [mistake_in(e)]))
+    fail Failure.rejected(located(options.docket, e.entries.map(entry => mistake_in(entry))))
   }
 
   expanded = calendars.expansions.with_noun("court-year", "court-years")

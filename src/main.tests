@@ -96,11 +96,15 @@ fn run_on(rules: Str, rows: [Str]) -> CommandResult {
   run_command("in rules -o out")
 }
 
-fn expect_mistakes(rules: Str, rows: [Str], messages: [Str]) {
+fn rejected_with(messages: [Text]) -> CommandResult {
+  count = messages.size.with_noun("mistake", "mistakes")
+  stderr = "{messages.join("\n")}\ndocket: {count}, so nothing was written\n"
+  CommandResult { exit_code: 1, stderr }
+}
+
+fn expect_mistakes(rules: Str, rows: [Str], messages: [Text]) {
   with_tool(() => {
-    count = messages.size.with_noun("mistake", "mistakes")
-    stderr = "{messages.join("\n")}\ndocket: {count}, so nothing was written\n"
-    expect run_on(rules, rows) == CommandResult { exit_code: 1, stderr }
+    expect run_on(rules, rows) == rejected_with(messages)
     expect read_file("out") is none
   })
 }
@@ -166,6 +170,8 @@ fn reaches_event(line: Int, landed: Str) -> Text {
   "in:{line}: moving the deadline to {landed} would reach or pass its event"
 }
 
+fn out_of_range(line: Int) -> Text { "in:{line}: the deadline is outside the years 1583 to 9999" }
+
 test "a deadline before a trial can't be moved to the trial's day" with scenarios {
   row = "a,A,2027-10-12,\"3 calendar days before trial, {moved_forward}\","
   expect_mistakes("[A]\n{columbus_day}\n", [row], [reaches_event(2, "2027-10-12")])
@@ -193,6 +199,28 @@ test "a move may stop short of its event, and a count of zero may move either wa
       "5,d,A,2027-10-11,2027-10-08,-3",
     ],
   )
+}
+
+test "every row with no deadline is listed, once there's no other mistake" with scenarios {
+  rules = "[A]\n{columbus_day}\n"
+  rows = [
+    "a,A,9999-12-01,60 calendar days after service,",
+    "b,A,2027-10-01,10 court days after service,",
+    "c,A,2027-10-09,\"2 calendar days after service, {moved_back}\",",
+    "d,A,1583-01-03,1 court day before trial,",
+  ]
+
+  match each(0..3) {
+    0 => expect_mistakes(rules, rows, [
+      out_of_range(2),
+      reaches_event(4, "2027-10-08"),
+      out_of_range(5),
+    ])
+    1 => expect_mistakes(rules + "x: May 32", rows, ["rules:3: May has no day 32"])
+    else => expect_mistakes(rules, rows + ["e,B,2027-10-01,1 court day,"], [
+      `in:6: no rules file has the court "B"`,
+    ])
+  }
 }
 
 fn refused(exit_code: u8, message: Str) -> CommandResult {
@@ -271,7 +299,7 @@ fn rules_text(name: Str, holidays: [model.Holiday]) -> Text {
 fn compare_with_model(sample_courts: [SampleCourt], year: FirstYear, cache: Str) {
   header = "court,event_date,rule,deadline\n"
   var rules = "", before = copy header, after = copy header, moves = copy moves_header, line = 1
-  var out_of_range: Text? = none, moved_too_far: (Text, time.Date)? = none
+  var every_row = copy header, rows_so_far = 0, mistakes = List<Text>()
   for name, court in sample_courts { rules += rules_text("{name}", court.holidays) }
 
   for days in 0..731 by 5 {
@@ -279,13 +307,15 @@ fn compare_with_model(sample_courts: [SampleCourt], year: FirstYear, cache: Str)
     for name, court in sample_courts {
       if days / 5 % (1 + court.rule.count / 46) != 0 { continue }
       start = "{name},{event},\"{court.rule.wording()}\","
+      every_row += "{start}\n"
+      rows_so_far += 1
       to = model.deadline(court.holidays, event, court.rule) else {
-        out_of_range = start
+        mistakes.push(out_of_range(rows_so_far + 1))
         continue
       }
 
       if model.reaches_event(event, court.rule, to) {
-        moved_too_far = (start, to)
+        mistakes.push(reaches_event(rows_so_far + 1, "{to}"))
         continue
       }
 
@@ -309,17 +339,10 @@ fn compare_with_model(sample_courts: [SampleCourt], year: FirstYear, cache: Str)
     expect run_command("out rules -o again").stdout == moves_header
     expect read_file("again") == after
 
-    if out_of_range is some(row) {
-      write_file("in", before + row)
-      expect run_command("in rules -o none").stderr.lines().first()
-        == "in:{line + 1}: the deadline is outside the years 1583 to 9999"
-    }
-
-    if moved_too_far is some((row, landed)) {
-      write_file("in", before + row)
-      expect run_command("in rules -o none").stderr.lines().first()
-        == reaches_event(line + 1, "{landed}")
-    }
+    if mistakes.is_empty() { return }
+    write_file("in", every_row)
+    expect run_command("in rules -o none") == rejected_with(mistakes)
+    expect read_file("none") is none
   })
 }
 

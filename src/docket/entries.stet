@@ -24,9 +24,19 @@ pub data Outcome { deadlines: List<Day>, moves: List<Move> }
 // The entry on this line has no deadline.
 pub data BadEntry { line: Size, problem: Problem }
 
+pub data BadEntries { entries: List<BadEntry> }
+
 spec fn due(all_courts: [Court], entry: Entry) -> Day? {
   if entry.court >= all_courts.size { return none }
   deadlines.due_day(all_courts[entry.court], entry.event, entry.rule)
+}
+
+// Each entry that has no deadline, in order, with the reason.
+spec fn bad_entries(all_courts: [Court], entries: [Entry]) -> [BadEntry] {
+  entries.filter_map(entry => BadEntry {
+    line: entry.line,
+    problem: try deadlines.problem_with(try all_courts.get(entry.court), entry.event, entry.rule),
+  })
 }
 
 pub spec fn are_due(all_courts: [Court], entries: [Entry], days: [Day]) -> Bool {
@@ -58,10 +68,11 @@ spec fn lists_moves(moves: [Move], entries: [Entry], days: [Day]) -> Bool {
     and every at in 1..moves.size { moves[at - 1].at < moves[at].at }
 }
 
-pub fn recompute(edit calendars: Calendars, entries: [Entry]) -> Outcome fails BadEntry {
+pub fn recompute(edit calendars: Calendars, entries: [Entry]) -> Outcome fails BadEntries {
   proved require every entry in entries { entry.court < calendars.courts.size }
   claim calendars.courts == old calendars.courts
   claim fails == any entry in entries { due(calendars.courts, entry) is none }
+  claim if fails BadEntries(bad) { bad.entries == bad_entries(calendars.courts, entries) }
   claim if succeeds {
     lists_moves(result.moves, entries, result.deadlines)
       and are_due(calendars.courts, entries, result.deadlines)
@@ -81,17 +92,25 @@ pub fn recompute(edit calendars: Calendars, entries: [Entry]) -> Outcome fails B
       and every at in 0..entries.size { entries[at].deadline == some(result.deadlines[at]) }
   }
 
-  var days = List<Day>()
+  var days = List<Day>(), refused = List<BadEntry>()
   for at, entry in entries {
-    invariant calendars.courts == old calendars.courts and days.size == at
-    invariant every done in 0..at { due(calendars.courts, entries[done]) == some(days[done]) }
+    invariant calendars.courts == old calendars.courts
+    invariant refused == bad_entries(calendars.courts, entries[..at])
+    invariant if refused.is_empty() {
+      are_due(calendars.courts, entries[..at], days)
+    } else {
+      any done in 0..at { due(calendars.courts, entries[done]) is none }
+    }
 
     day = deadlines.deadline(edit calendars, entry.court, entry.event, entry.rule) catch problem {
-      fail BadEntry { line: entry.line, problem }
+      refused.push(BadEntry { line: entry.line, problem })
+      continue
     }
 
     days.push(day)
   }
+
+  if not refused.is_empty() { fail BadEntries { entries: refused } }
 
   moves = find_moves(entries, days)
   Outcome { deadlines: days, moves }

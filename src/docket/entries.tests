@@ -29,8 +29,21 @@ test "only a deadline that was there and has changed is a move" {
   expect calendars.expansions == 1
 }
 
-test "an entry with no deadline in range is named by its line" {
+test "each entry with no deadline is named by its line" {
   var calendars = one_court()
-  docket = [next_court_day(2, friday, none), next_court_day(7, dates.latest_day, none)]
-  expect recompute(edit calendars, docket) fails BadEntry { line: 7, problem: :out_of_range }
+  docket = [
+    next_court_day(2, friday, none),
+    next_court_day(7, dates.latest_day, none),
+    Entry { ..next_court_day(8, friday, none), rule: :calendar_days(3, :later, :earlier) },
+    next_court_day(9, friday, none),
+    next_court_day(10, dates.latest_day, none),
+  ]
+
+  expect recompute(edit calendars, docket) fails BadEntries {
+    entries: [
+      BadEntry { line: 7, problem: :out_of_range },
+      BadEntry { line: 8, problem: :reaches_event(friday) },
+      BadEntry { line: 10, problem: :out_of_range },
+    ],
+  }
 }
