@@ -41,3 +41,24 @@ echo '[bare]' > bare.rules
 printf 'court,event_date,rule,deadline\nbare,1583-01-03,2195889 court days,\n' > long.csv
 "$PROGRAM" long.csv bare.rules --out longest.csv > moves.csv 2> summary
 grep -q ',9999-12-31$' longest.csv
+
+# None of 200,000 entries has a deadline, and each is listed. Half have a count that can never fit.
+awk 'BEGIN {
+  print "court,event_date,rule,deadline"
+  for (i = 0; i < 100000; i++) {
+    print "bare,2027-10-11,\"2 calendar days before trial, moved forward past weekends and holidays\","
+    print "bare,2027-10-11,99999999 court days " (i % 2 ? "before" : "after") " trial,"
+  }
+}' > bad.csv
+awk 'BEGIN {
+  for (line = 2; line <= 200000; line += 2) {
+    print "bad.csv:" line ": moving the deadline to 2027-10-11 would reach or pass its event"
+    print "bad.csv:" line + 1 ": the deadline is outside the years 1583 to 9999"
+  }
+  print "docket: 200,000 mistakes, so nothing was written"
+}' > expected
+code=0
+"$PROGRAM" bad.csv bare.rules --out rejected.csv > moves.csv 2> errors || code=$?
+[ "$code" = 1 ]
+cmp expected errors
+[ ! -e rejected.csv ]

@@ -39,7 +39,7 @@ spec fn first_court_day(court: Court, start: Int, direction: Direction) -> Day? 
 
 // The event's own day isn't counted.
 spec fn nth_court_day(court: Court, event: Day, count: Int, direction: Direction) -> Day? {
-  claim if count > 0 and result is some(day) { (day - event) * direction.step > 0 }
+  claim if result is some(day) { (day - event) * direction.step >= count }
 
   if count <= 0 { return event }
   before = try nth_court_day(court, event, count - 1, direction)
@@ -136,6 +136,15 @@ fn count_court_days(
   require court < calendars.courts.size
   claim calendars.courts == old calendars.courts
   claim result == nth_court_day(calendars.courts[court], event, count, direction)
+
+  // A docket may have many such counts, and each would be followed to the end of the calendar.
+  days_to_end = if direction is :later {
+    dates.latest_day - event
+  } else {
+    event - dates.earliest_day
+  }
+
+  if count > days_to_end { return none }
 
   var day = event
   for counted in 0..count {
