@@ -1,21 +1,12 @@
 # Notes
 
 ## Open questions about the spec
-- **Does one bad rule stop the whole run?** SPEC.md only says that it's rejected. Here every mistake
-  is listed and nothing is written, since a docket that's partly stale looks like a finished one.
-- **Where does a fixed holiday shift to?** SPEC.md doesn't say. Saturday goes to Friday and Sunday to
-  Monday, as in the US federal courts, unless the holiday's line says otherwise.
-- **Should a holiday apply to just some years?** SPEC.md's three kinds come every year, so adding
-  one moves old entries' deadlines too. One-off closures and "the day after Thanksgiving" can't be
-  written, and are rejected.
-- **Should a comment be able to end in a `[court]` or a holiday?** Here it can, so that a line can
-  be commented out. But if a line break is lost after a comment, the next line is lost with it.
 - **May a file's only court be commented out?** A court may be commented out with all its holidays,
   but a rules file with no court is a mistake. Here the second rule wins, so leave that file off the
   command line.
-- **Should an event's name come from a list?** Here it's never interpreted, and the count starts at
-  `event_date`. So "after the end of the month of service" and "after service-plus-three-days" count
-  from that date as it's given. A list of events would reject both.
+- **How should a holiday apply to just some years?** The owner has left this for a later ticket.
+  SPEC.md's three kinds come every year, so adding one moves old entries' deadlines too. One-off
+  closures and "the day after Thanksgiving" can't be written, and are rejected.
 
 ## Rules that must always hold
 1. Easter falls between March 22 and April 25, in every year from 1583 to 9999.
@@ -33,6 +24,10 @@
    more days before is before it.
 
 ## Other rules
+- One mistake rejects the whole run, since a docket that's partly stale looks like a finished one.
+- By default, a fixed holiday shifts from Saturday to Friday, and from Sunday to Monday.
+- An event's name is only a label, from no list.
+- All that follows `#` on a comment's line is the comment, even a line that was run onto it.
 - Weekends are Saturday and Sunday in every court, and Easter is the Western one.
 - A shift goes to the nearest day of that name. If a line gives a shift for only one weekend day,
   the holiday stays put on the other.

@@ -30,6 +30,8 @@ deadline blank. A rule is like one of these, with its number in digits or in wor
 
 The event's own day isn't counted, and a rule with no "after" or "before" counts forward. An event's
 name is single words joined by "of", so write a longer one with hyphens, as in `final-judgment`.
+The name is only a label. The count always starts at `event_date`, so "service-plus-three-days" adds
+nothing.
 
 "Moved forward" always means later, and "moved back" earlier. If the count is one or more, and the
 move would take the deadline to its event's own day or beyond it, that row is a mistake. A count of
@@ -54,6 +56,10 @@ Only `#` begins a comment. A holiday's name has to begin with a letter or a digi
 To comment out a court, comment out its holidays too. A comment such as `# [B]`, which would be a
 court's line without its leading `#` marks and spaces, ends the court above it, and each holiday from
 there to the next court is a mistake. Any other comment changes nothing, even `# [B] has closed`.
+
+All that follows `#` on a comment's line is the comment. So if a line break is lost after a comment,
+the line that's run onto it is lost without a warning. If that was a `[court]` line, its holidays go
+to the court above.
 
 ## What's proved
 The proofs rely on the claims of Stet's own libraries, for dates, CSV, Unicode and the cache.

@@ -223,6 +223,14 @@ test "every row with no deadline is listed, once there's no other mistake" with 
   }
 }
 
+test "an event's name adds no days, and a line that's run onto a comment is lost" with scenarios {
+  expect_moves(
+    "[A]\n# Autumn{columbus_day}\n",
+    [ten_court_days.replace("service", "service-plus-three-days")],
+    ["2,a,A,2027-10-18,2027-10-15,-3"],
+  )
+}
+
 fn refused(exit_code: u8, message: Str) -> CommandResult {
   CommandResult { exit_code, stderr: "docket: {message}\n" }
 }
