@@ -4,6 +4,9 @@
 - **May a file's only court be commented out?** A court may be commented out with all its holidays,
   but a rules file with no court is a mistake. Here the second rule wins, so leave that file off the
   command line.
+- **Should `# [B] closed in 2026` end the court above it?** Here it doesn't, since it can't be told
+  from `# [12] is the order`. So rule 8 doesn't cover a name that has anything but spaces after it,
+  or that was run onto a comment, and the holidays below such a name go to the court above.
 - **How should a holiday apply to just some years?** The owner has left this for a later ticket.
   SPEC.md's three kinds come every year, so adding one moves old entries' deadlines too. One-off
   closures and "the day after Thanksgiving" can't be written, and are rejected.

@@ -54,8 +54,8 @@ Only `#` begins a comment. A holiday's name has to begin with a letter or a digi
 `; Columbus Day: …` is a mistake, and `'Id al-Fitr` has to be written without its first mark.
 
 To comment out a court, comment out its holidays too. A comment such as `# [B]`, which would be a
-court's line without its leading `#` marks and spaces, ends the court above it, and each holiday from
-there to the next court is a mistake. Any other comment changes nothing, even `# [B] has closed`.
+court's line without its leading `#` marks and spaces, ends the court above it, and each holiday
+from there to the next court is a mistake. Any other comment changes nothing, even `# [B] closed`.
 
 All that follows `#` on a comment's line is the comment. So if a line break is lost after a comment,
 the line that's run onto it is lost without a warning. If that was a `[court]` line, its holidays go
@@ -75,16 +75,16 @@ The proofs rely on the claims of Stet's own libraries, for dates, CSV, Unicode a
   when its court is closed. A count of court days is exact, a move stops at the first court day, and
   every count ends.
 - A deadline that's counted one or more days after its event is after it, and one that's counted
-  before is before. An entry is refused a deadline only if it would break that rule, or leave the
-  years 1583 to 9999. Each such entry is found, in order, with its reason. Printing them is only
-  tested.
+  before is before. An entry is refused a deadline only if it would break that rule, or if its count
+  or its move leaves the years 1583 to 9999. Each such entry is found, in order, with its reason.
+  Printing them is only tested.
 - A deadline depends only on its court's holidays, its event and its rule, whatever the cache holds.
 - The moves are exactly the entries whose deadline changed, each once, with the right distance.
   Printing them is only tested.
-- A line of a rules file that can't be read is reported with its number, and then no docket is
-  saved. Otherwise each court gets just the holidays below its name, and no two courts share a name.
-  A holiday whose court is commented out is reported in the same way. What a single line means, and
-  which lines are comments, commented-out courts or can't be read, is only tested.
+- A line of a rules file that can't be read, or a holiday whose court is commented out, is reported
+  with its number, and then no docket is saved. Otherwise each court gets just the holidays below
+  its name, and no two courts share a name. What a single line means, and which lines are comments,
+  are commented-out courts or can't be read, is only tested.
 - In a docket that's accepted, each row that isn't blank is one entry, with the court, dates and
   rule from its own cells. What a rule's words mean is only tested.
 - If a saved docket is accepted again with the same calendar, it has as many entries, and no
@@ -102,7 +102,7 @@ writing isn't. If the check ever failed, the command would exit with 101, and wr
 - What a rule's words mean, and which are rejected. The parsers are compared with a model of the
   grammar, on every number below 1,000, and on sample rules with a word or a character wrong.
 - Which lines of a damaged file are rejected, and what the others mean, against a model. Every
-  letter, digit, punctuation mark and symbol in Unicode is tried at the start of a holiday's name.
+  visible letter, digit, punctuation mark and symbol is tried at the start of a holiday's name.
 - Matching a docket's headings, its line numbers, and that quotes, spaces, blank rows and line
   endings are kept. Dockets are generated with their columns in any order and line breaks in cells.
 - That the command passes each step's answer to the next, and prints the right list. It's compared
