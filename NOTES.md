@@ -1,30 +1,32 @@
 # Notes
 
 ## Open questions about the spec
-- **May a file's only court be commented out?** A court may be commented out with all its holidays,
-  but a rules file with no court is a mistake. Here the second rule wins, so leave that file off the
-  command line.
-- **Should `# [B] closed in 2026` end the court above it?** Here it doesn't, since it can't be told
-  from `# [12] is the order`. So rule 8 doesn't cover a name that has anything but spaces after it,
-  or that was run onto a comment, and the holidays below such a name go to the court above.
-- **How should a holiday apply to just some years?** The owner has left this for a later ticket.
-  SPEC.md's three kinds come every year, so adding one moves old entries' deadlines too. One-off
-  closures and "the day after Thanksgiving" can't be written, and are rejected.
+- **Should a run between two full dates have a limit too?** The ticket limits only yearly runs, so
+  here it has none. A slip such as `2022-06-02 through 2202-06-03` closes the court for 180 years,
+  and shows only in the list of moves.
+- **May a yearly run be too long in a leap year, if its years have none?** Here it may not. Its
+  length is judged by its two ends alone, so `January 1 through June 29, from 2021, until 2023` is a
+  mistake. Write it as runs between full dates.
 
 ## Rules that must always hold
 1. Easter falls between March 22 and April 25, in every year from 1583 to 9999.
 2. The nth weekday of a month, when it exists, is in that month and on that weekday. The last
    weekday of a month is within its final seven days.
-3. A deadline counted in court days never lands on a weekend or on one of its court's holidays,
-   even one that has shifted in from another year.
+3. A deadline counted in court days never lands on a weekend, or on a closed day that wasn't opened,
+   even one that has shifted, run or been counted in from another year.
 4. Recomputing with an unchanged calendar reproduces every deadline exactly, whatever the cache
    holds.
 5. Every deadline that moved is listed, with how far it moved, and no other is.
 6. A rule that can't be read is never guessed at or skipped. It's rejected with its line number.
 7. The holiday sets that are kept stay within the memory cap.
 8. A court never gets a holiday from below another court's name, even a name that's commented out.
+   That's a comment which would be a court's line without its leading `#` marks and spaces. Any
+   other is an ordinary comment, such as `# [B] closed in 2026`, and ends no court.
 9. A deadline counted one or more days after its event is after that event, and one counted one or
    more days before is before it.
+10. A line for some years or dates closes or opens no other day, so adding it never moves a deadline
+    whose count and move reach none of its days.
+11. The order of a court's lines never changes a deadline.
 
 ## Other rules
 - One mistake rejects the whole run, since a docket that's partly stale looks like a finished one.
@@ -36,11 +38,19 @@
   the holiday stays put on the other.
 - Two holidays that fall on the same day close just that day.
 - February 29, or a fifth weekday, is a holiday only in the years that have it.
-- A holiday has to be within 365 days of Easter, and a count of court days has to be at least one.
+- A holiday has to be within 365 days of the Easter or the weekday that it's counted from, and may
+  be 0 days from it. "The" can only come between such a count and its weekday.
+- A count of court days has to be at least one.
+- A line with no `from` also applies to 1582, and one with no `until` to 10000, since their days can
+  reach the calendar. So `January 1` closes Friday 9999-12-31, and `January 1, until 9999` doesn't.
+- A year after `except` may be given twice, or be outside `from` and `until`.
+- A run may start and end on the same day. `February 29 through February 29` closes nothing in the
+  years that lack it.
+- An opening doesn't send the holiday that it overrides to another day.
 - Plain calendar days can end on a weekend or a holiday.
 - Case doesn't matter in rules, courts' names or column headings, nor do spaces around a cell.
 - A court that's given rules twice is a mistake, and so is an entry whose court has none, or a rules
-  file with no court. A court with no holidays is fine.
+  file with no court, even if its only court is commented out. A court with no holidays is fine.
 - The letter or digit that begins a holiday's name is one by Unicode's categories L and Nd, so `Ⅳ`
   and `½` aren't. A word such as `REM` is part of the name, and comments nothing out.
 - Nothing can follow a `[court]` on its line. Any brackets in a court's name have to be in pairs.
