@@ -1,8 +1,9 @@
 // A plain model of the wordings that README.md allows. It calls none of the parsers, and matches a
 // rule's words as a whole, so it says exactly which texts are rejected and what the others mean.
 import time
+import calendar/dates { Year }
 import calendar/deadlines { Direction, Rule }
-import calendar/holidays { Holiday, Shift }
+import calendar/holidays { Holiday, Shift, Yearly, Years }
 import rules/catalog { Catalog }
 import rules/deadline_rules
 
@@ -103,7 +104,31 @@ pub fn rule_in(text: Str) -> Rule? {
 
 // What a holiday's rule means, or none if it has to be rejected.
 pub fn holiday_in(text: Str) -> Holiday? {
-  words = words_of(text)
+  var words = words_of(text), years = Years {}
+
+  // The years are taken off the end, so the last kind comes first.
+  if take_clause(edit words, "except") is some(listed) {
+    for year in listed.split_text(" and ") { years.except.push(try year_in(year)) }
+  }
+
+  if take_clause(edit words, "until") is some(year) { years.until = try year_in(year) }
+  if take_clause(edit words, "from") is some(year) { years.from = try year_in(year) }
+  if (years.from else 1583) > (years.until else 9999) { return none }
+  :yearly(try yearly_in(words), years)
+}
+
+// Removes what follows the last comma, if it begins with this word, and returns the rest of it.
+fn take_clause(edit words: List<Text>, first: Str) -> Text? {
+  comma = try words.find_last_where(word => word == ",")
+  if words.get(comma + 1) != first { return none }
+  words.split_off(comma)[2..].join(" ")
+}
+
+fn year_in(text: Str) -> Year? {
+  if text.bytes.all(byte => byte.is_digit()) { Year.of(try text.to_int()) } else { none }
+}
+
+fn yearly_in(words: [Text]) -> Yearly? {
   if words is [which, weekday, "of" | "in", month] {
     (day, in_month) = (1 + try weekdays.find(weekday), 1 + try months.find(month))
     if which == "last" { return :last(day, in_month) }
@@ -173,6 +198,10 @@ const samples: [Str] = [
   "last Monday in May",
   "Easter",
   "three hundred sixty-five days before Easter",
+  "June 19, from 2021",
+  "May 1, not shifted, until 1583",
+  "May 1, Sunday to Monday, from 2021, until 2021, except 9999",
+  "last Monday of May, except 2012 and 2022 and 2002",
 ]
 
 // Every word that the rules use, and some that they don't.
@@ -185,6 +214,7 @@ const vocabulary = small
     "hundred and court calendar day days after before the of in moved forward back backward past"
       + " weekends holidays not shifted to last easter , . 0 1 29 30 31 32 365 366 007 -1 +1 1.5 6th"
       + " twenty-one twenty- thirty-ten thousand plus or business weeks service+3 party's é #"
+      + " from until except since 1582 1583 2020 2022 9999 10000"
   )
 
 test "the samples are accepted, and read as the model reads them" {

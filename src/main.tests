@@ -231,6 +231,38 @@ test "an event's name adds no days, and a line that's run onto a comment is lost
   )
 }
 
+test "a holiday may be for some years only" with scenarios {
+  expect_moves(
+    """
+      [A]
+      Juneteenth: June 19, from 2021
+      New Year's Day: January 1, from 2022
+      Columbus Day: second Monday of October, until 2020
+      Boxing Day: December 26, Saturday to Monday, Sunday to Tuesday, from 2020, until 2021
+      """,
+    [
+      "a,A,2020-06-18,1 court day after service,2020-06-22",
+      "b,A,2021-06-17,1 court day after service,2021-06-18",
+      "c,A,2020-12-31,1 court day after service,2021-01-04",
+      "d,A,2021-12-30,1 court day after service,2021-12-31",
+      "e,A,2020-10-09,1 court day after service,2020-10-12",
+      "f,A,2021-10-08,1 court day after service,2021-10-12",
+      "g,A,2021-12-27,1 court day after service,2021-12-28",
+      "h,A,2022-12-23,1 court day after service,2022-12-27",
+    ],
+    [
+      "2,a,A,2020-06-22,2020-06-19,-3",
+      "3,b,A,2021-06-18,2021-06-21,3",
+      "4,c,A,2021-01-04,2021-01-01,-3",
+      "5,d,A,2021-12-31,2022-01-03,3",
+      "6,e,A,2020-10-12,2020-10-13,1",
+      "7,f,A,2021-10-12,2021-10-11,-1",
+      "8,g,A,2021-12-28,2021-12-29,1",
+      "9,h,A,2022-12-27,2022-12-26,-1",
+    ],
+  )
+}
+
 fn refused(exit_code: u8, message: Str) -> CommandResult {
   CommandResult { exit_code, stderr: "docket: {message}\n" }
 }
@@ -294,11 +326,11 @@ test "whatever fails, the output file is the old one or the new one" with scenar
   })
 }
 
-data SampleCourt { holidays: List<model.Holiday>, rule: model.Rule }
+data SampleCourt { holidays: List<model.Line>, rule: model.Rule }
 
 type FirstYear = Int where 1583 <= it <= 9998
 
-fn rules_text(name: Str, holidays: [model.Holiday]) -> Text {
+fn rules_text(name: Str, holidays: [model.Line]) -> Text {
   "[{name}]\n" + holidays.map(holiday => "x: {holiday.wording()}\n").join("")
 }
 
@@ -355,23 +387,50 @@ fn compare_with_model(sample_courts: [SampleCourt], year: FirstYear, cache: Str)
 }
 
 test "matches a simple model" (
-  first: SampleCourt,
-  second: SampleCourt,
+  first: (List<model.Holiday>, model.Rule),
+  second: (List<model.Holiday>, model.Rule),
   year: FirstYear,
   is_cache_tiny: Bool,
 ) with scenarios {
-  compare_with_model([first, second], year, if is_cache_tiny { "600" } else { "1M" })
+  sample_courts =
+    [first, second].map(((days, rule)) => SampleCourt { holidays: model.every_year(days), rule })
+  compare_with_model(sample_courts, year, if is_cache_tiny { "600" } else { "1M" })
+}
+
+// Compares every day of the four years from `first`, and of the year on either side.
+fn expect_days_as_modeled(lines: [model.Line], first: model.Year) {
+  var known = Catalog()
+  expect known.add_file(rules_text("a", lines)) == []
+
+  var calendars = Calendars(known.courts, 1 << 20)
+  for days in -366..5 * 366 {
+    date = model.plus(time.Date { year: first, month: 1, day: 1 }, days) else continue
+    expect (date, calendars.is_open(0, date.day_number()))
+      == (date, not model.is_closed(lines, date))
+  }
+}
+
+type FirstOfFour = Int where 1583 <= it <= 9996
+
+test "lines of every form close just the model's days" (
+  lines: List<model.Line>,
+  year: FirstOfFour,
+) {
+  // Each line is tried alone too, since another could hide its days.
+  moved = lines.map(line => line.moved_to(year))
+  expect_days_as_modeled(moved, year)
+  for line in moved.first_items(3) { expect_days_as_modeled([line], year) }
 }
 
 test "matches the model at both ends of the calendar, and where a century ends" with scenarios {
-  holidays: List<model.Holiday> = [
+  holidays = model.every_year([
     :fixed(1, 1, none),
     :fixed(2, 29, none),
     :nth(5, 5, 12),
     :last(1, 2),
     :easter(-100),
     :easter(270),
-  ]
+  ])
   is_before = each(false, true)
   rules = [
     model.Rule { count: 5, kind: :court, is_before },
@@ -393,7 +452,7 @@ test "every shift that a line can give matches the model, across New Year" {
   }
 
   for (month, day) in [(12, 29), (12, 31), (1, 1), (1, 3)] {
-    holidays: List<model.Holiday> = [:fixed(month, day, shift)]
+    holidays = model.every_year([:fixed(month, day, shift)])
     var known = Catalog()
     expect known.add_file(rules_text("a", holidays)) == []
 

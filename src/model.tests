@@ -19,6 +19,15 @@ pub type Holiday =
   | last(Weekday, time.Month)
   | easter(Offset)
 
+pub type Year = Int where 1583 <= it <= 9999
+pub data Years { from: Year? = none, until: Year? = none, except: List<Year> = [] }
+
+pub type Line = yearly(Holiday, Years)
+
+pub fn every_year(holidays: [Holiday]) -> List<Line> {
+  holidays.map(holiday => Line.yearly(holiday, Years {}))
+}
+
 pub table Kind  | text: Str {
   court         | "court days"
   calendar      | "calendar days"
@@ -60,7 +69,40 @@ fn Shift.wording(self) -> Text {
   if text.is_empty() { ", not shifted" } else { text }
 }
 
-pub fn Holiday.wording(self) -> Text {
+fn Years.wording(self) -> Text {
+  var text = ""
+  if @from is some(year) { text += ", from {year}" }
+  if @until is some(year) { text += ", until {year}" }
+  for at, year in @except {
+    text += if at == 0 { ", except {year}" } else { " and {year}" }
+  }
+
+  text
+}
+
+pub fn Line.wording(self) -> Text {
+  match self {
+    :yearly(holiday, years) => holiday.wording() + years.wording()
+  }
+}
+
+// Makes a generated line into one that's allowed, and that names only the four years from `first`.
+pub fn Line.moved_to(self, first: Year) -> Line {
+  match self {
+    :yearly(holiday, years) => :yearly(holiday, years.moved_to(first))
+  }
+}
+
+fn Years.moved_to(self, first: Year) -> Years {
+  var from = @from.map(year => year_near(first, year))
+  var until = @until.map(year => year_near(first, year))
+  if (from else 1583) > (until else 9999) { swap(edit from, edit until) }
+  Years { from, until, except: @except.first_items(3).map(year => year_near(first, year)) }
+}
+
+fn year_near(first: Year, year: Int) -> Year { first + year % 4 }
+
+fn Holiday.wording(self) -> Text {
   match self {
     :fixed(month, day, shift) =>
       "{time.month_names[month - 1]} {real_day(month, day)}{shift?.wording() else ""}"
@@ -95,12 +137,28 @@ fn near(date: Date, days: Int) -> Date {
   start.plus_days(days) else panic("it's in the years 1582 to 9999")
 }
 
-fn Holiday.closes(self, date: Date) -> Bool {
+// The year of a day that's at most 365 days off, which may be 1582 or 10000.
+fn year_of(date: Date, days: Int) -> Int {
+  near(date, days).year + if date.year == 9999 { 400 } else { 0 }
+}
+
+fn Years.have(self, year: Int) -> Bool {
+  year >= (@from else 0) and year <= (@until else 99_999) and @except.all(other => other != year)
+}
+
+fn Line.closes(self, date: Date) -> Bool {
+  match self {
+    :yearly(holiday, years) => holiday.closes(years, date)
+  }
+}
+
+fn Holiday.closes(self, years: Years, date: Date) -> Bool {
   match self {
     // The nearest day of any name is at most three days off.
     :fixed(month, day, given) => [-3, -2, -1, 0, 1, 2, 3].any(days => {
       own = near(date, days)
       if own.month != month or own.day != real_day(month, day) { return false }
+      if not years.have(year_of(date, days)) { return false }
 
       shift = given else usual_shift
       date.weekday() == match own.weekday() {
@@ -109,29 +167,34 @@ fn Holiday.closes(self, date: Date) -> Bool {
         else => own.weekday()
       }
     })
-    :nth(nth, weekday, month) =>
-      date.month == month and date.weekday() == weekday and (date.day + 6) / 7 == nth
-    :last(weekday, month) =>
-      date.month == month and date.weekday() == weekday and near(date, 7).month != month
-    :easter(offset) =>
-      [-1, 0, 1].any(years => easter_number(date.year + years) + offset == date.day_number())
+    :nth(nth, weekday, month) => date.month == month
+      and date.weekday() == weekday
+      and (date.day + 6) / 7 == nth
+      and years.have(date.year)
+    :last(weekday, month) => date.month == month
+      and date.weekday() == weekday
+      and near(date, 7).month != month
+      and years.have(date.year)
+    :easter(offset) => [date.year - 1, date.year, date.year + 1].any(year => {
+      easter_number(year) + offset == date.day_number() and years.have(year)
+    })
   }
 }
 
-pub fn is_closed(holidays: [Holiday], date: Date) -> Bool {
-  date.weekday() >= 6 or holidays.any(holiday => holiday.closes(date))
+pub fn is_closed(lines: [Line], date: Date) -> Bool {
+  date.weekday() >= 6 or lines.any(line => line.closes(date))
 }
 
 // Returns none if the count leaves the years 1583 to 9999.
-pub fn deadline(holidays: [Holiday], event: Date, rule: Rule) -> Date? {
+pub fn deadline(lines: [Line], event: Date, rule: Rule) -> Date? {
   var date = event, left: Int = rule.count
   while left > 0 {
     date = try plus(date, if rule.is_before { -1 } else { 1 })
-    if rule.kind is not :court or not is_closed(holidays, date) { left -= 1 }
+    if rule.kind is not :court or not is_closed(lines, date) { left -= 1 }
   }
 
-  while rule.kind is :moved_forward and is_closed(holidays, date) { date = try plus(date, 1) }
-  while rule.kind is :moved_back and is_closed(holidays, date) { date = try plus(date, -1) }
+  while rule.kind is :moved_forward and is_closed(lines, date) { date = try plus(date, 1) }
+  while rule.kind is :moved_back and is_closed(lines, date) { date = try plus(date, -1) }
   date
 }
 

@@ -4,6 +4,7 @@ import csv
 import time
 import unicode
 import calendar/courts { Court }
+import calendar/holidays { every_year }
 import docket/entries { Entry }
 import docket/input
 import rules/catalog { Catalog }
@@ -242,7 +243,7 @@ test "no mark in front of a holiday leaves it counting, and any but # is rejecte
 test "every letter and digit can begin a holiday's name" {
   for c in visible_characters(["L", "Nd"]) {
     expect (c, catalog_of("[A]\n{c}: Easter"))
-      == (c, ([Court { name: "A", holidays: [:easter(0)] }], []))
+      == (c, ([Court { name: "A", holidays: [:yearly(:easter(0), every_year)] }], []))
   }
 }
 
@@ -298,7 +299,7 @@ test "commenting lines out never gives a court another's holiday, and just stray
         if is_court_out {
           strays.push(lines.size)
         } else {
-          kept[kept.size - 1].holidays.push(:easter(days))
+          kept[kept.size - 1].holidays.push(:yearly(:easter(days), every_year))
         }
       }
     }

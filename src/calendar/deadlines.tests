@@ -1,10 +1,10 @@
 import time
-import ./holidays { Holiday, Shift }
+import ./holidays { Holiday, Shift, every_year }
 
 // Thanksgiving and New Year's Day.
 const two_holidays: List<Holiday> = [
-  :nth(4, 4, 11),
-  :fixed(1, 1, Shift { saturday: -1, sunday: 1 }),
+  :yearly(:nth(4, 4, 11), every_year),
+  :yearly(:fixed(1, 1, Shift { saturday: -1, sunday: 1 }), every_year),
 ]
 
 fn due(event: Str, rule: Rule, closed: [Holiday] = two_holidays) -> Text {
@@ -73,7 +73,7 @@ test "a court that never opens has no deadline" {
   var every_day = List<Holiday>()
   for month in 1..=12 {
     for day in 1..=31 {
-      every_day.push(:fixed(month, day, Shift { saturday: 0, sunday: 0 }))
+      every_day.push(:yearly(:fixed(month, day, Shift { saturday: 0, sunday: 0 }), every_year))
     }
   }
 

@@ -4,7 +4,7 @@ pub module
 part proofs/holidays
 
 import time
-import ./dates { Day, Nth, RuleYear, Weekday, Year }
+import ./dates { Day, MonthDay, Nth, RuleYear, Weekday, Year }
 
 // How many days later a fixed holiday is observed when it falls on each day of the weekend.
 pub data Shift { saturday: ShiftDays, sunday: ShiftDays }
@@ -13,52 +13,90 @@ pub type ShiftDays = Int where -3 <= it <= 3
 // No more than a year, so that a year's holidays all come from it or from a year beside it.
 pub type EasterOffset = Int where -365 <= it <= 365
 
-pub type Holiday =
+// A holiday that comes round each year.
+pub type Yearly =
   | fixed(month: time.Month, day: time.Day, shift: Shift)
   | nth(nth: Nth, weekday: Weekday, month: time.Month)
   | last(weekday: Weekday, month: time.Month)
   | easter(offset: EasterOffset)
 
-// What a holiday's rule means: whether it's observed on this day. This starts from the day, and
-// asks std/time for its date, where `observed` starts from a year and works the day out.
+// The years that a line is kept to. `from` and `until` include their own.
+pub data Years { from: Year? = none, until: Year? = none, except: List<Year> = [] }
+
+pub const every_year: Years = Years {}
+
+// One line of a court's calendar.
+pub type Holiday = yearly(rule: Yearly, years: Years)
+
+// What a line means: whether it closes this day.
 pub spec fn Holiday.falls_on(self, day: Day) -> Bool {
-  date = dates.date_of(day)
   match self {
-    :fixed(month, day_of_month, shift) => date.weekday() <= 5 and is_date(day, month, day_of_month)
-      or is_shifted_to(day, month, day_of_month, dates.saturday, shift.saturday)
-      or is_shifted_to(day, month, day_of_month, dates.sunday, shift.sunday)
-    :nth(nth, weekday, month) =>
-      date.month == month and date.weekday() == weekday and 7 * (nth - 1) < date.day <= 7 * nth
-    :last(weekday, month) => date.month == month
+    :yearly(rule, years) => any year: RuleYear { years.allow(year) and rule.falls_on(year, day) }
+  }
+}
+
+pub spec fn Years.allow(self, year: Int) -> Bool {
+  not (@from is some(first) and year < first)
+    and not (@until is some(last) and year > last)
+    and every left_out in @except { left_out != year }
+}
+
+// Whether this year's holiday is observed on this day. The year is that of the day that's named,
+// before any shift or count. This starts from the day, and asks std/time for its date, where
+// `observed` starts from the year and works the day out.
+pub spec fn Yearly.falls_on(self, year: RuleYear, day: Day) -> Bool {
+  match self {
+    :fixed(month, day_of_month, shift) => {
+      named = MonthDay { month, day: day_of_month }
+      dates.date_of(day).weekday() <= 5 and is_date(day, year, named)
+        or is_shifted_to(day, year, named, dates.saturday, shift.saturday)
+        or is_shifted_to(day, year, named, dates.sunday, shift.sunday)
+    }
+    :nth(nth, weekday, month) => date_in(year, day) is some(date)
+      and date.month == month
+      and date.weekday() == weekday
+      and 7 * (nth - 1) < date.day <= 7 * nth
+    :last(weekday, month) => date_in(year, day) is some(date)
+      and date.month == month
       and date.weekday() == weekday
       and date.day > time.days_in_month(date.year, month) - 7
-    :easter(offset) => any year: RuleYear { dates.is_easter(year, day - offset) }
+    :easter(offset) => dates.is_easter(year, day - offset)
   }
 }
 
 // Whether the holiday's own date was `days` earlier, and on this day of the weekend.
 spec fn is_shifted_to(
   day: Day,
-  month: Int,
-  day_of_month: Int,
+  year: RuleYear,
+  named: MonthDay,
   from: Weekday,
   days: ShiftDays,
 ) -> Bool {
-  is_date(day - days, month, day_of_month) and dates.weekday(day - days) == from
+  is_date(day - days, year, named) and dates.weekday(day - days) == from
 }
 
-spec fn is_date(day: Int, month: Int, day_of_month: Int) -> Bool {
-  number = if day > dates.latest_day { day - dates.days_in_400_years } else { day }
-  time.DayNumber.of(number) is some(valid)
-    and time.Date.from_day_number(valid).month == month
-    and time.Date.from_day_number(valid).day == day_of_month
+spec fn is_date(day: Int, year: RuleYear, named: MonthDay) -> Bool {
+  date_in(year, day) is some(date) and date.month == named.month and date.day == named.day
+}
+
+// The day's date, or none if it isn't in this year. A date in 9600 stands for one in 10000.
+spec fn date_in(year: RuleYear, day: Int) -> time.Date? {
+  cycles = Int(year == 10_000)
+  date = time.Date.from_day_number(try time.DayNumber.of(day - cycles * dates.days_in_400_years))
+  if date.year == year - cycles * 400 { date } else { none }
+}
+
+fn Years.has(self, year: RuleYear) -> Bool {
+  claim result == @allow(year)
+
+  (@from else year) <= year <= (@until else year) and not @except.any(left_out => left_out == year)
 }
 
 // Returns the day on which that year's holiday is observed, which may be in the year before or
 // after. Returns none if the year has no such day, as with February 29 or a fifth Monday.
-pub fn Holiday.observed(self, year: RuleYear) -> Int? {
+pub fn Yearly.observed(self, year: RuleYear) -> Int? {
   claim if result is some(day) { new_year(year) - 365 <= day < new_year(year) + 2 * 365 }
-  claim if result is some(number) and Day.of(number) is some(day) { @falls_on(day) }
+  claim if result is some(number) and Day.of(number) is some(day) { @falls_on(year, day) }
 
   match self {
     :fixed(month, day, shift) => {
@@ -119,15 +157,21 @@ pub fn expand(holidays: [Holiday], year: Year) -> HolidaySet {
       days.has(at) == is_holiday(holidays[..done], new_year(year) + at)
     }
 
-    proof three_years_suffice(holiday, year)
-
-    // January 1 on a Saturday may be observed on December 31, so the years beside this one count.
-    mark(edit days, year, holiday.observed(year - 1))
-    mark(edit days, year, holiday.observed(year))
-    mark(edit days, year, holiday.observed(year + 1))
+    match holiday {
+      :yearly(rule, years) => mark_yearly(edit days, year, rule, years)
+    }
   }
 
   HolidaySet { year, days }
+}
+
+fn mark_yearly(edit days: DayBits, year: Year, rule: Yearly, years: Years) {
+  proof three_years_suffice(rule, year)
+
+  // January 1 on a Saturday may be observed on December 31, so the years beside this one count.
+  if years.has(year - 1) { mark(edit days, year, rule.observed(year - 1)) }
+  if years.has(year) { mark(edit days, year, rule.observed(year)) }
+  if years.has(year + 1) { mark(edit days, year, rule.observed(year + 1)) }
 }
 
 fn mark(edit days: DayBits, year: Year, observed: Int?) {

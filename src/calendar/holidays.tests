@@ -1,7 +1,7 @@
 const nearest_weekday = Shift { saturday: -1, sunday: 1 }
 
 // Lists the year's holidays as MM-DD.
-fn listed(holidays: [Holiday], year: Year) -> Text {
+fn closed_by(holidays: [Holiday], year: Year) -> Text {
   set = expand(holidays, year)
   var found = List<Text>()
   for day in new_year(year)..new_year(year + 1) {
@@ -9,6 +9,10 @@ fn listed(holidays: [Holiday], year: Year) -> Text {
   }
 
   found.join(" ")
+}
+
+fn listed(rules: [Yearly], year: Year, years: Years = every_year) -> Text {
+  closed_by(rules.map(rule => Holiday.yearly(rule, years)), year)
 }
 
 test "each kind of holiday" {
@@ -34,4 +38,26 @@ test "a holiday can be observed in the year before or after its own" {
 test "a year without the date has no such holiday" {
   expect listed([:fixed(2, 29, nearest_weekday), :nth(5, 2, 2)], 2027) == ""
   expect listed([:fixed(2, 29, nearest_weekday), :nth(5, 2, 2)], 2028) == "02-29"
+}
+
+test "from and until include their years, and except leaves its own out" {
+  years = Years { from: 2021, until: 2025, except: [2024, 2022] }
+  expect [2020, 2021, 2022, 2023, 2024, 2025, 2026].map(year => listed([:last(1, 5)], year, years))
+    == ["", "05-31", "", "05-29", "", "05-26", ""]
+}
+
+test "the year that counts is that of the day named, before any shift or count" {
+  january_1 = Yearly.fixed(1, 1, nearest_weekday)
+  expect listed([january_1], 2021, Years { from: 2022 }) == "12-31"
+  expect listed([january_1], 2021, Years { until: 2021 }) == "01-01"
+  expect listed([january_1], 2021, Years { except: [2022] }) == "01-01"
+  expect listed([:easter(-365), :easter(365)], 2027, Years { until: 2026 }) == "04-05"
+}
+
+test "the years beside the calendar count, unless from or until leaves them out" {
+  january_1 = Yearly.fixed(1, 1, nearest_weekday)
+  expect listed([january_1], 9999, Years { from: 1583 }) == "01-01 12-31"
+  expect listed([january_1], 9999, Years { until: 9999 }) == "01-01"
+  expect listed([:easter(365)], 1583, Years { until: 9999 }) == "04-18"
+  expect listed([:easter(365)], 1583, Years { from: 1583 }) == ""
 }

@@ -1,8 +1,10 @@
+import calendar/holidays { every_year }
+
 // Memorial Day is Monday, May 31.
 const friday: Day = dates.day_number(2027, 5, 28)
 
 fn one_court() -> Calendars {
-  Calendars([Court { name: "a", holidays: [:last(1, 5)] }], 1 << 20)
+  Calendars([Court { name: "a", holidays: [:yearly(:last(1, 5), every_year)] }], 1 << 20)
 }
 
 fn next_court_day(line: Size, event: Day, deadline: Day?) -> Entry {

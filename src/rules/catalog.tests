@@ -1,3 +1,5 @@
+import calendar/holidays { every_year }
+
 // Each mistake in these files as "LINE: reason".
 fn mistakes_in(files: [Str]) -> List<Text> {
   var catalog = Catalog(), found = List<Text>()
@@ -15,8 +17,8 @@ test "each holiday belongs to the court above it" {
   ) == []
   expect catalog.add_file("[C]\n") == []
   expect catalog.courts == [
-    Court { name: "A", holidays: [:easter(0)] },
-    Court { name: "Île B", holidays: [:last(1, 5)] },
+    Court { name: "A", holidays: [:yearly(:easter(0), every_year)] },
+    Court { name: "Île B", holidays: [:yearly(:last(1, 5), every_year)] },
     Court { name: "C", holidays: [] },
   ]
 
@@ -63,7 +65,7 @@ test "a comment that wouldn't be a court's line ends no court" {
     each("#", "# See [12]", "# [12] says so", "# []", "# [ ]", "# [B] [C]", "# [B", "# ; [B]")
   var catalog = Catalog()
   expect catalog.add_file("[A]\n{comment}\nx: Easter") == []
-  expect catalog.courts == [Court { name: "A", holidays: [:easter(0)] }]
+  expect catalog.courts == [Court { name: "A", holidays: [:yearly(:easter(0), every_year)] }]
 }
 
 test "a court's line with more after it isn't taken for a holiday, or for another court" {
@@ -84,7 +86,8 @@ test "a holiday's name is checked before its rule, and after what can't be seen"
 test "a name may have brackets in it" {
   var catalog = Catalog()
   expect catalog.add_file("[High Court [KB]]\nEaster [Western]: Easter") == []
-  expect catalog.courts == [Court { name: "High Court [KB]", holidays: [:easter(0)] }]
+  expect catalog.courts
+    == [Court { name: "High Court [KB]", holidays: [:yearly(:easter(0), every_year)] }]
 }
 
 test "nothing can follow a court's line when its name has brackets, either" {

@@ -1,11 +1,15 @@
 // Parses one holiday's rule:
 //
+//     YEARLY [, from YEAR] [, until YEAR] [, except YEAR [and YEAR …]]
+//
+// where YEARLY is one of these:
+//
 //     MONTH DAY [, not shifted | , Saturday|Sunday to WEEKDAY …]
 //     first|second|third|fourth|fifth|last WEEKDAY of|in MONTH
 //     [NUMBER days before|after] Easter
 import time
-import calendar/dates { Weekday }
-import calendar/holidays { EasterOffset, Holiday, Shift, ShiftDays }
+import calendar/dates { Weekday, Year }
+import calendar/holidays { EasterOffset, Holiday, Shift, ShiftDays, Yearly, Years }
 import ./phrase { BadRule, Phrase }
 
 const ordinals: [Str] = ["first", "second", "third", "fourth", "fifth"]
@@ -19,7 +23,7 @@ const a_leap_year = 2000
 
 internal fn parse(text: Str) -> Holiday {
   // A holiday that's shifted is never lost on the other day of the weekend.
-  claim if succeeds and result is :fixed(_, _, shift) { lands_on_weekdays(shift) }
+  claim if succeeds and result is :yearly(:fixed(_, _, shift), _) { lands_on_weekdays(shift) }
 
   var words = Phrase(text)
   holiday = read_holiday(edit words)
@@ -35,6 +39,11 @@ spec fn lands_on_weekdays(shift: Shift) -> Bool {
 spec fn weekday_after(from: Weekday, days: Int) -> Int { (from - 1 + days).floor_mod(7) + 1 }
 
 fn read_holiday(edit words: Phrase) -> Holiday {
+  rule = read_yearly(edit words)
+  :yearly(rule, read_years(edit words))
+}
+
+fn read_yearly(edit words: Phrase) -> Yearly {
   if words.accept_one_of(time.month_names) is some(at) { return read_fixed(edit words, at + 1) }
 
   if (words.accept_one_of(ordinals) else words.accept_one_of(short_ordinals)) is some(at) {
@@ -50,7 +59,7 @@ fn read_holiday(edit words: Phrase) -> Holiday {
   :easter(read_easter_offset(edit words))
 }
 
-fn read_fixed(edit words: Phrase, month: time.Month) -> Holiday {
+fn read_fixed(edit words: Phrase, month: time.Month) -> Yearly {
   day = words.accept_number() else fail words.expected("a day of the month")
   if time.Date.of(a_leap_year, month, day) is none {
     fail BadRule { reason: "{time.month_names[month - 1]} has no day {day}" }
@@ -62,7 +71,7 @@ fn read_fixed(edit words: Phrase, month: time.Month) -> Holiday {
 fn read_shift(edit words: Phrase) -> Shift {
   claim if succeeds { lands_on_weekdays(result) }
 
-  if not words.accept(",") { return Shift { saturday: -1, sunday: 1 } }
+  if not accept_shift_comma(edit words) { return Shift { saturday: -1, sunday: 1 } }
 
   var shift = Shift { saturday: 0, sunday: 0 }
   if words.accept("not") {
@@ -78,11 +87,18 @@ fn read_shift(edit words: Phrase) -> Shift {
     } else if shift.sunday == 0 and words.accept("sunday") {
       shift.sunday = read_target(edit words, dates.sunday)
     } else {
-      fail words.expected("\"not shifted\", or one shift for each of Saturday and Sunday")
+      fail words.expected(
+        `"not shifted", one shift for each of Saturday and Sunday, "from", "until" or "except"`
+      )
     }
 
-    if not words.accept(",") { return shift }
+    if not accept_shift_comma(edit words) { return shift }
   }
+}
+
+// Moves past a comma, unless it begins the line's years.
+fn accept_shift_comma(edit words: Phrase) -> Bool {
+  words.peek(1) is not "from" | "until" | "except" and words.accept(",")
 }
 
 // Reads "to Monday", and returns how far off the nearest such day is.
@@ -120,4 +136,38 @@ fn read_easter_offset(edit words: Phrase) -> EasterOffset {
 
   EasterOffset.of(if is_before { -days } else { days })
     else fail BadRule { reason: "a holiday has to be within 365 days of Easter" }
+}
+
+fn read_years(edit words: Phrase) -> Years {
+  var years = Years {}
+  if accept_clause(edit words, "from") { years.from = read_year(edit words) }
+  if accept_clause(edit words, "until") { years.until = read_year(edit words) }
+  if accept_clause(edit words, "except") {
+    years.except.push(read_year(edit words))
+    while words.accept("and") { years.except.push(read_year(edit words)) }
+  }
+
+  if words.accept(",") {
+    fail words.expected(`only "from", "until" and "except" here, once each and in that order`)
+  }
+
+  if years.from is some(first) and years.until is some(last) and first > last {
+    fail BadRule { reason: "from {first} is later than until {last}" }
+  }
+
+  years
+}
+
+// Moves past a comma and this word, if both come next.
+fn accept_clause(edit words: Phrase, word: Str) -> Bool {
+  words.peek(1) == word and words.accept(",") and words.accept(word)
+}
+
+fn read_year(edit words: Phrase) -> Year {
+  if words.peek().parse_digits(10) is some(digits) and Year.of(digits) is some(year) {
+    words.skip()
+    return year
+  }
+
+  fail words.expected("a year from 1583 to 9999")
 }

@@ -1,27 +1,35 @@
+import calendar/holidays { every_year }
+
 fn refusal(text: Str) -> Text {
   _ = parse(text) catch e { return e.reason }
   "accepted"
 }
 
+fn yearly(text: Str) -> Yearly {
+  :yearly(rule, years) = parse(text)
+  expect years == every_year
+  rule
+}
+
 test "fixed dates and their shifts" {
-  expect parse("July 4") == :fixed(7, 4, Shift { saturday: -1, sunday: 1 })
-  expect parse("february 29, not shifted") == :fixed(2, 29, Shift { saturday: 0, sunday: 0 })
-  expect parse("May 1, Sunday to Monday") == :fixed(5, 1, Shift { saturday: 0, sunday: 1 })
-  expect parse("December 26, Saturday to Monday, Sunday to Tuesday")
+  expect yearly("July 4") == :fixed(7, 4, Shift { saturday: -1, sunday: 1 })
+  expect yearly("february 29, not shifted") == :fixed(2, 29, Shift { saturday: 0, sunday: 0 })
+  expect yearly("May 1, Sunday to Monday") == :fixed(5, 1, Shift { saturday: 0, sunday: 1 })
+  expect yearly("December 26, Saturday to Monday, Sunday to Tuesday")
     == :fixed(12, 26, Shift { saturday: 2, sunday: 2 })
-  expect parse("December 24, Sunday to Friday, Saturday to Thursday")
+  expect yearly("December 24, Sunday to Friday, Saturday to Thursday")
     == :fixed(12, 24, Shift { saturday: -2, sunday: -2 })
 }
 
 test "weekdays of a month" {
-  expect parse(each("fourth Thursday of November", "4th Thursday in November")) == :nth(4, 4, 11)
-  expect parse("last Monday of May") == :last(1, 5)
+  expect yearly(each("fourth Thursday of November", "4th Thursday in November")) == :nth(4, 4, 11)
+  expect yearly("last Monday of May") == :last(1, 5)
 }
 
 test "offsets from Easter" {
-  expect parse("Easter") == :easter(0)
-  expect parse("two days before Easter") == :easter(-2)
-  expect parse("365 days after Easter") == :easter(365)
+  expect yearly("Easter") == :easter(0)
+  expect yearly("two days before Easter") == :easter(-2)
+  expect yearly("365 days after Easter") == :easter(365)
 }
 
 test "a rejected holiday says why" {
@@ -31,12 +39,46 @@ test "a rejected holiday says why" {
   expect refusal("July 4, Saturday to Sunday")
     == `expected a day from Monday to Friday, but found "sunday"`
   expect refusal("July 4, Sunday to Monday, Sunday to Friday")
-    == `expected "not shifted", or one shift for each of Saturday and Sunday, but found "sunday"`
+    == `expected "not shifted", one shift for each of Saturday and Sunday, "from", "until" or`
+      + ` "except", but found "sunday"`
   expect refusal("sixth Monday of May").starts_with("expected a date such as")
   expect refusal("last Monday of Mai") == `expected a month, but found "mai"`
   expect refusal("Easter Monday") == `expected the end of the rule, but found "monday"`
   expect refusal("1 day after Thanksgiving") == `expected "easter", but found "thanksgiving"`
   expect refusal("366 days before Easter") == "a holiday has to be within 365 days of Easter"
+}
+
+test "years come after any shifts, and the default shifts still apply" {
+  expect parse("June 19, from 2021")
+    == :yearly(:fixed(6, 19, Shift { saturday: -1, sunday: 1 }), Years { from: 2021 })
+  expect parse("May 1, not shifted, UNTIL 9999")
+    == :yearly(:fixed(5, 1, Shift { saturday: 0, sunday: 0 }), Years { until: 9999 })
+  expect parse("May 1, Sunday to Monday, except 1583")
+    == :yearly(:fixed(5, 1, Shift { saturday: 0, sunday: 1 }), Years { except: [1583] })
+  expect parse("Easter, from 2020, until 2020, except 2022 and 2012 and 2022")
+    == :yearly(:easter(0), Years { from: 2020, until: 2020, except: [2022, 2012, 2022] })
+}
+
+test "years that are rejected say why" {
+  expect refusal("Easter, from 2021, until 2020") == "from 2021 is later than until 2020"
+
+  (clause, year) = (each("from", "until", "except"), each("1582", "10000", "21", "+2021", "twenty"))
+  expect refusal("Easter, {clause} {year}")
+    == "expected a year from 1583 to 9999, but found \"{year}\""
+}
+
+test "nothing but from, until and except can follow, once each and in that order" {
+  (before, word) = each(
+    ("from 2020", "from"),
+    ("until 2020", "from"),
+    ("except 2020", "until"),
+    ("except 2020", "except"),
+    ("except 2020", "2021"),
+    ("from 2020", "saturday"),
+  )
+  expect refusal("July 4, {before}, {word} 2021")
+    == `expected only "from", "until" and "except" here, once each and in that order, but found `
+      + "\"{word}\""
 }
 
 test "any text is either read or rejected" (text: Text) { _ = refusal(text) }

@@ -13,9 +13,9 @@ internal fn Phrase.new(text: Str) -> Phrase {
   Phrase { words: spaced.words().map(word => copy word) }
 }
 
-// Returns the next word, which is empty at the end.
-internal fn Phrase.peek(self) -> Str {
-  if @is_done() { "" } else { @words[@at] }
+// Returns the next word, or the one that's `ahead` words past it. At the end, it's empty.
+internal fn Phrase.peek(self, ahead: Size = 0) -> Str {
+  if @at + ahead < @words.size { @words[@at + ahead] } else { "" }
 }
 
 internal fn Phrase.is_done(self) -> Bool { @at >= @words.size }
