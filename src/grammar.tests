@@ -105,6 +105,11 @@ pub fn rule_in(text: Str) -> Rule? {
 // What a holiday's rule means, or none if it has to be rejected.
 pub fn holiday_in(text: Str) -> Holiday? {
   var words = words_of(text), years = Years {}
+  if words is [only] and day_in(only) is some(day) { return :dated(day, day) }
+  if words is [start, "through", end] {
+    (first, last) = (try day_in(start), try day_in(end))
+    return if first <= last { :dated(first, last) } else { none }
+  }
 
   // The years are taken off the end, so the last kind comes first.
   if take_clause(edit words, "except") is some(listed) {
@@ -122,6 +127,11 @@ fn take_clause(edit words: List<Text>, first: Str) -> Text? {
   comma = try words.find_last_where(word => word == ",")
   if words.get(comma + 1) != first { return none }
   words.split_off(comma)[2..].join(" ")
+}
+
+pub fn day_in(text: Str) -> Int? {
+  date = try time.Date.parse(text)
+  if date.year >= 1583 { date.day_number() } else { none }
 }
 
 fn year_in(text: Str) -> Year? {
@@ -202,6 +212,8 @@ const samples: [Str] = [
   "May 1, not shifted, until 1583",
   "May 1, Sunday to Monday, from 2021, until 2021, except 9999",
   "last Monday of May, except 2012 and 2022 and 2002",
+  "2022-09-19",
+  "2022-06-02 through 2022-06-03",
 ]
 
 // Every word that the rules use, and some that they don't.
@@ -215,6 +227,7 @@ const vocabulary = small
       + " weekends holidays not shifted to last easter , . 0 1 29 30 31 32 365 366 007 -1 +1 1.5 6th"
       + " twenty-one twenty- thirty-ten thousand plus or business weeks service+3 party's é #"
       + " from until except since 1582 1583 2020 2022 9999 10000"
+      + " through 1582-12-31 1583-01-01 2022-06-01 2022-06-02 2022-06-04 2023-02-29 9999-12-31"
   )
 
 test "the samples are accepted, and read as the model reads them" {

@@ -263,6 +263,37 @@ test "a holiday may be for some years only" with scenarios {
   )
 }
 
+test "a date or a run of dates is closed just once, and never shifts" with scenarios {
+  expect_moves(
+    """
+      [A]
+      Early May: first Monday of May, except 2020
+      VE Day: 2020-05-08
+      Spring holiday: last Monday of May, except 2012 and 2022
+      Jubilee: 2022-06-02 through 2022-06-03
+      State funeral: 2022-09-19
+      A Saturday: 2023-05-06
+      """,
+    [
+      "a,A,2020-05-01,1 court day after service,2020-05-05",
+      "b,A,2020-05-07,1 court day after service,2020-05-08",
+      "c,A,2022-05-27,4 court days after service,2022-06-03",
+      "d,A,2022-08-20,\"30 calendar days, {moved_forward}\",2022-09-19",
+      "e,A,2023-05-04,2 court days after service,2023-05-08",
+      "f,A,2023-09-18,1 court day after service,2023-09-19",
+      "g,A,2021-05-28,1 court day after service,2021-06-01",
+      "h,A,2012-05-25,1 court day after service,2012-05-29",
+    ],
+    [
+      "2,a,A,2020-05-05,2020-05-04,-1",
+      "3,b,A,2020-05-08,2020-05-11,3",
+      "4,c,A,2022-06-03,2022-06-06,3",
+      "5,d,A,2022-09-19,2022-09-20,1",
+      "9,h,A,2012-05-29,2012-05-28,-1",
+    ],
+  )
+}
+
 fn refused(exit_code: u8, message: Str) -> CommandResult {
   CommandResult { exit_code, stderr: "docket: {message}\n" }
 }

@@ -22,7 +22,7 @@ pub type Holiday =
 pub type Year = Int where 1583 <= it <= 9999
 pub data Years { from: Year? = none, until: Year? = none, except: List<Year> = [] }
 
-pub type Line = yearly(Holiday, Years)
+pub type Line = yearly(Holiday, Years) | one_date(Date) | dated_run(Date, Date)
 
 pub fn every_year(holidays: [Holiday]) -> List<Line> {
   holidays.map(holiday => Line.yearly(holiday, Years {}))
@@ -83,6 +83,8 @@ fn Years.wording(self) -> Text {
 pub fn Line.wording(self) -> Text {
   match self {
     :yearly(holiday, years) => holiday.wording() + years.wording()
+    :one_date(date) => "{date}"
+    :dated_run(start, end) => "{start} through {end}"
   }
 }
 
@@ -90,6 +92,11 @@ pub fn Line.wording(self) -> Text {
 pub fn Line.moved_to(self, first: Year) -> Line {
   match self {
     :yearly(holiday, years) => :yearly(holiday, years.moved_to(first))
+    :one_date(date) => :one_date(date_near(first, date))
+    :dated_run(one, other) => {
+      (start, end) = (date_near(first, one), date_near(first, other))
+      if start <= end { :dated_run(start, end) } else { :dated_run(end, start) }
+    }
   }
 }
 
@@ -101,6 +108,11 @@ fn Years.moved_to(self, first: Year) -> Years {
 }
 
 fn year_near(first: Year, year: Int) -> Year { first + year % 4 }
+
+fn date_near(first: Year, date: Date) -> Date {
+  year = year_near(first, date.year)
+  Date { year, month: date.month, day: min(date.day, time.days_in_month(year, date.month)) }
+}
 
 fn Holiday.wording(self) -> Text {
   match self {
@@ -149,6 +161,8 @@ fn Years.have(self, year: Int) -> Bool {
 fn Line.closes(self, date: Date) -> Bool {
   match self {
     :yearly(holiday, years) => holiday.closes(years, date)
+    :one_date(only) => date == only
+    :dated_run(start, end) => start <= date and date <= end
   }
 }
 

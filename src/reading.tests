@@ -1,7 +1,6 @@
 // A plain model of how the two kinds of file are read, which says what each line has to come to.
 // The model uses the program's types, and none of its functions.
 import csv
-import time
 import unicode
 import calendar/courts { Court }
 import calendar/holidays { every_year }
@@ -108,15 +107,10 @@ fn entry_in(reader: csv.Reader, header: [Text], all_courts: [Court]) -> Entry? {
     row: reader.row_number,
     id: cells.get("id") else "",
     court: try court_named(all_courts, try cells.get("court")),
-    event: try day_in(try cells.get("event_date")),
+    event: try grammar.day_in(try cells.get("event_date")),
     rule: try grammar.rule_in(try cells.get("rule")),
-    deadline: if deadline == "" { none } else { try day_in(deadline) },
+    deadline: if deadline == "" { none } else { try grammar.day_in(deadline) },
   }
-}
-
-fn day_in(cell: Str) -> Int? {
-  date = try time.Date.parse(cell)
-  if date.year >= 1583 { date.day_number() } else { none }
 }
 
 const sample_rules = "# Two courts: a sample\n[North]\nNew Year: January 1\r\n"

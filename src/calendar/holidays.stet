@@ -26,12 +26,15 @@ pub data Years { from: Year? = none, until: Year? = none, except: List<Year> = [
 pub const every_year: Years = Years {}
 
 // One line of a court's calendar.
-pub type Holiday = yearly(rule: Yearly, years: Years)
+pub type Holiday =
+  | yearly(rule: Yearly, years: Years)
+  | dated(first: Day, last: Day)  // Both ends are closed, and they're the same for one date.
 
 // What a line means: whether it closes this day.
 pub spec fn Holiday.falls_on(self, day: Day) -> Bool {
   match self {
     :yearly(rule, years) => any year: RuleYear { years.allow(year) and rule.falls_on(year, day) }
+    :dated(first, last) => first <= day <= last
   }
 }
 
@@ -159,6 +162,7 @@ pub fn expand(holidays: [Holiday], year: Year) -> HolidaySet {
 
     match holiday {
       :yearly(rule, years) => mark_yearly(edit days, year, rule, years)
+      :dated(first, last) => mark_run(edit days, year, first, last)
     }
   }
 
@@ -178,6 +182,12 @@ fn mark(edit days: DayBits, year: Year, observed: Int?) {
   if observed is some(day) and new_year(year) <= day < new_year(year + 1) {
     days.add(day - new_year(year))
   }
+}
+
+// Marks the part of a run that's in this year.
+fn mark_run(edit days: DayBits, year: Year, first: Int, last: Int) {
+  start = new_year(year)
+  for day in max(first, start)..min(last + 1, new_year(year + 1)) { days.add(day - start) }
 }
 
 pub fn HolidaySet.has(self, day: Day) -> Bool {

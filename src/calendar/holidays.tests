@@ -61,3 +61,13 @@ test "the years beside the calendar count, unless from or until leaves them out"
   expect listed([:easter(365)], 1583, Years { until: 9999 }) == "04-18"
   expect listed([:easter(365)], 1583, Years { from: 1583 }) == ""
 }
+
+test "a run between two dates closes each year's part of it, and never shifts" {
+  run = Holiday.dated(dates.day_number(2027, 12, 30), dates.day_number(2028, 1, 2))
+  expect [2026, 2027, 2028, 2029].map(year => closed_by([run], year))
+    == ["", "12-30 12-31", "01-01 01-02", ""]
+
+  whole_calendar = Holiday.dated(dates.earliest_day, dates.latest_day)
+  expect [1583, 2028, 9999].map(year => closed_by([whole_calendar], year).words().count())
+    == [365, 366, 365]
+}

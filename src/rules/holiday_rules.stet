@@ -1,14 +1,15 @@
 // Parses one holiday's rule:
 //
+//     DATE [through DATE]
 //     YEARLY [, from YEAR] [, until YEAR] [, except YEAR [and YEAR …]]
 //
-// where YEARLY is one of these:
+// where DATE is like 2027-03-01, and YEARLY is one of these:
 //
 //     MONTH DAY [, not shifted | , Saturday|Sunday to WEEKDAY …]
 //     first|second|third|fourth|fifth|last WEEKDAY of|in MONTH
 //     [NUMBER days before|after] Easter
 import time
-import calendar/dates { Weekday, Year }
+import calendar/dates { Day, Weekday, Year }
 import calendar/holidays { EasterOffset, Holiday, Shift, ShiftDays, Yearly, Years }
 import ./phrase { BadRule, Phrase }
 
@@ -39,8 +40,34 @@ spec fn lands_on_weekdays(shift: Shift) -> Bool {
 spec fn weekday_after(from: Weekday, days: Int) -> Int { (from - 1 + days).floor_mod(7) + 1 }
 
 fn read_holiday(edit words: Phrase) -> Holiday {
+  if accept_date(edit words) is some(first) { return read_dated(edit words, first) }
+
   rule = read_yearly(edit words)
   :yearly(rule, read_years(edit words))
+}
+
+fn read_dated(edit words: Phrase, first: Day) -> Holiday {
+  last = if words.accept("through") { read_date(edit words) } else { first }
+  if last < first { fail BadRule { reason: "the run ends before it starts" } }
+  refuse_years_and_shifts(words)
+  :dated(first, last)
+}
+
+fn refuse_years_and_shifts(words: Phrase) {
+  if words.peek() == "," {
+    fail BadRule { reason: "a line with a full date can't have years or shifts" }
+  }
+}
+
+fn read_date(edit words: Phrase) -> Day {
+  accept_date(edit words) else fail words.expected("a date such as 2027-03-01")
+}
+
+fn accept_date(edit words: Phrase) -> Day? {
+  date = try time.Date.parse(words.peek())
+  day = dates.day_of(date) else fail BadRule { reason: "{date} is before 1583" }
+  words.skip()
+  day
 }
 
 fn read_yearly(edit words: Phrase) -> Yearly {
@@ -127,7 +154,7 @@ fn read_easter_offset(edit words: Phrase) -> EasterOffset {
   if words.accept("easter") { return 0 }
 
   days = words.accept_number() else fail words.expected(
-    "a date such as \"July 4\", \"last Monday of May\" or \"1 day after Easter\""
+    `a date such as "July 4", "2027-03-01", "last Monday of May" or "1 day after Easter"`
   )
   words.need_days()
   is_before = words.accept("before")

@@ -6,7 +6,7 @@ fn refusal(text: Str) -> Text {
 }
 
 fn yearly(text: Str) -> Yearly {
-  :yearly(rule, years) = parse(text)
+  :yearly(rule, years) = parse(text) else panic("it's a yearly rule")
   expect years == every_year
   rule
 }
@@ -79,6 +79,27 @@ test "nothing but from, until and except can follow, once each and in that order
   expect refusal("July 4, {before}, {word} 2021")
     == `expected only "from", "until" and "except" here, once each and in that order, but found `
       + "\"{word}\""
+}
+
+test "one date, and a run between two" {
+  expect parse("1970-01-03") == :dated(2, 2)
+  expect parse("1970-01-03 THROUGH 1970-01-03.") == :dated(2, 2)
+  expect parse("1583-01-01 through 9999-12-31") == :dated(dates.earliest_day, dates.latest_day)
+}
+
+test "a full date that's rejected says why" {
+  expect refusal("2022-06-03 through 2022-06-02") == "the run ends before it starts"
+  expect refusal(each("1582-12-31", "1583-01-01 through 1582-12-31")) == "1582-12-31 is before 1583"
+  expect refusal("2022-06-02 through June 3")
+    == `expected a date such as 2027-03-01, but found "june"`
+  expect refusal(each("2023-02-29", "2022-9-19", "19/09/2022"))
+    .starts_with("expected a date such as")
+}
+
+test "a line with a full date has no years or shifts" {
+  dated = each("2022-06-02", "2022-06-02 through 2022-06-03")
+  more = each("from 2022", "until 2022", "except 2021", "not shifted", "Sunday to Monday")
+  expect refusal("{dated}, {more}") == "a line with a full date can't have years or shifts"
 }
 
 test "any text is either read or rejected" (text: Text) { _ = refusal(text) }
