@@ -1,7 +1,7 @@
 // A plain model of the wordings that README.md allows. It calls none of the parsers, and matches a
 // rule's words as a whole, so it says exactly which texts are rejected and what the others mean.
 import time
-import calendar/dates { Year }
+import calendar/dates { MonthDay, Year }
 import calendar/deadlines { Direction, Rule }
 import calendar/holidays { Holiday, Shift, Yearly, Years }
 import rules/catalog { Catalog }
@@ -152,11 +152,24 @@ fn yearly_in(words: [Text]) -> Yearly? {
     return :easter(if side == "before" { -days } else { days })
   }
 
-  month = 1 + try months.find(try words.first())
+  if words.find("through") is some(at) {
+    (first, last) = (try leap_date_in(words[..at]), try leap_date_in(words[at + 1..]))
+    if time.days_between(first, last).floor_mod(366) >= 180 { return none }
+    return :run(
+      MonthDay { month: first.month, day: first.day },
+      MonthDay { month: last.month, day: last.day },
+    )
+  }
+
   comma = words.find(",") else words.size
-  day = try number_in(words[1..comma])
-  if day < 1 or day > time.days_in_month(2028, month) { return none }
-  :fixed(month, day, try shift_in(words[comma..]))
+  date = try leap_date_in(words[..comma])
+  :fixed(date.month, date.day, try shift_in(words[comma..]))
+}
+
+// A month and its day, as a date in a leap year.
+fn leap_date_in(words: [Text]) -> time.Date? {
+  month = 1 + try months.find(try words.first())
+  time.Date.of(2028, month, try number_in(words[1..]))
 }
 
 fn shift_in(words: [Text]) -> Shift? {
@@ -214,6 +227,8 @@ const samples: [Str] = [
   "last Monday of May, except 2012 and 2022 and 2002",
   "2022-09-19",
   "2022-06-02 through 2022-06-03",
+  "December 21 through January 7, until 2026",
+  "February twenty-nine through August 26",
 ]
 
 // Every word that the rules use, and some that they don't.

@@ -90,10 +90,10 @@ test "a deadline after 9999 is rejected" with scenarios {
 const columbus_day = "Columbus Day: second Monday of October"
 const ten_court_days = "a,A,2027-10-01,10 court days after service,2027-10-18"
 
-fn run_on(rules: Str, rows: [Str]) -> CommandResult {
+fn run_on(rules: Str, rows: [Str], options: Str = "") -> CommandResult {
   write_file("rules", rules)
   write_file("in", "id,court,event_date,rule,deadline\n{rows.join("\n")}\n")
-  run_command("in rules -o out")
+  run_command("in rules -o out {options}")
 }
 
 fn rejected_with(messages: [Text]) -> CommandResult {
@@ -109,9 +109,9 @@ fn expect_mistakes(rules: Str, rows: [Str], messages: [Text]) {
   })
 }
 
-fn expect_moves(rules: Str, rows: [Str], moves: [Str]) {
+fn expect_moves(rules: Str, rows: [Str], moves: [Str], options: Str = "") {
   with_tool(() => {
-    ran = run_on(rules, rows)
+    ran = run_on(rules, rows, options)
     expect (ran.exit_code, ran.stdout) == (0, "{moves_header}{moves.join("\n")}\n")
   })
 }
@@ -292,6 +292,55 @@ test "a date or a run of dates is closed just once, and never shifts" with scena
       "9,h,A,2012-05-29,2012-05-28,-1",
     ],
   )
+}
+
+test "court days skip a yearly run, moves pass it, and plain calendar days ignore it"
+    with scenarios {
+  expect_moves(
+    """
+      [A]
+      Winter recess: December 21 through January 7, until 2026
+      [B]
+      The longest: January 1 through June 28
+      [C]
+      Leap: FEBRUARY 29 THROUGH MARCH 2
+      """,
+    [
+      "a,A,2026-12-18,1 court day after service,2026-12-21",
+      "b,A,2027-12-20,1 court day after service,2028-01-10",
+      "c,A,2027-01-11,2 court days before trial,2027-01-07",
+      "d,A,2026-12-01,30 calendar days,2026-12-31",
+      "e,A,2026-12-01,\"30 calendar days, {moved_forward}\",2026-12-31",
+      "f,B,2026-12-31,1 court day after service,2027-01-01",
+      "g,C,2027-02-25,2 court days after service,2027-03-01",
+      "h,C,2028-02-25,2 court days after service,2028-02-29",
+    ],
+    [
+      "2,a,A,2026-12-21,2027-01-08,18",
+      "3,b,A,2028-01-10,2027-12-21,-20",
+      "4,c,A,2027-01-07,2026-12-18,-20",
+      "6,e,A,2026-12-31,2027-01-08,8",
+      "7,f,B,2027-01-01,2027-06-29,179",
+      "8,g,C,2027-03-01,2027-03-03,2",
+      "9,h,C,2028-02-29,2028-03-03,3",
+    ],
+    options: "--cache 600",
+  )
+}
+
+test "a yearly run that's too long in a leap year is a mistake" with scenarios {
+  expect_mistakes(
+    "[A]\nToo long in a leap year: January 1 through June 29\n",
+    ["a,A,2027-12-20,1 court day after service,2027-12-21"],
+    ["rules:2: a yearly run can't last more than 180 days (are its ends swapped?)"],
+  )
+}
+
+const winter_recess = "Winter recess: December 21 through January 7"
+
+test "a run can't move a deadline past its event" with scenarios {
+  row = "a,A,2028-01-05,\"10 calendar days before trial, {moved_forward}\",2027-12-27"
+  expect_mistakes("[A]\n{winter_recess}\n", [row], [reaches_event(2, "2028-01-10")])
 }
 
 fn refused(exit_code: u8, message: Str) -> CommandResult {

@@ -22,7 +22,19 @@ pub type Holiday =
 pub type Year = Int where 1583 <= it <= 9999
 pub data Years { from: Year? = none, until: Year? = none, except: List<Year> = [] }
 
-pub type Line = yearly(Holiday, Years) | one_date(Date) | dated_run(Date, Date)
+pub type Line =
+  | yearly(Holiday, Years)
+  | yearly_run(start: LeapDay, days: RunDays, years: Years)
+  | one_date(Date)
+  | dated_run(Date, Date)
+
+// A yearly run is given as it would be if every year were a leap year, with January 1 as day 0.
+pub type LeapDay = Int where 0 <= it < 366
+pub type RunDays = Int where 1 <= it <= 180
+
+fn leap_date(day: Int) -> Date { near(Date { year: 2028, month: 1, day: 1 }, day % 366) }
+
+fn month_and_day(date: Date) -> Text { "{time.month_names[date.month - 1]} {date.day}" }
 
 pub fn every_year(holidays: [Holiday]) -> List<Line> {
   holidays.map(holiday => Line.yearly(holiday, Years {}))
@@ -83,6 +95,10 @@ fn Years.wording(self) -> Text {
 pub fn Line.wording(self) -> Text {
   match self {
     :yearly(holiday, years) => holiday.wording() + years.wording()
+    :yearly_run(start, days, years) => {
+      (first, last) = (leap_date(start), leap_date(start + days - 1))
+      "{month_and_day(first)} through {month_and_day(last)}{years.wording()}"
+    }
     :one_date(date) => "{date}"
     :dated_run(start, end) => "{start} through {end}"
   }
@@ -92,6 +108,7 @@ pub fn Line.wording(self) -> Text {
 pub fn Line.moved_to(self, first: Year) -> Line {
   match self {
     :yearly(holiday, years) => :yearly(holiday, years.moved_to(first))
+    :yearly_run(start, days, years) => :yearly_run(start, days, years.moved_to(first))
     :one_date(date) => :one_date(date_near(first, date))
     :dated_run(one, other) => {
       (start, end) = (date_near(first, one), date_near(first, other))
@@ -161,6 +178,11 @@ fn Years.have(self, year: Int) -> Bool {
 fn Line.closes(self, date: Date) -> Bool {
   match self {
     :yearly(holiday, years) => holiday.closes(years, date)
+    :yearly_run(start, days, years) => {
+      at = time.days_between(leap_date(0), Date { ..date, year: 2028 })
+      start <= at < start + days and years.have(date.year)
+        or at + 366 < start + days and years.have(date.year - 1)
+    }
     :one_date(only) => date == only
     :dated_run(start, end) => start <= date and date <= end
   }

@@ -19,6 +19,7 @@ pub type Yearly =
   | nth(nth: Nth, weekday: Weekday, month: time.Month)
   | last(weekday: Weekday, month: time.Month)
   | easter(offset: EasterOffset)
+  | run(first: MonthDay, last: MonthDay)  // It goes over New Year if `last` is the earlier.
 
 // The years that a line is kept to. `from` and `until` include their own.
 pub data Years { from: Year? = none, until: Year? = none, except: List<Year> = [] }
@@ -45,8 +46,8 @@ pub spec fn Years.allow(self, year: Int) -> Bool {
 }
 
 // Whether this year's holiday is observed on this day. The year is that of the day that's named,
-// before any shift or count. This starts from the day, and asks std/time for its date, where
-// `observed` starts from the year and works the day out.
+// before any shift or count, or that of a run's start. This starts from the day, and asks std/time
+// for its date, where `observed` starts from the year and works the days out.
 pub spec fn Yearly.falls_on(self, year: RuleYear, day: Day) -> Bool {
   match self {
     :fixed(month, day_of_month, shift) => {
@@ -64,6 +65,12 @@ pub spec fn Yearly.falls_on(self, year: RuleYear, day: Day) -> Bool {
       and date.weekday() == weekday
       and date.day > time.days_in_month(date.year, month) - 7
     :easter(offset) => dates.is_easter(year, day - offset)
+    :run(first, last) => {
+      date = dates.date_of(day)
+      end_year = year + Int((last.month, last.day) < (first.month, first.day))
+      (year, first.month, first.day) <= (date.year, date.month, date.day)
+        and (date.year, date.month, date.day) <= (end_year, last.month, last.day)
+    }
   }
 }
 
@@ -95,25 +102,54 @@ fn Years.has(self, year: RuleYear) -> Bool {
   (@from else year) <= year <= (@until else year) and not @except.any(left_out => left_out == year)
 }
 
-// Returns the day on which that year's holiday is observed, which may be in the year before or
+// The days from `first` to `last`, including both. There are none if `last` is the earlier.
+pub data Span { first: Int, last: Int }
+
+fn one_day(day: Int) -> Span { Span { first: day, last: day } }
+
+// Returns the days on which that year's holiday is observed, which may be in the year before or
 // after. Returns none if the year has no such day, as with February 29 or a fifth Monday.
-pub fn Yearly.observed(self, year: RuleYear) -> Int? {
-  claim if result is some(day) { new_year(year) - 365 <= day < new_year(year) + 2 * 365 }
-  claim if result is some(number) and Day.of(number) is some(day) { @falls_on(year, day) }
+pub fn Yearly.observed(self, year: RuleYear) -> Span? {
+  claim if result is some(span) {
+    new_year(year) - 365 <= span.first and span.last < new_year(year) + 2 * 365
+  }
+
+  claim every day: Day {
+    @falls_on(year, day) == (result is some(span) and span.first <= day <= span.last)
+  }
 
   match self {
     :fixed(month, day, shift) => {
       if day > time.days_in_month(year, month) { return none }
-      shift.applied_to(dates.day_number(year, month, day))
+      one_day(shift.applied_to(dates.day_number(year, month, day)))
     }
     :nth(nth, weekday, month) =>
-      dates.day_number(year, month, try dates.nth_weekday(year, month, weekday, nth))
-    :last(weekday, month) => dates.day_number(year, month, dates.last_weekday(year, month, weekday))
+      one_day(dates.day_number(year, month, try dates.nth_weekday(year, month, weekday, nth)))
+    :last(weekday, month) =>
+      one_day(dates.day_number(year, month, dates.last_weekday(year, month, weekday)))
     :easter(offset) => {
       easter = dates.easter(year)
-      dates.day_number(year, easter.month, easter.day) + offset
+      one_day(dates.day_number(year, easter.month, easter.day) + offset)
     }
+    :run(first, last) => run_days(try StartYear.of(year), first, last)
   }
+}
+
+// A run that starts in 1582 can reach the calendar, but one that starts in 10000 can't.
+pub type StartYear = Int where 1582 <= it <= 9999
+
+// The days of the run that starts in this year. February 29 is left out of a year that lacks it.
+pub fn run_days(year: StartYear, first: MonthDay, last: MonthDay) -> Span {
+  end_year = if (last.month, last.day) < (first.month, first.day) { year + 1 } else { year }
+  is_first_missing = first.day > time.days_in_month(year, first.month)
+  Span {
+    first: on_or_before(year, first) + Int(is_first_missing),
+    last: on_or_before(end_year, last),
+  }
+}
+
+fn on_or_before(year: RuleYear, named: MonthDay) -> Int {
+  dates.day_number(year, named.month, min(named.day, time.days_in_month(year, named.month)))
 }
 
 fn Shift.applied_to(self, day: Int) -> Int {
@@ -162,7 +198,7 @@ pub fn expand(holidays: [Holiday], year: Year) -> HolidaySet {
 
     match holiday {
       :yearly(rule, years) => mark_yearly(edit days, year, rule, years)
-      :dated(first, last) => mark_run(edit days, year, first, last)
+      :dated(first, last) => mark(edit days, year, Span { first, last })
     }
   }
 
@@ -178,16 +214,13 @@ fn mark_yearly(edit days: DayBits, year: Year, rule: Yearly, years: Years) {
   if years.has(year + 1) { mark(edit days, year, rule.observed(year + 1)) }
 }
 
-fn mark(edit days: DayBits, year: Year, observed: Int?) {
-  if observed is some(day) and new_year(year) <= day < new_year(year + 1) {
-    days.add(day - new_year(year))
-  }
-}
-
-// Marks the part of a run that's in this year.
-fn mark_run(edit days: DayBits, year: Year, first: Int, last: Int) {
+// Marks those of the days that are in this year.
+fn mark(edit days: DayBits, year: Year, closed: Span?) {
+  span = closed else return
   start = new_year(year)
-  for day in max(first, start)..min(last + 1, new_year(year + 1)) { days.add(day - start) }
+  for day in max(span.first, start)..min(span.last + 1, new_year(year + 1)) {
+    days.add(day - start)
+  }
 }
 
 pub fn HolidaySet.has(self, day: Day) -> Bool {

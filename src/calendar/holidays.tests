@@ -63,11 +63,38 @@ test "the years beside the calendar count, unless from or until leaves them out"
 }
 
 test "a run between two dates closes each year's part of it, and never shifts" {
-  run = Holiday.dated(dates.day_number(2027, 12, 30), dates.day_number(2028, 1, 2))
-  expect [2026, 2027, 2028, 2029].map(year => closed_by([run], year))
+  recess = Holiday.dated(dates.day_number(2027, 12, 30), dates.day_number(2028, 1, 2))
+  expect [2026, 2027, 2028, 2029].map(year => closed_by([recess], year))
     == ["", "12-30 12-31", "01-01 01-02", ""]
 
   whole_calendar = Holiday.dated(dates.earliest_day, dates.latest_day)
   expect [1583, 2028, 9999].map(year => closed_by([whole_calendar], year).words().count())
     == [365, 366, 365]
+}
+
+fn run(first: (Int, Int), last: (Int, Int)) -> Yearly {
+  :run(MonthDay { month: first.0, day: first.1 }, MonthDay { month: last.0, day: last.1 })
+}
+
+test "a yearly run closes both its ends, and never shifts" {
+  expect listed([run((7, 2), (7, 4))], 2027) == "07-02 07-03 07-04"
+  expect listed([run((7, 4), (7, 4))], 2027) == "07-04"
+}
+
+test "a run that goes over New Year belongs to the year that it starts in" {
+  recess = run((12, 30), (1, 2))
+  expect listed([recess], each(1583, 2027, 9999)) == "01-01 01-02 12-30 12-31"
+  expect listed([recess], 2027, Years { until: 2026 }) == "01-01 01-02"
+  expect listed([recess], 2027, Years { except: [2026] }) == "12-30 12-31"
+  expect listed([recess], 1583, Years { from: 1583 }) == "12-30 12-31"
+}
+
+test "February 29 is left out of a run in the years that lack it" {
+  expect [2028, 2100].map(year => listed([run((2, 29), (3, 1))], year)) == ["02-29 03-01", "03-01"]
+  expect [2028, 2100].map(year => listed([run((2, 28), (2, 29))], year)) == ["02-28 02-29", "02-28"]
+  expect [2028, 2100].map(year => listed([run((2, 29), (2, 29))], year)) == ["02-29", ""]
+
+  winter = run((12, 31), (2, 29))
+  expect listed([winter], 2028).ends_with("02-28 02-29 12-31")
+  expect listed([winter], 2029).ends_with("02-27 02-28 12-31")
 }

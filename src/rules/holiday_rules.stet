@@ -6,10 +6,11 @@
 // where DATE is like 2027-03-01, and YEARLY is one of these:
 //
 //     MONTH DAY [, not shifted | , Saturday|Sunday to WEEKDAY …]
+//     MONTH DAY through MONTH DAY
 //     first|second|third|fourth|fifth|last WEEKDAY of|in MONTH
 //     [NUMBER days before|after] Easter
 import time
-import calendar/dates { Day, Weekday, Year }
+import calendar/dates { Day, MonthDay, Weekday, Year }
 import calendar/holidays { EasterOffset, Holiday, Shift, ShiftDays, Yearly, Years }
 import ./phrase { BadRule, Phrase }
 
@@ -21,6 +22,7 @@ const weekdays: [Str] = [
 ]
 
 const a_leap_year = 2000
+const max_run_days = 180
 
 internal fn parse(text: Str) -> Holiday {
   // A holiday that's shifted is never lost on the other day of the weekend.
@@ -71,7 +73,11 @@ fn accept_date(edit words: Phrase) -> Day? {
 }
 
 fn read_yearly(edit words: Phrase) -> Yearly {
-  if words.accept_one_of(time.month_names) is some(at) { return read_fixed(edit words, at + 1) }
+  if words.accept_one_of(time.month_names) is some(at) {
+    named = read_day_of(edit words, at + 1)
+    if words.accept("through") { return read_run(edit words, named) }
+    return :fixed(named.month, named.day, read_shift(edit words))
+  }
 
   if (words.accept_one_of(ordinals) else words.accept_one_of(short_ordinals)) is some(at) {
     (weekday, month) = read_weekday_of_month(edit words)
@@ -86,13 +92,30 @@ fn read_yearly(edit words: Phrase) -> Yearly {
   :easter(read_easter_offset(edit words))
 }
 
-fn read_fixed(edit words: Phrase, month: time.Month) -> Yearly {
+fn read_day_of(edit words: Phrase, month: time.Month) -> MonthDay {
   day = words.accept_number() else fail words.expected("a day of the month")
   if time.Date.of(a_leap_year, month, day) is none {
     fail BadRule { reason: "{time.month_names[month - 1]} has no day {day}" }
   }
 
-  :fixed(month, day, read_shift(edit words))
+  MonthDay { month, day }
+}
+
+fn read_run(edit words: Phrase, first: MonthDay) -> Yearly {
+  month = words.accept_one_of(time.month_names) else fail words.expected("a month")
+  last = read_day_of(edit words, month + 1)
+
+  // A run is longest if it starts or ends in a leap year.
+  for year in [a_leap_year - 1, a_leap_year] {
+    span = holidays.run_days(year, first, last)
+    if span.last - span.first + 1 > max_run_days {
+      fail BadRule {
+        reason: "a yearly run can't last more than {max_run_days} days (are its ends swapped?)",
+      }
+    }
+  }
+
+  :run(first, last)
 }
 
 fn read_shift(edit words: Phrase) -> Shift {

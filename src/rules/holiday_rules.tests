@@ -102,4 +102,33 @@ test "a line with a full date has no years or shifts" {
   expect refusal("{dated}, {more}") == "a line with a full date can't have years or shifts"
 }
 
+const too_long = "a yearly run can't last more than 180 days (are its ends swapped?)"
+
+test "a yearly run may have years, but no shifts" {
+  recess = Yearly.run(MonthDay { month: 12, day: 21 }, MonthDay { month: 1, day: 7 })
+  expect parse("December 21 through January 7, until 2026")
+    == :yearly(recess, Years { until: 2026 })
+  expect refusal("December 21 through January 7, {each("not shifted", "Sunday to Monday")}")
+    .starts_with(`expected only "from", "until" and "except" here`)
+  expect refusal("December 21 through 2027-01-07") == `expected a month, but found "2027-01-07"`
+  expect refusal("February 1 through February 30") == "February has no day 30"
+  expect refusal("January 7 through December 21") == too_long
+  expect refusal("January 1 through June 29, from 2021, until 2023") == too_long
+}
+
+test "of all the yearly runs, just those that could last more than 180 days are rejected" {
+  leap_year = time.Date { year: 2028, month: 1, day: 1 }.through(time.Date {
+    year: 2028,
+    month: 12,
+    day: 31,
+  }).map(date => "{time.month_names[date.month - 1]} {date.day}")
+
+  for start, first in leap_year {
+    for days in 1..=366 {
+      run = "{first} through {leap_year[(start + days - 1) % 366]}"
+      expect (run, refusal(run)) == (run, if days <= 180 { "accepted" } else { too_long })
+    }
+  }
+}
+
 test "any text is either read or rejected" (text: Text) { _ = refusal(text) }

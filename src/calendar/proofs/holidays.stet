@@ -5,7 +5,7 @@ part of holidays
 proof fn three_years_suffice(rule: Yearly, year: Year) {
   claim every own: RuleYear {
     every day in new_year(year)..new_year(year + 1) {
-      rule.falls_on(own, day) == (year - 1 <= own <= year + 1 and rule.observed(own) == some(day))
+      if rule.falls_on(own, day) { year - 1 <= own <= year + 1 }
     }
   }
 }
