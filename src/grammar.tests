@@ -139,17 +139,18 @@ fn year_in(text: Str) -> Year? {
 }
 
 fn yearly_in(words: [Text]) -> Yearly? {
-  if words is [which, weekday, "of" | "in", month] {
-    (day, in_month) = (1 + try weekdays.find(weekday), 1 + try months.find(month))
-    if which == "last" { return :last(day, in_month) }
-    return :nth(1 + (try ordinals.find(which)) % 5, day, in_month)
-  }
-
+  if weekday_in(words, 0) is some(rule) { return rule }
   if words is ["easter"] { return :easter(0) }
-  if words.last_items(3) is ["day" | "days", side, "easter"] {
-    days = try number_in(words[..words.size - 3])
+  if words.find_where(word => word == "day" or word == "days") is some(unit) {
+    (days, side) = (try number_in(words[..unit]), try words.get(unit + 1))
     if days > 365 or not ["before", "after"].has(side) { return none }
-    return :easter(if side == "before" { -days } else { days })
+
+    offset = if side == "before" { -days } else { days }
+    return match words[unit + 2..] {
+      ["easter"] => :easter(offset)
+      ["the", ..] => weekday_in(words[unit + 3..], offset)
+      else => weekday_in(words[unit + 2..], offset)
+    }
   }
 
   if words.find("through") is some(at) {
@@ -164,6 +165,13 @@ fn yearly_in(words: [Text]) -> Yearly? {
   comma = words.find(",") else words.size
   date = try leap_date_in(words[..comma])
   :fixed(date.month, date.day, try shift_in(words[comma..]))
+}
+
+fn weekday_in(words: [Text], offset: Int) -> Yearly? {
+  [which, weekday, "of" | "in", month] = words else return none
+  (day, in_month) = (1 + try weekdays.find(weekday), 1 + try months.find(month))
+  if which == "last" { return :last(day, in_month, offset) }
+  :nth(1 + (try ordinals.find(which)) % 5, day, in_month, offset)
 }
 
 // A month and its day, as a date in a leap year.
@@ -229,6 +237,8 @@ const samples: [Str] = [
   "2022-06-02 through 2022-06-03",
   "December 21 through January 7, until 2026",
   "February twenty-nine through August 26",
+  "1 day after the fourth Thursday of November",
+  "twenty days before last Monday in May, except 2022",
 ]
 
 // Every word that the rules use, and some that they don't.

@@ -343,6 +343,36 @@ test "a run can't move a deadline past its event" with scenarios {
   expect_mistakes("[A]\n{winter_recess}\n", [row], [reaches_event(2, "2028-01-10")])
 }
 
+test "a holiday may be counted from a weekday" with scenarios {
+  expect_moves(
+    """
+      [A]
+      Thanksgiving: fourth Thursday of November
+      Day after Thanksgiving: 1 day after the fourth Thursday of November
+      Election Day: one day after first Monday of November, except 2027
+      Stocktaking: 7 days after the last Monday of December, until 2026
+      Training: 2 days before fifth Friday of April
+      """,
+    [
+      "a,A,2024-11-27,1 court day after service,2024-11-29",
+      "b,A,2024-11-21,1 court day after service,2024-11-25",
+      "c,A,2022-11-07,1 court day after service,2022-11-08",
+      "d,A,2027-11-01,1 court day after service,2027-11-02",
+      "e,A,2027-01-01,1 court day after service,2027-01-04",
+      "f,A,2027-12-31,1 court day after service,2028-01-03",
+      "g,A,2027-04-27,1 court day after service,2027-04-28",
+      "h,A,2026-04-21,7 court days after service,2026-04-30",
+    ],
+    [
+      "2,a,A,2024-11-29,2024-12-02,3",
+      "3,b,A,2024-11-25,2024-11-22,-3",
+      "4,c,A,2022-11-08,2022-11-09,1",
+      "6,e,A,2027-01-04,2027-01-05,1",
+      "8,g,A,2027-04-28,2027-04-29,1",
+    ],
+  )
+}
+
 fn refused(exit_code: u8, message: Str) -> CommandResult {
   CommandResult { exit_code, stderr: "docket: {message}\n" }
 }
@@ -506,8 +536,10 @@ test "matches the model at both ends of the calendar, and where a century ends" 
   holidays = model.every_year([
     :fixed(1, 1, none),
     :fixed(2, 29, none),
-    :nth(5, 5, 12),
-    :last(1, 2),
+    :nth(5, 5, 12, 0),
+    :last(1, 2, 0),
+    :nth(1, 1, 1, -10),
+    :last(5, 12, 12),
     :easter(-100),
     :easter(270),
   ])

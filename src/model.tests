@@ -15,8 +15,8 @@ pub const usual_shift = Shift { saturday: 5, sunday: 1 }
 
 pub type Holiday =
   | fixed(time.Month, time.Day, Shift?)  // With none, the line says nothing of a shift.
-  | nth(Nth, Weekday, time.Month)
-  | last(Weekday, time.Month)
+  | nth(Nth, Weekday, time.Month, Offset)
+  | last(Weekday, time.Month, Offset)
   | easter(Offset)
 
 pub type Year = Int where 1583 <= it <= 9999
@@ -135,11 +135,19 @@ fn Holiday.wording(self) -> Text {
   match self {
     :fixed(month, day, shift) =>
       "{time.month_names[month - 1]} {real_day(month, day)}{shift?.wording() else ""}"
-    :nth(nth, weekday, month) =>
-      "{ordinals[nth - 1]} {weekdays[weekday - 1]} of {time.month_names[month - 1]}"
-    :last(weekday, month) => "last {weekdays[weekday - 1]} of {time.month_names[month - 1]}"
-    :easter(offset) => "{offset.abs()} days {if offset < 0 { "before" } else { "after" }} Easter"
+    :nth(nth, weekday, month, offset) => weekday_wording(ordinals[nth - 1], weekday, month, offset)
+    :last(weekday, month, offset) => weekday_wording("last", weekday, month, offset)
+    :easter(offset) => "{count_wording(offset)} Easter"
   }
+}
+
+fn weekday_wording(which: Str, weekday: Weekday, month: time.Month, offset: Offset) -> Text {
+  named = "{which} {weekdays[weekday - 1]} of {time.month_names[month - 1]}"
+  if offset == 0 { named } else { "{count_wording(offset)} the {named}" }
+}
+
+fn count_wording(offset: Offset) -> Text {
+  "{offset.abs()} days {if offset < 0 { "before" } else { "after" }}"
 }
 
 // A generated February 31 stands for February 29.
@@ -160,7 +168,7 @@ pub fn plus(date: Date, days: Int) -> Date? {
   if later.year >= 1583 { later } else { none }
 }
 
-// A date that's a few days off, for its month, day and weekday. Those repeat every 400 years.
+// A date that's up to 365 days off, for its month, day and weekday. Those repeat every 400 years.
 fn near(date: Date, days: Int) -> Date {
   start = if date.year == 9999 { Date { ..date, year: 9599 } } else { date }
   start.plus_days(days) else panic("it's in the years 1582 to 9999")
@@ -203,14 +211,20 @@ fn Holiday.closes(self, years: Years, date: Date) -> Bool {
         else => own.weekday()
       }
     })
-    :nth(nth, weekday, month) => date.month == month
-      and date.weekday() == weekday
-      and (date.day + 6) / 7 == nth
-      and years.have(date.year)
-    :last(weekday, month) => date.month == month
-      and date.weekday() == weekday
-      and near(date, 7).month != month
-      and years.have(date.year)
+    :nth(nth, weekday, month, offset) => {
+      own = near(date, -offset)
+      own.month == month
+        and own.weekday() == weekday
+        and (own.day + 6) / 7 == nth
+        and years.have(year_of(date, -offset))
+    }
+    :last(weekday, month, offset) => {
+      own = near(date, -offset)
+      own.month == month
+        and own.weekday() == weekday
+        and near(own, 7).month != month
+        and years.have(year_of(date, -offset))
+    }
     :easter(offset) => [date.year - 1, date.year, date.year + 1].any(year => {
       easter_number(year) + offset == date.day_number() and years.have(year)
     })

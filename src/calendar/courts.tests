@@ -2,7 +2,7 @@ import ./holidays { every_year }
 
 // Only the first court closes on the last Monday of May.
 fn two_courts(memory_cap: MemoryCap) -> Calendars {
-  first = Court { name: "first", holidays: [:yearly(:last(1, 5), every_year)] }
+  first = Court { name: "first", holidays: [:yearly(:last(1, 5, 0), every_year)] }
   Calendars([first, Court { name: "second", holidays: [] }], memory_cap)
 }
 

@@ -3,7 +3,7 @@ import ./holidays { Holiday, Shift, every_year }
 
 // Thanksgiving and New Year's Day.
 const two_holidays: List<Holiday> = [
-  :yearly(:nth(4, 4, 11), every_year),
+  :yearly(:nth(4, 4, 11, 0), every_year),
   :yearly(:fixed(1, 1, Shift { saturday: -1, sunday: 1 }), every_year),
 ]
 

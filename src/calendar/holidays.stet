@@ -10,15 +10,16 @@ import ./dates { Day, MonthDay, Nth, RuleYear, Weekday, Year }
 pub data Shift { saturday: ShiftDays, sunday: ShiftDays }
 pub type ShiftDays = Int where -3 <= it <= 3
 
-// No more than a year, so that a year's holidays all come from it or from a year beside it.
-pub type EasterOffset = Int where -365 <= it <= 365
+// How many days after a weekday or Easter a holiday is. It's no more than a year, so that a year's
+// holidays all come from it or from a year beside it.
+pub type Offset = Int where -365 <= it <= 365
 
 // A holiday that comes round each year.
 pub type Yearly =
   | fixed(month: time.Month, day: time.Day, shift: Shift)
-  | nth(nth: Nth, weekday: Weekday, month: time.Month)
-  | last(weekday: Weekday, month: time.Month)
-  | easter(offset: EasterOffset)
+  | nth(nth: Nth, weekday: Weekday, month: time.Month, offset: Offset)
+  | last(weekday: Weekday, month: time.Month, offset: Offset)
+  | easter(offset: Offset)
   | run(first: MonthDay, last: MonthDay)  // It goes over New Year if `last` is the earlier.
 
 // The years that a line is kept to. `from` and `until` include their own.
@@ -56,11 +57,11 @@ pub spec fn Yearly.falls_on(self, year: RuleYear, day: Day) -> Bool {
         or is_shifted_to(day, year, named, dates.saturday, shift.saturday)
         or is_shifted_to(day, year, named, dates.sunday, shift.sunday)
     }
-    :nth(nth, weekday, month) => date_in(year, day) is some(date)
+    :nth(nth, weekday, month, offset) => date_in(year, day - offset) is some(date)
       and date.month == month
       and date.weekday() == weekday
       and 7 * (nth - 1) < date.day <= 7 * nth
-    :last(weekday, month) => date_in(year, day) is some(date)
+    :last(weekday, month, offset) => date_in(year, day - offset) is some(date)
       and date.month == month
       and date.weekday() == weekday
       and date.day > time.days_in_month(date.year, month) - 7
@@ -111,7 +112,7 @@ fn one_day(day: Int) -> Span { Span { first: day, last: day } }
 // after. Returns none if the year has no such day, as with February 29 or a fifth Monday.
 pub fn Yearly.observed(self, year: RuleYear) -> Span? {
   claim if result is some(span) {
-    new_year(year) - 365 <= span.first and span.last < new_year(year) + 2 * 365
+    new_year(year) - 365 <= span.first and span.last <= new_year(year) + 2 * 365
   }
 
   claim every day: Day {
@@ -123,10 +124,12 @@ pub fn Yearly.observed(self, year: RuleYear) -> Span? {
       if day > time.days_in_month(year, month) { return none }
       one_day(shift.applied_to(dates.day_number(year, month, day)))
     }
-    :nth(nth, weekday, month) =>
-      one_day(dates.day_number(year, month, try dates.nth_weekday(year, month, weekday, nth)))
-    :last(weekday, month) =>
-      one_day(dates.day_number(year, month, dates.last_weekday(year, month, weekday)))
+    :nth(nth, weekday, month, offset) => {
+      day = try dates.nth_weekday(year, month, weekday, nth)
+      one_day(dates.day_number(year, month, day) + offset)
+    }
+    :last(weekday, month, offset) =>
+      one_day(dates.day_number(year, month, dates.last_weekday(year, month, weekday)) + offset)
     :easter(offset) => {
       easter = dates.easter(year)
       one_day(dates.day_number(year, easter.month, easter.day) + offset)

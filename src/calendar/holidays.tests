@@ -16,8 +16,10 @@ fn listed(rules: [Yearly], year: Year, years: Years = every_year) -> Text {
 }
 
 test "each kind of holiday" {
-  expect listed([:nth(4, 4, 11), :last(1, 5), :easter(-2), :fixed(11, 11, nearest_weekday)], 2027)
-    == "03-26 05-31 11-11 11-25"
+  expect listed(
+    [:nth(4, 4, 11, 0), :last(1, 5, 0), :easter(-2), :fixed(11, 11, nearest_weekday)],
+    2027,
+  ) == "03-26 05-31 11-11 11-25"
   expect listed([], 2027) == ""
 }
 
@@ -36,14 +38,15 @@ test "a holiday can be observed in the year before or after its own" {
 }
 
 test "a year without the date has no such holiday" {
-  expect listed([:fixed(2, 29, nearest_weekday), :nth(5, 2, 2)], 2027) == ""
-  expect listed([:fixed(2, 29, nearest_weekday), :nth(5, 2, 2)], 2028) == "02-29"
+  expect listed([:fixed(2, 29, nearest_weekday), :nth(5, 2, 2, 0)], 2027) == ""
+  expect listed([:fixed(2, 29, nearest_weekday), :nth(5, 2, 2, 0)], 2028) == "02-29"
 }
 
 test "from and until include their years, and except leaves its own out" {
   years = Years { from: 2021, until: 2025, except: [2024, 2022] }
-  expect [2020, 2021, 2022, 2023, 2024, 2025, 2026].map(year => listed([:last(1, 5)], year, years))
-    == ["", "05-31", "", "05-29", "", "05-26", ""]
+  expect [2020, 2021, 2022, 2023, 2024, 2025, 2026].map(
+    year => listed([:last(1, 5, 0)], year, years)
+  ) == ["", "05-31", "", "05-29", "", "05-26", ""]
 }
 
 test "the year that counts is that of the day named, before any shift or count" {
@@ -97,4 +100,18 @@ test "February 29 is left out of a run in the years that lack it" {
   winter = run((12, 31), (2, 29))
   expect listed([winter], 2028).ends_with("02-28 02-29 12-31")
   expect listed([winter], 2029).ends_with("02-27 02-28 12-31")
+}
+
+test "a day that's counted from a weekday never shifts, and needs that weekday" {
+  expect listed([:nth(4, 4, 11, 1), :nth(4, 4, 11, 2)], 2027) == "11-26 11-27"
+  expect [2026, 2027].map(year => listed([:nth(5, 5, 4, -2)], year)) == ["", "04-28"]
+}
+
+test "a count from a weekday belongs to the weekday's year, however far it goes" {
+  expect listed([:last(1, 12, 7)], 2027, Years { until: 2026 }) == "01-04"
+  expect listed([:last(1, 12, 7)], 2028, Years { until: 2026 }) == ""
+  expect listed([:last(2, 12, 365)], 2025, Years { until: 2024 }) == "12-31"
+  expect listed([:nth(1, 5, 1, -365)], 2026, Years { from: 2027 }) == "01-01"
+  expect listed([:last(5, 12, 3)], 1583) == "01-03"
+  expect listed([:nth(1, 1, 1, -3)], 9999) == "01-01 12-31"
 }

@@ -4,7 +4,7 @@ import calendar/holidays { every_year }
 const friday: Day = dates.day_number(2027, 5, 28)
 
 fn one_court() -> Calendars {
-  Calendars([Court { name: "a", holidays: [:yearly(:last(1, 5), every_year)] }], 1 << 20)
+  Calendars([Court { name: "a", holidays: [:yearly(:last(1, 5, 0), every_year)] }], 1 << 20)
 }
 
 fn next_court_day(line: Size, event: Day, deadline: Day?) -> Entry {

@@ -18,7 +18,7 @@ test "each holiday belongs to the court above it" {
   expect catalog.add_file("[C]\n") == []
   expect catalog.courts == [
     Court { name: "A", holidays: [:yearly(:easter(0), every_year)] },
-    Court { name: "Île B", holidays: [:yearly(:last(1, 5), every_year)] },
+    Court { name: "Île B", holidays: [:yearly(:last(1, 5, 0), every_year)] },
     Court { name: "C", holidays: [] },
   ]
 

@@ -7,11 +7,11 @@
 //
 //     MONTH DAY [, not shifted | , Saturday|Sunday to WEEKDAY …]
 //     MONTH DAY through MONTH DAY
-//     first|second|third|fourth|fifth|last WEEKDAY of|in MONTH
+//     [NUMBER days before|after [the]] first|second|third|fourth|fifth|last WEEKDAY of|in MONTH
 //     [NUMBER days before|after] Easter
 import time
 import calendar/dates { Day, MonthDay, Weekday, Year }
-import calendar/holidays { EasterOffset, Holiday, Shift, ShiftDays, Yearly, Years }
+import calendar/holidays { Holiday, Offset, Shift, ShiftDays, Yearly, Years }
 import ./phrase { BadRule, Phrase }
 
 const ordinals: [Str] = ["first", "second", "third", "fourth", "fifth"]
@@ -79,17 +79,29 @@ fn read_yearly(edit words: Phrase) -> Yearly {
     return :fixed(named.month, named.day, read_shift(edit words))
   }
 
-  if (words.accept_one_of(ordinals) else words.accept_one_of(short_ordinals)) is some(at) {
-    (weekday, month) = read_weekday_of_month(edit words)
-    return :nth(at + 1, weekday, month)
-  }
+  if accept_weekday(edit words, 0) is some(rule) { return rule }
+  if words.accept("easter") { return :easter(0) }
 
-  if words.accept("last") {
-    (weekday, month) = read_weekday_of_month(edit words)
-    return :last(weekday, month)
-  }
+  days = read_count(edit words)
+  if words.accept("easter") { return :easter(offset_of(days, from: "Easter")) }
 
-  :easter(read_easter_offset(edit words))
+  _ = words.accept("the")
+  accept_weekday(edit words, days)
+    else fail words.expected(`"Easter", or a weekday such as "the last Monday of May"`)
+}
+
+// Reads a weekday of a month, such as "last Monday of May", for a holiday that's `days` after it.
+fn accept_weekday(edit words: Phrase, days: Int) -> Yearly? {
+  at = words.accept_one_of(ordinals) else words.accept_one_of(short_ordinals)
+  if at is none and not words.accept("last") { return none }
+
+  (weekday, month) = read_weekday_of_month(edit words)
+  offset = offset_of(days, from: "its weekday")
+  if at is some(nth) {
+    :nth(nth + 1, weekday, month, offset)
+  } else {
+    :last(weekday, month, offset)
+  }
 }
 
 fn read_day_of(edit words: Phrase, month: time.Month) -> MonthDay {
@@ -173,19 +185,19 @@ fn read_weekday_of_month(edit words: Phrase) -> (Weekday, time.Month) {
   (weekday + 1, month + 1)
 }
 
-fn read_easter_offset(edit words: Phrase) -> EasterOffset {
-  if words.accept("easter") { return 0 }
-
+// Reads "2 days before", and returns how many days later that is.
+fn read_count(edit words: Phrase) -> Int {
   days = words.accept_number() else fail words.expected(
     `a date such as "July 4", "2027-03-01", "last Monday of May" or "1 day after Easter"`
   )
   words.need_days()
   is_before = words.accept("before")
   if not (is_before or words.accept("after")) { fail words.expected("\"before\" or \"after\"") }
-  words.need("easter")
+  if is_before { -days } else { days }
+}
 
-  EasterOffset.of(if is_before { -days } else { days })
-    else fail BadRule { reason: "a holiday has to be within 365 days of Easter" }
+fn offset_of(days: Int, from: Str) -> Offset {
+  Offset.of(days) else fail BadRule { reason: "a holiday has to be within 365 days of {from}" }
 }
 
 fn read_years(edit words: Phrase) -> Years {

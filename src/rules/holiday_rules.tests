@@ -22,8 +22,26 @@ test "fixed dates and their shifts" {
 }
 
 test "weekdays of a month" {
-  expect yearly(each("fourth Thursday of November", "4th Thursday in November")) == :nth(4, 4, 11)
-  expect yearly("last Monday of May") == :last(1, 5)
+  expect yearly(each("fourth Thursday of November", "4th Thursday in November"))
+    == :nth(4, 4, 11, 0)
+  expect yearly("last Monday of May") == :last(1, 5, 0)
+}
+
+test "a day that's counted from a weekday" {
+  the = each("the ", "")
+  expect yearly("1 day after {the}fourth Thursday of November") == :nth(4, 4, 11, 1)
+  expect yearly("365 days before {the}last Monday in May") == :last(1, 5, -365)
+  expect refusal("366 days after {the}last Monday of May")
+    == "a holiday has to be within 365 days of its weekday"
+  expect refusal("1 day after {the}last Monday of May, not shifted")
+    .starts_with(`expected only "from", "until" and "except" here`)
+}
+
+test "a count is from nothing else, and only a counted weekday takes \"the\"" {
+  from =
+    each("July 4", "2027-07-04", "the Easter", "1 day after Easter", "the the last Monday of May")
+  expect refusal("1 day after {from}").starts_with(`expected "Easter", or a weekday`)
+  expect refusal("the last Monday of May").starts_with("expected a date such as")
 }
 
 test "offsets from Easter" {
@@ -44,7 +62,8 @@ test "a rejected holiday says why" {
   expect refusal("sixth Monday of May").starts_with("expected a date such as")
   expect refusal("last Monday of Mai") == `expected a month, but found "mai"`
   expect refusal("Easter Monday") == `expected the end of the rule, but found "monday"`
-  expect refusal("1 day after Thanksgiving") == `expected "easter", but found "thanksgiving"`
+  expect refusal("1 day after Thanksgiving")
+    == `expected "Easter", or a weekday such as "the last Monday of May", but found "thanksgiving"`
   expect refusal("366 days before Easter") == "a holiday has to be within 365 days of Easter"
 }
 
