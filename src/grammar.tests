@@ -105,6 +105,11 @@ pub fn rule_in(text: Str) -> Rule? {
 // What a holiday's rule means, or none if it has to be rejected.
 pub fn holiday_in(text: Str) -> Holiday? {
   var words = words_of(text), years = Years {}
+  if words is ["open", date] {
+    day = try day_in(date)
+    return if time.Date.from_day_number(day).weekday() <= 5 { :opening(day) } else { none }
+  }
+
   if words is [only] and day_in(only) is some(day) { return :dated(day, day) }
   if words is [start, "through", end] {
     (first, last) = (try day_in(start), try day_in(end))
@@ -239,6 +244,7 @@ const samples: [Str] = [
   "February twenty-nine through August 26",
   "1 day after the fourth Thursday of November",
   "twenty days before last Monday in May, except 2022",
+  "open 2026-12-29",
 ]
 
 // Every word that the rules use, and some that they don't.
@@ -252,7 +258,7 @@ const vocabulary = small
       + " weekends holidays not shifted to last easter , . 0 1 29 30 31 32 365 366 007 -1 +1 1.5 6th"
       + " twenty-one twenty- thirty-ten thousand plus or business weeks service+3 party's é #"
       + " from until except since 1582 1583 2020 2022 9999 10000"
-      + " through 1582-12-31 1583-01-01 2022-06-01 2022-06-02 2022-06-04 2023-02-29 9999-12-31"
+      + " open through 1582-12-31 1583-01-01 2022-06-01 2022-06-02 2022-06-04 2023-02-29 9999-12-31"
   )
 
 test "the samples are accepted, and read as the model reads them" {

@@ -373,6 +373,42 @@ test "a holiday may be counted from a weekday" with scenarios {
   )
 }
 
+test "an opening makes a court day, in its own court alone" with scenarios {
+  expect_moves(
+    """
+      [A]
+      Special sitting: open 2027-12-28
+      Winter recess: December 21 through January 7
+      Independence Day: July 4
+      Order 9: open 2027-07-05
+      Order 10: open 2027-03-02
+      [B]
+      Winter recess: December 21 through January 7
+      """,
+    [
+      "a,A,2027-12-20,1 court day after service,2028-01-10",
+      "b,A,2027-12-20,2 court days after service,2028-01-11",
+      "c,B,2027-12-20,1 court day after service,2028-01-10",
+      "d,A,2027-07-02,1 court day after service,2027-07-06",
+      "e,A,2028-12-20,1 court day after service,2029-01-08",
+      "f,A,2027-03-01,1 court day after service,2027-03-02",
+    ],
+    [
+      "2,a,A,2028-01-10,2027-12-28,-13",
+      "3,b,A,2028-01-11,2028-01-10,-1",
+      "5,d,A,2027-07-06,2027-07-05,-1",
+    ],
+  )
+}
+
+test "opening a Saturday is a mistake" with scenarios {
+  expect_mistakes(
+    "[A]\n{winter_recess}\nSpecial sitting: open 2028-01-08\n",
+    ["a,A,2027-12-20,1 court day after service,2027-12-21"],
+    ["rules:3: 2028-01-08 is a Saturday, and can't be opened"],
+  )
+}
+
 fn refused(exit_code: u8, message: Str) -> CommandResult {
   CommandResult { exit_code, stderr: "docket: {message}\n" }
 }
@@ -554,6 +590,38 @@ test "matches the model at both ends of the calendar, and where a century ends" 
 
   sample_courts = rules.map(rule => SampleCourt { holidays, rule })
   compare_with_model(sample_courts, each(1583, 1999, 2099, 9998), "1200")
+}
+
+fn date_in(year: Int, month: Int, day: Int) -> time.Date { time.Date { year, month, day } }
+
+test "every form together matches the model, in either order, at both ends of the calendar"
+    with scenarios {
+  year = each(1583, 2099, 9998)
+  holidays: List<model.Line> = [
+    :opening(date_in(year + 1, 1, 4).monday()),
+    :yearly_run(start: 355, days: 18, years: model.Years { until: year }),
+    :yearly_run(start: 59, days: 3, years: model.Years {}),
+    :yearly(:fixed(1, 1, none), model.Years { from: year + 1 }),
+    :yearly(:last(5, 12, 12), model.Years { except: [year] }),
+    :one_date(date_in(year, 9, 19)),
+    :dated_run(date_in(year, 6, 2), date_in(year, 7, 20)),
+    :opening(date_in(year, 6, 20).monday()),
+  ]
+
+  sample_courts = [
+    SampleCourt { holidays, rule: model.Rule { count: 5, kind: :court, is_before: false } },
+    SampleCourt { holidays, rule: model.Rule { count: 9, kind: :moved_back, is_before: false } },
+    SampleCourt {
+      holidays: holidays.reversed(),
+      rule: model.Rule { count: 5, kind: :court, is_before: true },
+    },
+    SampleCourt {
+      holidays: holidays.reversed(),
+      rule: model.Rule { count: 2, kind: :moved_forward, is_before: false },
+    },
+  ]
+
+  compare_with_model(sample_courts, year, "600")
 }
 
 // In twelve years, a date falls on both days of the weekend.

@@ -27,6 +27,7 @@ pub type Line =
   | yearly_run(start: LeapDay, days: RunDays, years: Years)
   | one_date(Date)
   | dated_run(Date, Date)
+  | opening(Date)
 
 // A yearly run is given as it would be if every year were a leap year, with January 1 as day 0.
 pub type LeapDay = Int where 0 <= it < 366
@@ -101,6 +102,7 @@ pub fn Line.wording(self) -> Text {
     }
     :one_date(date) => "{date}"
     :dated_run(start, end) => "{start} through {end}"
+    :opening(date) => "open {date}"
   }
 }
 
@@ -113,6 +115,10 @@ pub fn Line.moved_to(self, first: Year) -> Line {
     :dated_run(one, other) => {
       (start, end) = (date_near(first, one), date_near(first, other))
       if start <= end { :dated_run(start, end) } else { :dated_run(end, start) }
+    }
+    :opening(given) => {
+      date = date_near(first, given)
+      :opening(if date.weekday() <= 5 { date } else { near(date, 2) })
     }
   }
 }
@@ -193,6 +199,7 @@ fn Line.closes(self, date: Date) -> Bool {
     }
     :one_date(only) => date == only
     :dated_run(start, end) => start <= date and date <= end
+    :opening(_) => false
   }
 }
 
@@ -232,7 +239,8 @@ fn Holiday.closes(self, years: Years, date: Date) -> Bool {
 }
 
 pub fn is_closed(lines: [Line], date: Date) -> Bool {
-  date.weekday() >= 6 or lines.any(line => line.closes(date))
+  if date.weekday() >= 6 { return true }
+  lines.any(line => line.closes(date)) and not lines.has(:opening(date))
 }
 
 // Returns none if the count leaves the years 1583 to 9999.

@@ -31,12 +31,14 @@ pub const every_year: Years = Years {}
 pub type Holiday =
   | yearly(rule: Yearly, years: Years)
   | dated(first: Day, last: Day)  // Both ends are closed, and they're the same for one date.
+  | opening(day: Day)             // The day is no holiday, whatever the court's other lines close.
 
 // What a line means: whether it closes this day.
 pub spec fn Holiday.falls_on(self, day: Day) -> Bool {
   match self {
     :yearly(rule, years) => any year: RuleYear { years.allow(year) and rule.falls_on(year, day) }
     :dated(first, last) => first <= day <= last
+    :opening(_) => false
   }
 }
 
@@ -164,8 +166,16 @@ fn Shift.applied_to(self, day: Int) -> Int {
 
 fn new_year(year: RuleYear) -> Int { dates.day_number(year, 1, 1) }
 
-pub spec fn is_holiday(holidays: [Holiday], day: Int) -> Bool {
+pub spec fn is_closed(holidays: [Holiday], day: Int) -> Bool {
   Day.of(day) is some(valid) and any holiday in holidays { holiday.falls_on(valid) }
+}
+
+pub spec fn is_opened(holidays: [Holiday], day: Int) -> Bool {
+  any holiday in holidays { holiday is :opening(opened) and opened == day }
+}
+
+pub spec fn is_holiday(holidays: [Holiday], day: Int) -> Bool {
+  is_closed(holidays, day) and not is_opened(holidays, day)
 }
 
 // The days of one year on which a holiday is observed.
@@ -183,6 +193,12 @@ fn DayBits.add(edit self, added: DayOfYear) {
   @bytes[added / 8] |= 1 << (added % 8)
 }
 
+fn DayBits.remove(edit self, removed: DayOfYear) {
+  claim every at: DayOfYear { @has(at) == (at != removed and (old self).has(at)) }
+
+  @bytes[removed / 8] &= ~(1 << (removed % 8))
+}
+
 // Whether the set has each of these holidays that falls in its year, and no other day.
 pub spec fn HolidaySet.is_for(self, holidays: [Holiday]) -> Bool {
   every at in 0..365 + Int(time.days_in_month(@year, 2) == 29) {
@@ -196,12 +212,26 @@ pub fn expand(holidays: [Holiday], year: Year) -> HolidaySet {
   var days = DayBits {}
   for done, holiday in holidays {
     invariant every at in 0..new_year(year + 1) - new_year(year) {
-      days.has(at) == is_holiday(holidays[..done], new_year(year) + at)
+      days.has(at) == is_closed(holidays[..done], new_year(year) + at)
     }
 
     match holiday {
       :yearly(rule, years) => mark_yearly(edit days, year, rule, years)
       :dated(first, last) => mark(edit days, year, Span { first, last })
+      :opening(_) => {}
+    }
+  }
+
+  // Openings come last, so that it doesn't matter where their lines stand.
+  for done, holiday in holidays {
+    invariant every at in 0..new_year(year + 1) - new_year(year) {
+      days.has(at)
+        == (is_closed(holidays, new_year(year) + at)
+          and not is_opened(holidays[..done], new_year(year) + at))
+    }
+
+    if holiday is :opening(day) and new_year(year) <= day < new_year(year + 1) {
+      days.remove(day - new_year(year))
     }
   }
 

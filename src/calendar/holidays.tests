@@ -115,3 +115,20 @@ test "a count from a weekday belongs to the weekday's year, however far it goes"
   expect listed([:last(5, 12, 3)], 1583) == "01-03"
   expect listed([:nth(1, 1, 1, -3)], 9999) == "01-01 12-31"
 }
+
+test "an opening outranks every line that closes its day, wherever it stands" {
+  july_5 = dates.day_number(2027, 7, 5)
+  var lines: List<Holiday> = [
+    :yearly(:fixed(7, 4, nearest_weekday), every_year),
+    :yearly(run((7, 5), (7, 6)), every_year),
+    :dated(july_5 - 3, july_5),
+  ]
+  lines.insert(each(0..=3), :opening(july_5))
+  expect closed_by(lines, 2027) == "07-02 07-03 07-04 07-06"
+  expect closed_by(lines, 2028) == "07-04 07-05 07-06"
+}
+
+test "opening a day that's already open changes nothing" {
+  opening = Holiday.opening(dates.day_number(2027, 3, 2))
+  expect closed_by([opening, :yearly(:easter(0), every_year), opening], 2027) == "03-28"
+}

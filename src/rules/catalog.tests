@@ -55,6 +55,16 @@ test "each holiday of a court that's commented out is a mistake, up to the next 
   ]) == [2, 6, 8].map(line => "{line}: this holiday's court is commented out")
 }
 
+test "a dated line or an opening needs a name and a court, like any holiday" {
+  rule = each("2022-09-19", "2022-06-02 through 2022-06-03", "open 2026-12-29")
+  expect mistakes_in(["x: {rule}\n[A]\n{rule}\n; x: {rule}\n# [B]\nx: {rule}"]) == [
+    "1: this holiday has no [court] line above it",
+    `3: expected "[court]" or "holiday's name: rule"`,
+    "4: a holiday's name has to begin with a letter or a digit (comments begin with #)",
+    "6: this holiday's court is commented out",
+  ]
+}
+
 test "a file may end in a court that's commented out, and the next file starts afresh" {
   expect mistakes_in(["[A]\n# [B]", "x: Easter\n[B]\nx: Easter"])
     == ["1: this holiday has no [court] line above it"]

@@ -1,5 +1,6 @@
 // Parses one holiday's rule:
 //
+//     open DATE
 //     DATE [through DATE]
 //     YEARLY [, from YEAR] [, until YEAR] [, except YEAR [and YEAR …]]
 //
@@ -28,6 +29,9 @@ internal fn parse(text: Str) -> Holiday {
   // A holiday that's shifted is never lost on the other day of the weekend.
   claim if succeeds and result is :yearly(:fixed(_, _, shift), _) { lands_on_weekdays(shift) }
 
+  // A court can't open on a weekend, so a line that says it does is never accepted and ignored.
+  claim if succeeds and result is :opening(day) { dates.date_of(day).weekday() <= 5 }
+
   var words = Phrase(text)
   holiday = read_holiday(edit words)
   words.need_end()
@@ -42,10 +46,24 @@ spec fn lands_on_weekdays(shift: Shift) -> Bool {
 spec fn weekday_after(from: Weekday, days: Int) -> Int { (from - 1 + days).floor_mod(7) + 1 }
 
 fn read_holiday(edit words: Phrase) -> Holiday {
+  if words.accept("open") { return read_opening(edit words) }
   if accept_date(edit words) is some(first) { return read_dated(edit words, first) }
 
   rule = read_yearly(edit words)
   :yearly(rule, read_years(edit words))
+}
+
+fn read_opening(edit words: Phrase) -> Holiday {
+  day = read_date(edit words)
+  weekday = dates.weekday(day)
+  if weekday >= dates.saturday {
+    fail BadRule {
+      reason: "{dates.date_of(day)} is a {weekdays[weekday - 1]}, and can't be opened",
+    }
+  }
+
+  refuse_years_and_shifts(words)
+  :opening(day)
 }
 
 fn read_dated(edit words: Phrase, first: Day) -> Holiday {

@@ -116,9 +116,19 @@ test "a full date that's rejected says why" {
 }
 
 test "a line with a full date has no years or shifts" {
-  dated = each("2022-06-02", "2022-06-02 through 2022-06-03")
+  dated = each("2022-06-02", "2022-06-02 through 2022-06-03", "open 2022-06-02")
   more = each("from 2022", "until 2022", "except 2021", "not shifted", "Sunday to Monday")
   expect refusal("{dated}, {more}") == "a line with a full date can't have years or shifts"
+}
+
+test "an opening is of one full date, from Monday to Friday" {
+  expect parse("OPEN 1970-01-02") == :opening(1)
+  expect parse("open 1970-01-05") == :opening(4)
+  expect refusal("open 1970-01-03") == "1970-01-03 is a Saturday, and can't be opened"
+  expect refusal("open 1970-01-04") == "1970-01-04 is a Sunday, and can't be opened"
+  expect refusal("open December 29") == `expected a date such as 2027-03-01, but found "december"`
+  expect refusal("open 2026-12-29 through 2026-12-30")
+    == `expected the end of the rule, but found "through"`
 }
 
 const too_long = "a yearly run can't last more than 180 days (are its ends swapped?)"
