@@ -241,10 +241,21 @@ pub fn expand(holidays: [Holiday], year: Year) -> HolidaySet {
 fn mark_yearly(edit days: DayBits, year: Year, rule: Yearly, years: Years) {
   proof three_years_suffice(rule, year)
 
+  if years.has(year) { mark(edit days, year, rule.observed(year)) }
+  if rule.stays_in_its_year() { return }
+
   // January 1 on a Saturday may be observed on December 31, so the years beside this one count.
   if years.has(year - 1) { mark(edit days, year, rule.observed(year - 1)) }
-  if years.has(year) { mark(edit days, year, rule.observed(year)) }
   if years.has(year + 1) { mark(edit days, year, rule.observed(year + 1)) }
+}
+
+// Whether it's plain that the holiday never crosses New Year, which saves two thirds of the work.
+fn Yearly.stays_in_its_year(self) -> Bool {
+  match self {
+    :fixed(month, _, _) => 2 <= month <= 11
+    :nth(_, _, _, offset) | :last(_, _, offset) => offset == 0
+    :easter(_) | :run(_, _) => false
+  }
 }
 
 // Marks those of the days that are in this year.
