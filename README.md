@@ -49,6 +49,31 @@ Monday, unless its line gives other shifts.
     Thanksgiving: fourth Thursday of November
     Memorial Day: last Monday of May
     Good Friday: 2 days before Easter
+    Day after Thanksgiving: 1 day after the fourth Thursday of November
+    Winter recess: December 21 through January 7, until 2026
+    Juneteenth: June 19, from 2021
+    Spring holiday: last Monday of May, except 2012 and 2022
+    State funeral: 2022-09-19
+    Jubilee: 2022-06-02 through 2022-06-03
+    Special sitting: open 2026-12-29
+
+Every day that a line closes is a holiday. Lines may overlap, and their order doesn't matter. Only a
+lone month and day ever shifts, and any wording but these is a mistake.
+
+- **A count** is up to 365 days before or after Easter, or an nth or last weekday, with or without
+  "the". A count from a fifth weekday closes nothing in a year that lacks it.
+- **A run** closes both its ends, which are two full dates, or two months with their days. The first
+  kind can't end before it starts. The second comes every year, goes over New Year if its end is
+  the earlier, and can't be longer than 180 days, counting February 29. That day may be either end,
+  and is left out of the years that lack it.
+- **Some years only.** A line with no full date may end, after any shifts, with `, from YEAR`,
+  `, until YEAR` and `, except YEAR and YEAR …`, each at most once and in that order. Years are in
+  digits, from 1583 to 9999. `from` and `until` include their years, and `from` can't be the later.
+  The year that counts is that of the day named, before any shift or count, or that of a run's
+  start. So `January 1, from 2022` closes Friday 2021-12-31, and the recess above closes 2027-01-07.
+- **A full date** closes just that day, and its line has no years or shifts.
+- **An opening** makes one full date a court day in its court, whatever the other lines close. It
+  can't be a Saturday or a Sunday.
 
 Only `#` begins a comment. A holiday's name has to begin with a letter or a digit, in any script, so
 `; Columbus Day: …` is a mistake, and `'Id al-Fitr` has to be written without its first mark.

@@ -4,7 +4,9 @@ New Year's Day: January 1, Saturday to Monday, Sunday to Monday
 Good Friday: 2 days before Easter
 Easter Monday: 1 day after Easter
 Early May bank holiday: first Monday of May
-Spring bank holiday: last Monday of May
+Spring holiday: last Monday of May, except 2012 and 2022
 Summer bank holiday: last Monday of August
 Christmas: December 25, Saturday to Monday, Sunday to Tuesday
 Boxing Day: December 26, Saturday to Monday, Sunday to Tuesday
+State funeral: 2022-09-19
+Jubilee: 2022-06-02 through 2022-06-03
