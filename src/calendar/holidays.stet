@@ -36,10 +36,14 @@ pub type Holiday =
 // What a line means: whether it closes this day.
 pub spec fn Holiday.falls_on(self, day: Day) -> Bool {
   match self {
-    :yearly(rule, years) => any year: RuleYear { years.allow(year) and rule.falls_on(year, day) }
+    :yearly(rule, years) => rule.falls_in(years, day)
     :dated(first, last) => first <= day <= last
     :opening(_) => false
   }
+}
+
+spec fn Yearly.falls_in(self, years: Years, day: Day) -> Bool {
+  any year: RuleYear { years.allow(year) and @falls_on(year, day) }
 }
 
 pub spec fn Years.allow(self, year: Int) -> Bool {
@@ -114,11 +118,13 @@ fn one_day(day: Int) -> Span { Span { first: day, last: day } }
 // after. Returns none if the year has no such day, as with February 29 or a fifth Monday.
 pub fn Yearly.observed(self, year: RuleYear) -> Span? {
   claim if result is some(span) {
-    new_year(year) - 365 <= span.first and span.last <= new_year(year) + 2 * 365
+    new_year(year) - 365 <= span.first and span.last <= dates.day_number(year, 12, 31) + 365
   }
 
   claim every day: Day {
     @falls_on(year, day) == (result is some(span) and span.first <= day <= span.last)
+  } by {
+    falls_on_by_number(self, year, day)
   }
 
   match self {
@@ -239,6 +245,10 @@ pub fn expand(holidays: [Holiday], year: Year) -> HolidaySet {
 }
 
 fn mark_yearly(edit days: DayBits, year: Year, rule: Yearly, years: Years) {
+  claim every at in 0..new_year(year + 1) - new_year(year) {
+    days.has(at) == ((old days).has(at) or rule.falls_in(years, new_year(year) + at))
+  }
+
   proof three_years_suffice(rule, year)
 
   if years.has(year) { mark(edit days, year, rule.observed(year)) }
@@ -260,9 +270,20 @@ fn Yearly.stays_in_its_year(self) -> Bool {
 
 // Marks those of the days that are in this year.
 fn mark(edit days: DayBits, year: Year, closed: Span?) {
+  claim every at in 0..new_year(year + 1) - new_year(year) {
+    days.has(at)
+      == ((old days).has(at)
+        or closed is some(run) and run.first <= new_year(year) + at <= run.last)
+  }
+
   span = closed else return
   start = new_year(year)
   for day in max(span.first, start)..min(span.last + 1, new_year(year + 1)) {
+    invariant every at in 0..new_year(year + 1) - start {
+      days.has(at)
+        == ((old days).has(at) or span.first <= start + at < day and start + at <= span.last)
+    }
+
     days.add(day - start)
   }
 }
