@@ -1,8 +1,11 @@
 // Counts a deadline from its event.
 pub module
 
+part proofs/deadlines
+
 import ./courts { Calendars, Court, CourtId, is_court_day }
 import ./dates { Day }
+import ./holidays
 
 pub table Direction | step: Int {
   later             | 1
@@ -238,4 +241,62 @@ pub proof fn moves_stop_at_first_court_day(
   }
 
   search_passes_one_court_day(court, counted, moved)
+}
+
+// Whether a rule's count or its move reaches this day. Plain calendar days look at none.
+pub spec fn reaches(court: Court, event: Day, rule: Rule, day: Day) -> Bool {
+  end = landing_day(court, event, rule)
+  match rule {
+    :court_days(_, direction) => is_on_the_way(day, event + direction.step, end, direction)
+    :calendar_days(_, _, none) => false
+    :calendar_days(count, direction, some(moved)) =>
+      is_on_the_way(day, event + count * direction.step, end, moved)
+  }
+}
+
+// Whether the day is from `start` to `end`, including both. With no end, it's the calendar's.
+spec fn is_on_the_way(day: Int, start: Int, end: Day?, direction: Direction) -> Bool {
+  if direction is :later {
+    start <= day <= (end else dates.latest_day)
+  } else {
+    (end else dates.earliest_day) <= day <= start
+  }
+}
+
+// Adding a line, anywhere among a court's others, never moves a deadline whose count and move reach
+// none of the line's days. Nor does it change whether the entry is refused, or why.
+pub proof fn a_line_moves_only_what_it_reaches(
+  before: Court,
+  after: Court,
+  at: Size,
+  event: Day,
+  rule: Rule,
+) {
+  require at < after.holidays.size
+  require before.holidays == after.holidays[..at] + after.holidays[at + 1..]
+  require every day: Day {
+    if after.holidays[at].names(day) { not reaches(before, event, rule, day) }
+  }
+
+  claim due_day(after, event, rule) == due_day(before, event, rule)
+  claim problem_with(after, event, rule) == problem_with(before, event, rule)
+
+  prove every day: Day {
+    if reaches(before, event, rule, day) { is_court_day(before, day) == is_court_day(after, day) }
+  } by {
+    holidays.a_line_changes_only_its_days(before.holidays, after.holidays, at, day)
+  }
+
+  only_reached_days_matter(before, after, event, rule)
+}
+
+// The order of a court's lines never changes a deadline, or why an entry is refused one.
+pub proof fn order_of_lines_is_ignored(one: Court, other: Court, event: Day, rule: Rule) {
+  require is_permutation(one.holidays, other.holidays)
+  claim due_day(one, event, rule) == due_day(other, event, rule)
+  claim problem_with(one, event, rule) == problem_with(other, event, rule)
+
+  prove every day: Day { is_court_day(one, day) == is_court_day(other, day) }
+
+  only_reached_days_matter(one, other, event, rule)
 }

@@ -184,6 +184,17 @@ pub spec fn is_holiday(holidays: [Holiday], day: Int) -> Bool {
   is_closed(holidays, day) and not is_opened(holidays, day)
 }
 
+// Whether this is one of the days that the line closes or opens.
+pub spec fn Holiday.names(self, day: Day) -> Bool {
+  @falls_on(day) or self is :opening(opened) and opened == day
+}
+
+// Adding a line, anywhere among the others, closes or opens no day but its own.
+pub proof fn a_line_changes_only_its_days(before: [Holiday], after: [Holiday], at: Size, day: Day) {
+  require at < after.size and before == after[..at] + after[at + 1..]
+  claim after[at].names(day) or is_holiday(after, day) == is_holiday(before, day)
+}
+
 // The days of one year on which a holiday is observed.
 pub type HolidaySet { pub readonly year: Year, days: DayBits }
 
