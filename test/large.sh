@@ -62,3 +62,25 @@ code=0
 [ "$code" = 1 ]
 cmp expected errors
 [ ! -e rejected.csv ]
+
+# A run for each year of the calendar closes the same days as one yearly run, and so does a yearly
+# run that leaves out each year of the calendar, if those are then given one by one.
+printf '[bare]\nx: June 2 through June 30\n' > yearly.rules
+awk 'BEGIN {
+  print "[bare]"
+  printf "x: June 2 through June 30, except 1583"
+  for (year = 1584; year <= 9999; year++) printf " and %d", year
+  print ""
+  for (year = 1583; year <= 9999; year++) print "x: " year "-06-02 through " year "-06-30"
+}' > dated.rules
+printf 'court,event_date,rule,deadline\nbare,1583-01-03,2000000 court days,\n' > long.csv
+"$PROGRAM" long.csv yearly.rules --out yearly.csv > moves.csv 2> summary
+"$PROGRAM" long.csv dated.rules --out dated.csv --cache 600 > moves.csv 2> summary
+cmp yearly.csv dated.csv
+grep -q ',9910-03-30$' dated.csv
+
+# The longest run that there can be closes the whole calendar, but for the one day that's opened.
+printf '[bare]\nx: open 9999-12-31\nx: 1583-01-01 through 9999-12-31\n' > closed.rules
+printf 'court,event_date,rule,deadline\nbare,1583-01-01,1 court day,\n' > one.csv
+"$PROGRAM" one.csv closed.rules --out opened.csv > moves.csv 2> summary
+grep -q ',9999-12-31$' opened.csv
