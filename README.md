@@ -11,7 +11,8 @@ with its new deadlines, and prints the ones that moved. Build it with `stet rele
 
 The last line goes to standard error, so the list can be saved as CSV. Each court-year's holidays
 are worked out once and kept, in at most 16 MiB, or the size given by `--cache`, such as `512K`. A
-docket of 200,000 entries takes about half a second and 100 MB.
+docket of 200,000 entries takes about half a second and 100 MB. Counts and moves go a day at a time,
+so each entry that crosses a run of thousands of years takes up to about 60 ms.
 
 Mistakes in the input are listed as `FILE:LINE: reason`, nothing is written, and the exit code is 1.
 It's 2 for a bad option or a file that can't be read, and 3 if the output couldn't be written. A
@@ -58,7 +59,7 @@ Monday, unless its line gives other shifts.
     Special sitting: open 2026-12-29
 
 Every day that a line closes is a holiday. Lines may overlap, and their order doesn't matter. Only a
-lone month and day ever shifts, and any wording but these is a mistake.
+lone month and day ever shifts, so a shift on a run or a count is a mistake.
 
 - **A count** is up to 365 days before or after Easter, or an nth or last weekday, with or without
   "the". A count from a fifth weekday closes nothing in a year that lacks it.
@@ -93,9 +94,11 @@ The proofs rely on the claims of Stet's own libraries, for dates, CSV, Unicode a
   every year from 1583 to 9999.
 - The nth weekday of a month is in that month, on that weekday and in the nth seven days, and it's
   found whenever it exists. The last weekday is on that weekday, in the month's final seven days.
-- A court is closed on weekends, on the days that its holidays' rules describe, and on no others.
-  That covers weekend shifts and Easter offsets, even across New Year. A holiday that's shifted
-  lands on a Monday to Friday.
+- A court is closed on weekends, on the days that its lines close and don't open, and on no others.
+  That covers shifts, counts, dates, runs and each line's years, even across New Year. A holiday
+  that's shifted lands on a Monday to Friday, and only a Monday to Friday can be opened.
+- Adding a line closes or opens no day but its own, and never changes a deadline whose count and
+  move reach none of those days. The order of a court's lines never changes a deadline.
 - A deadline that's counted in court days, or moved past weekends and holidays, never lands on a day
   when its court is closed. A count of court days is exact, a move stops at the first court day, and
   every count ends.
@@ -125,13 +128,15 @@ writing isn't. If the check ever failed, the command would exit with 101, and wr
 
 ## What's only tested
 - What a rule's words mean, and which are rejected. The parsers are compared with a model of the
-  grammar, on every number below 1,000, and on sample rules with a word or a character wrong.
+  grammar, on every number below 1,000, and on sample rules with a word or a character wrong. The
+  limit of 180 days is tried on every yearly run that can be written.
 - Which lines of a damaged file are rejected, and what the others mean, against a model. Every
   visible letter, digit, punctuation mark and symbol is tried at the start of a holiday's name.
 - Matching a docket's headings, its line numbers, and that quotes, spaces, blank rows and line
   endings are kept. Dockets are generated with their columns in any order and line breaks in cells.
 - That the command passes each step's answer to the next, and prints the right list. It's compared
-  with a plain model in any year, with any shift, and with counts of up to 1,200 days.
+  with a plain model in any year, with any shift, and with counts of up to 1,200 days. Generated
+  lines of every form are compared with it day by day.
 - That `--cache` sets the cap, and that a court-year is expanded only once while there's room. That
   one fits in 600 bytes is tested by counting what the cache allocates, spare capacity and all.
 - That bad input writes nothing, and a crash or a failing disk never leaves half an output file.
