@@ -1,19 +1,21 @@
 # Notes
 
 ## Open questions about the spec
-- **Should a run between two full dates have a limit too?** The ticket limits only yearly runs, so
-  here it has none. A slip such as `2022-06-02 through 2202-06-03` closes the court for 180 years,
-  and shows only in the list of moves.
-- **May a yearly run be too long in a leap year, if its years have none?** Here it may not. Its
-  length is judged by its two ends alone, so `January 1 through June 29, from 2021, until 2023` is a
-  mistake. Write it as runs between full dates.
+- **May extra days take a deadline that's counted in court days onto a closed day?** The ticket
+  moves it again only if its rule names a move, so `ten court days after service, plus five calendar
+  days` could end on a Saturday. SPEC.md and rule 3 forbid that, and the ticket doesn't lift them.
+  So here it goes on to the next court day in the direction of its count: Monday, or Friday if it's
+  counted back. A rule that names a move uses that one.
+- **Is a count of zero with extra days still a count of zero, for rule 9?** Here it is. So from a
+  Friday, `0 calendar days after service, moved back past weekends and holidays, plus 1 calendar
+  day` ends on that Friday, as it does without the extra day, and isn't a mistake.
 
 ## Rules that must always hold
 1. Easter falls between March 22 and April 25, in every year from 1583 to 9999.
 2. The nth weekday of a month, when it exists, is in that month and on that weekday. The last
    weekday of a month is within its final seven days.
 3. A deadline counted in court days never lands on a weekend, or on a closed day that wasn't opened,
-   even one that has shifted, run or been counted in from another year.
+   even one that has shifted, run or been counted in from another year, and even after extra days.
 4. Recomputing with an unchanged calendar reproduces every deadline exactly, whatever the cache
    holds.
 5. Every deadline that moved is listed, with how far it moved, and no other is.
@@ -25,8 +27,12 @@
 9. A deadline counted one or more days after its event is after that event, and one counted one or
    more days before is before it.
 10. A line for some years or dates closes or opens no other day, so adding it never moves a deadline
-    whose count and move reach none of its days.
+    whose count and moves reach none of its days.
 11. The order of a court's lines never changes a deadline.
+12. Extra days never shorten a period. They never make a deadline earlier when it's counted forward,
+    or later when it's counted back.
+13. A rule without extra days gives the deadline of its count and move alone, and is no slower for
+    the extra days that other rules may have.
 
 ## Other rules
 - One mistake rejects the whole run, since a docket that's partly stale looks like a finished one.
@@ -46,8 +52,13 @@
 - A year after `except` may be given twice, or be outside `from` and `until`.
 - A run may start and end on the same day. `February 29 through February 29` closes nothing in the
   years that lack it.
+- A run between full dates has no limit, so a slip such as 2202 for 2022 shows only in the moves.
+- A yearly run's length goes by its two ends alone, even if its years include no leap year. So
+  `January 1 through June 29, from 2021, until 2023` is a mistake.
 - An opening doesn't send the holiday that it overrides to another day.
-- Plain calendar days can end on a weekend or a holiday.
+- Plain calendar days can end on a weekend or a holiday, with or without extra days.
+- The comma before `plus` is needed, though the one before `moved` isn't.
+- A move against the count can undo the extra days, and leave the deadline where it was.
 - Case doesn't matter in rules, courts' names or column headings, nor do spaces around a cell.
 - A court that's given rules twice is a mistake, and so is an entry whose court has none, or a rules
   file with no court, even if its only court is commented out. A court with no holidays is fine.
@@ -62,7 +73,8 @@
 - A docket row's first mistake is the one that's listed. Broken CSV quoting hides any later ones.
 - A deadline outside 1583 to 9999 is a mistake, even if it would be moved back inside.
 - Rows whose deadline is out of range, or is moved to its event or beyond, are found once there's no
-  other mistake. Each is listed, in order of line. One that's both is listed as out of range.
+  other mistake. Each is listed, in order of line. One that's both is listed as out of range,
+  unless it's only the extra days that would take it there.
 - Only the deadline cells that changed are rewritten. Rows of blank cells are kept, and not counted.
 - A move is measured in calendar days, and is negative if the deadline is now earlier. An entry that
   had no deadline counts as new, and isn't listed.
