@@ -8,5 +8,6 @@ Spring holiday: last Monday of May, except 2012 and 2022
 Summer bank holiday: last Monday of August
 Christmas: December 25, Saturday to Monday, Sunday to Tuesday
 Boxing Day: December 26, Saturday to Monday, Sunday to Tuesday
+Diamond Jubilee: 2012-06-04 through 2012-06-05
 State funeral: 2022-09-19
 Jubilee: 2022-06-02 through 2022-06-03

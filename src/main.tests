@@ -433,6 +433,10 @@ test "the sample calendars have England's holidays of 2022, and no Juneteenth be
   expect holidays_of(federal, 2021).contains("06-18")
 }
 
+test "the English sample has the two days that replaced 2012's spring holiday" {
+  expect holidays_of(england, 2012) == "01-02 04-06 04-09 05-07 06-04 06-05 08-27 12-25 12-26"
+}
+
 fn refused(exit_code: u8, message: Str) -> CommandResult {
   CommandResult { exit_code, stderr: "docket: {message}\n" }
 }
