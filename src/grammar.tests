@@ -99,7 +99,7 @@ pub fn rule_in(text: Str) -> Rule? {
   }
 
   if words[unit] == "calendar" { return :calendar_days(count, direction, moved) }
-  if count == 0 { none } else { :court_days(count, direction) }
+  if count == 0 { none } else { :court_days(count, direction, moved) }
 }
 
 // What a holiday's rule means, or none if it has to be rejected.

@@ -16,9 +16,9 @@ pub table Direction | step: Int {
 pub type CourtDays = Int where it >= 1
 pub type CalendarDays = Int where it >= 0
 
+// `moved` is the way that the deadline moves if the court is closed. With none, it stays.
 pub type Rule =
-  | court_days(count: CourtDays, direction: Direction)
-  // `moved` is the way that the deadline moves if the court is closed. With none, it stays.
+  | court_days(count: CourtDays, direction: Direction, moved: Direction?)
   | calendar_days(count: CalendarDays, direction: Direction, moved: Direction?)
 
 spec fn days_left(start: Int, direction: Direction) -> Int {
@@ -52,7 +52,7 @@ spec fn nth_court_day(court: Court, event: Day, count: Int, direction: Direction
 // Where a rule's count and its move end, or none if that's outside the calendar.
 pub spec fn landing_day(court: Court, event: Day, rule: Rule) -> Day? {
   match rule {
-    :court_days(count, direction) => nth_court_day(court, event, count, direction)
+    :court_days(count, direction, _) => nth_court_day(court, event, count, direction)
     :calendar_days(count, direction, none) => Day.of(event + count * direction.step)
     :calendar_days(count, direction, some(moved)) =>
       first_court_day(court, event + count * direction.step, moved)
@@ -64,8 +64,8 @@ pub spec fn landing_day(court: Court, event: Day, rule: Rule) -> Day? {
 pub spec fn is_on_counted_side(event: Day, rule: Rule, day: Day) -> Bool {
   match rule {
     :calendar_days(0, _, _) => true
-    :court_days(_, :later) | :calendar_days(_, :later, _) => day > event
-    :court_days(_, :earlier) | :calendar_days(_, :earlier, _) => day < event
+    :court_days(_, :later, _) | :calendar_days(_, :later, _) => day > event
+    :court_days(_, :earlier, _) | :calendar_days(_, :earlier, _) => day < event
   }
 }
 
@@ -120,7 +120,7 @@ fn count_and_move(edit calendars: Calendars, court: CourtId, event: Day, rule: R
   claim result == landing_day(calendars.courts[court], event, rule)
 
   match rule {
-    :court_days(count, direction) =>
+    :court_days(count, direction, _) =>
       count_court_days(edit calendars, court, event, count, direction)
     :calendar_days(count, direction, moved) => {
       counted = try Day.of(try event.checked_add(count * direction.step))
@@ -214,13 +214,17 @@ pub proof fn court_days_are_exact(
   event: Day,
   count: CourtDays,
   direction: Direction,
+  moved: Direction?,
 ) {
-  claim if landing_day(court, event, :court_days(count, direction)) is some(day) {
+  claim if landing_day(court, event, :court_days(count, direction, moved)) is some(day) {
     (day - event) * direction.step > 0
       and court_days_passed(court, event + direction.step, day, direction) == count
   }
 
-  if count > 1 { court_days_are_exact(court, event, count - 1, direction) }
+  if count > 1 {
+    court_days_are_exact(court, event, count - 1, direction, moved)
+  }
+
   if nth_court_day(court, event, count - 1, direction) is some(before) {
     search_passes_one_court_day(court, before + direction.step, direction)
   }
@@ -247,7 +251,7 @@ pub proof fn moves_stop_at_first_court_day(
 pub spec fn reaches(court: Court, event: Day, rule: Rule, day: Day) -> Bool {
   end = landing_day(court, event, rule)
   match rule {
-    :court_days(_, direction) => is_on_the_way(day, event + direction.step, end, direction)
+    :court_days(_, direction, _) => is_on_the_way(day, event + direction.step, end, direction)
     :calendar_days(_, _, none) => false
     :calendar_days(count, direction, some(moved)) =>
       is_on_the_way(day, event + count * direction.step, end, moved)

@@ -21,18 +21,22 @@ fn due(event: Str, rule: Rule, closed: [Holiday] = two_holidays) -> Text {
 }
 
 test "court days skip weekends, holidays and the event's own day" {
-  expect due("2027-11-15", :court_days(1, :later)) == "2027-11-16"
-  expect due("2027-11-15", :court_days(14, :later)) == "2027-12-06"
-  expect due("2027-11-29", :court_days(2, :earlier)) == "2027-11-24"
+  expect due("2027-11-15", :court_days(1, :later, none)) == "2027-11-16"
+  expect due("2027-11-15", :court_days(14, :later, none)) == "2027-12-06"
+  expect due("2027-11-29", :court_days(2, :earlier, none)) == "2027-11-24"
 }
 
 test "an event may be on a day when the court is closed" {
-  expect due("2027-11-20", :court_days(1, :later)) == "2027-11-22"
-  expect due("2027-11-25", :court_days(1, :earlier)) == "2027-11-24"
+  expect due("2027-11-20", :court_days(1, :later, none)) == "2027-11-22"
+  expect due("2027-11-25", :court_days(1, :earlier, none)) == "2027-11-24"
+}
+
+test "court days end on a court day, so a move leaves them there" {
+  expect due("2027-11-24", :court_days(1, :later, each(Direction.all))) == "2027-11-26"
 }
 
 test "next year's holiday can close the last day of this one" {
-  expect due("2027-12-30", :court_days(1, :later)) == "2028-01-03"
+  expect due("2027-12-30", :court_days(1, :later, none)) == "2028-01-03"
 }
 
 test "calendar days move only if the rule says so and the court is closed" {
@@ -61,10 +65,10 @@ test "a count of zero may stay on its event, or move to either side" {
 }
 
 test "a deadline can't leave the calendar" {
-  expect due("9999-12-29", :court_days(1, :later)) == "9999-12-30"
-  expect due("9999-12-30", :court_days(1, :later)) == "out of range"
-  expect due("1583-01-03", :court_days(1, :earlier)) == "out of range"
-  expect due("9990-01-01", :court_days(Int.max_value(), :later)) == "out of range"
+  expect due("9999-12-29", :court_days(1, :later, none)) == "9999-12-30"
+  expect due("9999-12-30", :court_days(1, :later, none)) == "out of range"
+  expect due("1583-01-03", :court_days(1, :earlier, none)) == "out of range"
+  expect due("9990-01-01", :court_days(Int.max_value(), :later, none)) == "out of range"
   expect due("2027-01-01", :calendar_days(Int.max_value(), each(Direction.all), none))
     == "out of range"
 }
@@ -77,5 +81,5 @@ test "a court that never opens has no deadline" {
     }
   }
 
-  expect due("9990-01-01", :court_days(1, :later), every_day) == "out of range"
+  expect due("9990-01-01", :court_days(1, :later, none), every_day) == "out of range"
 }

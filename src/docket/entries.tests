@@ -8,7 +8,7 @@ fn one_court() -> Calendars {
 }
 
 fn next_court_day(line: Size, event: Day, deadline: Day?) -> Entry {
-  Entry { line, row: line, id: "", court: 0, event, rule: :court_days(1, :later), deadline }
+  Entry { line, row: line, id: "", court: 0, event, rule: :court_days(1, :later, none), deadline }
 }
 
 test "only a deadline that was there and has changed is a move" {

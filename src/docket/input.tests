@@ -25,7 +25,7 @@ test "columns are found by name, and others are passed over" {
       id: "",
       court: 1,
       event: 1,
-      rule: :court_days(1, :later),
+      rule: :court_days(1, :later, none),
       deadline: none,
     },
     Entry {

@@ -21,9 +21,8 @@ pub fn parse(text: Str) -> Rule fails BadRule {
 
   if not is_court_days { return :calendar_days(count, direction, moved) }
 
-  // A court day is neither a weekend nor a holiday, so `moved` has nothing to do here.
   court_days = CourtDays.of(count) else fail BadRule { reason: "court days are counted from one" }
-  :court_days(court_days, direction)
+  :court_days(court_days, direction, moved)
 }
 
 fn read_direction(edit words: Phrase) -> Direction {

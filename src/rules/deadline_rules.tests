@@ -4,15 +4,16 @@ fn refusal(text: Str) -> Text {
 }
 
 test "the spec's rules" {
-  expect parse("fourteen court days after service") == :court_days(14, :later)
+  expect parse("fourteen court days after service") == :court_days(14, :later, none)
   expect parse("thirty calendar days, moved forward past weekends and holidays")
     == :calendar_days(30, :later, :later)
 }
 
 test "other ways to write a rule" {
-  expect parse(" 1  Court\u{a0}Day. ") == :court_days(1, :later)
-  expect parse("5 court days before the pretrial-conference") == :court_days(5, :earlier)
-  expect parse("5 court days, moved back past weekends and holidays") == :court_days(5, :later)
+  expect parse(" 1  Court\u{a0}Day. ") == :court_days(1, :later, none)
+  expect parse("5 court days before the pretrial-conference") == :court_days(5, :earlier, none)
+  expect parse("5 court days, moved back past weekends and holidays")
+    == :court_days(5, :later, :earlier)
   expect parse("0 calendar days after service of the complaint") == :calendar_days(0, :later, none)
   expect parse("7 calendar days before trial moved back past weekends and holidays")
     == :calendar_days(7, :earlier, :earlier)

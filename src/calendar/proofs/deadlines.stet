@@ -9,7 +9,7 @@ proof fn only_reached_days_matter(one: Court, other: Court, event: Day, rule: Ru
   claim landing_day(one, event, rule) == landing_day(other, event, rule)
 
   match rule {
-    :court_days(count, direction) => counts_agree(one, other, event, count, direction)
+    :court_days(count, direction, _) => counts_agree(one, other, event, count, direction)
     :calendar_days(_, _, none) => {}
     :calendar_days(count, direction, some(moved)) =>
       searches_agree(one, other, event + count * direction.step, moved)
