@@ -98,8 +98,11 @@ pub fn rule_in(text: Str) -> Rule? {
     else => return none
   }
 
-  if words[unit] == "calendar" { return :calendar_days(count, direction, moved) }
-  if count == 0 { none } else { :court_days(count, direction, moved) }
+  if words[unit] == "calendar" {
+    return Rule { period: :calendar_days(count, direction, moved) }
+  }
+
+  if count == 0 { none } else { Rule { period: :court_days(count, direction, moved) } }
 }
 
 // What a holiday's rule means, or none if it has to be rejected.
@@ -270,7 +273,8 @@ test "the samples are accepted, and read as the model reads them" {
 
 test "every number has its value, however it's spelled" {
   for spelling, number in numbers {
-    expect parsed_rule("{spelling} calendar days") == :calendar_days(number, :later, none)
+    expect parsed_rule("{spelling} calendar days")
+      == Rule { period: :calendar_days(number, :later, none) }
   }
 }
 

@@ -15,11 +15,15 @@ pub table Direction | step: Int {
 // A count of no court days would leave the deadline on its event, which may be a weekend.
 pub type CourtDays = Int where it >= 1
 pub type CalendarDays = Int where it >= 0
+pub type ExtraDays = Int where it >= 1
 
 // `moved` is the way that the deadline moves if the court is closed. With none, it stays.
-pub type Rule =
+pub type Period =
   | court_days(count: CourtDays, direction: Direction, moved: Direction?)
   | calendar_days(count: CalendarDays, direction: Direction, moved: Direction?)
+
+// Extra days are calendar days that are counted on from where the period ends, after its move.
+pub data Rule { period: Period, extra_days: ExtraDays? = none }
 
 spec fn days_left(start: Int, direction: Direction) -> Int {
   if direction is :later { dates.latest_day - start + 1 } else { start - dates.earliest_day + 1 }
@@ -49,9 +53,9 @@ spec fn nth_court_day(court: Court, event: Day, count: Int, direction: Direction
   first_court_day(court, before + direction.step, direction)
 }
 
-// Where a rule's count and its move end, or none if that's outside the calendar.
-pub spec fn landing_day(court: Court, event: Day, rule: Rule) -> Day? {
-  match rule {
+// Where a period's count and its move end, or none if that's outside the calendar.
+pub spec fn landing_day(court: Court, event: Day, period: Period) -> Day? {
+  match period {
     :court_days(count, direction, _) => nth_court_day(court, event, count, direction)
     :calendar_days(count, direction, none) => Day.of(event + count * direction.step)
     :calendar_days(count, direction, some(moved)) =>
@@ -61,18 +65,50 @@ pub spec fn landing_day(court: Court, event: Day, rule: Rule) -> Day? {
 
 // A deadline that's counted one or more days after its event is after it, and one that's counted
 // before is before.
-pub spec fn is_on_counted_side(event: Day, rule: Rule, day: Day) -> Bool {
-  match rule {
+pub spec fn is_on_counted_side(event: Day, period: Period, day: Day) -> Bool {
+  match period {
     :calendar_days(0, _, _) => true
     :court_days(_, :later, _) | :calendar_days(_, :later, _) => day > event
     :court_days(_, :earlier, _) | :calendar_days(_, :earlier, _) => day < event
   }
 }
 
+// The deadline before any extra days, or none if that's already a mistake.
+spec fn period_end(court: Court, event: Day, period: Period) -> Day? {
+  day = try landing_day(court, event, period)
+  if is_on_counted_side(event, period, day) { day } else { none }
+}
+
+spec fn direction_of(period: Period) -> Direction {
+  match period {
+    :court_days(_, direction, _) | :calendar_days(_, direction, _) => direction
+  }
+}
+
+// The way that a deadline moves if its extra days end on a closed day.
+spec fn second_move(period: Period) -> Direction? {
+  match period {
+    :court_days(_, _, some(moved)) | :calendar_days(_, _, some(moved)) => moved
+    :court_days(_, direction, none) => direction
+    :calendar_days(_, _, none) => none
+  }
+}
+
+// Where the extra days and the move after them end, or none if that's outside the calendar.
+spec fn extended_day(court: Court, end: Day, period: Period, extra_days: ExtraDays) -> Day? {
+  counted = end + extra_days * direction_of(period).step
+  if second_move(period) is some(moved) {
+    first_court_day(court, counted, moved)
+  } else {
+    Day.of(counted)
+  }
+}
+
 // What a rule means. It depends on the court's holidays alone, and not on any cache.
 pub spec fn due_day(court: Court, event: Day, rule: Rule) -> Day? {
-  day = try landing_day(court, event, rule)
-  if is_on_counted_side(event, rule, day) { day } else { none }
+  end = try period_end(court, event, rule.period)
+  extra_days = rule.extra_days else return end
+  extended_day(court, end, rule.period, extra_days)
 }
 
 // Why a rule gives no deadline.
@@ -81,8 +117,9 @@ pub type Problem =
   | reaches_event(landed: Day)  // It would be moved to its event's own day, or beyond it.
 
 pub spec fn problem_with(court: Court, event: Day, rule: Rule) -> Problem? {
-  day = landing_day(court, event, rule) else return :out_of_range
-  if is_on_counted_side(event, rule, day) { none } else { :reaches_event(day) }
+  day = landing_day(court, event, rule.period) else return :out_of_range
+  if not is_on_counted_side(event, rule.period, day) { return :reaches_event(day) }
+  if due_day(court, event, rule) is none { :out_of_range } else { none }
 }
 
 pub fn deadline(edit calendars: Calendars, court: CourtId, event: Day, rule: Rule) -> Day
@@ -100,26 +137,39 @@ pub fn deadline(edit calendars: Calendars, court: CourtId, event: Day, rule: Rul
   claim terminates
 
   // Nobody is told to file on a day when the court is closed, unless their rule asks for that.
-  claim if succeeds and rule is not :calendar_days(_, _, none) {
+  claim if succeeds and rule.period is not :calendar_days(_, _, none) {
     is_court_day(calendars.courts[court], result)
   }
 
-  day = count_and_move(edit calendars, court, event, rule) else fail Problem.out_of_range
-  if rule is :calendar_days(count, direction, some(_))
+  end = count_and_move(edit calendars, court, event, rule.period) else fail Problem.out_of_range
+  if rule.period is :calendar_days(count, direction, some(_))
       and count > 0
-      and (day - event) * direction.step <= 0 {
-    fail Problem.reaches_event(day)
+      and (end - event) * direction.step <= 0 {
+    fail Problem.reaches_event(end)
   }
 
-  day
+  extra_days = rule.extra_days else return end
+  count_and_move(edit calendars, court, end, extension(rule.period, extra_days))
+    else fail Problem.out_of_range
 }
 
-fn count_and_move(edit calendars: Calendars, court: CourtId, event: Day, rule: Rule) -> Day? {
+// The extra days, as a second period that starts where the first one ends.
+fn extension(period: Period, extra_days: ExtraDays) -> Period {
+  match period {
+    :calendar_days(_, direction, moved) => :calendar_days(extra_days, direction, moved)
+
+    // A deadline that's counted in court days never lands on a closed day. So if its rule names no
+    // move, it goes on the way that it was counted.
+    :court_days(_, direction, moved) => :calendar_days(extra_days, direction, moved else direction)
+  }
+}
+
+fn count_and_move(edit calendars: Calendars, court: CourtId, event: Day, period: Period) -> Day? {
   require court < calendars.courts.size
   claim calendars.courts == old calendars.courts
-  claim result == landing_day(calendars.courts[court], event, rule)
+  claim result == landing_day(calendars.courts[court], event, period)
 
-  match rule {
+  match period {
     :court_days(count, direction, _) =>
       count_court_days(edit calendars, court, event, count, direction)
     :calendar_days(count, direction, moved) => {
@@ -247,10 +297,10 @@ pub proof fn moves_stop_at_first_court_day(
   search_passes_one_court_day(court, counted, moved)
 }
 
-// Whether a rule's count or its move reaches this day. Plain calendar days look at none.
-pub spec fn reaches(court: Court, event: Day, rule: Rule, day: Day) -> Bool {
-  end = landing_day(court, event, rule)
-  match rule {
+// Whether a period's count or its move reaches this day. Plain calendar days look at none.
+pub spec fn reaches(court: Court, event: Day, period: Period, day: Day) -> Bool {
+  end = landing_day(court, event, period)
+  match period {
     :court_days(_, direction, _) => is_on_the_way(day, event + direction.step, end, direction)
     :calendar_days(_, _, none) => false
     :calendar_days(count, direction, some(moved)) =>
@@ -279,19 +329,21 @@ pub proof fn a_line_moves_only_what_it_reaches(
   require at < after.holidays.size
   require before.holidays == after.holidays[..at] + after.holidays[at + 1..]
   require every day: Day {
-    if after.holidays[at].names(day) { not reaches(before, event, rule, day) }
+    if after.holidays[at].names(day) { not reaches(before, event, rule.period, day) }
   }
 
   claim due_day(after, event, rule) == due_day(before, event, rule)
   claim problem_with(after, event, rule) == problem_with(before, event, rule)
 
   prove every day: Day {
-    if reaches(before, event, rule, day) { is_court_day(before, day) == is_court_day(after, day) }
+    if reaches(before, event, rule.period, day) {
+      is_court_day(before, day) == is_court_day(after, day)
+    }
   } by {
     holidays.a_line_changes_only_its_days(before.holidays, after.holidays, at, day)
   }
 
-  only_reached_days_matter(before, after, event, rule)
+  only_reached_days_matter(before, after, event, rule.period)
 }
 
 // The order of a court's lines never changes a deadline, or why an entry is refused one.
@@ -302,5 +354,5 @@ pub proof fn order_of_lines_is_ignored(one: Court, other: Court, event: Day, rul
 
   prove every day: Day { is_court_day(one, day) == is_court_day(other, day) }
 
-  only_reached_days_matter(one, other, event, rule)
+  only_reached_days_matter(one, other, event, rule.period)
 }

@@ -7,9 +7,15 @@ const two_holidays: List<Holiday> = [
   :yearly(:fixed(1, 1, Shift { saturday: -1, sunday: 1 }), every_year),
 ]
 
-fn due(event: Str, rule: Rule, closed: [Holiday] = two_holidays) -> Text {
+fn due(
+  event: Str,
+  period: Period,
+  closed: [Holiday] = two_holidays,
+  plus: ExtraDays? = none,
+) -> Text {
   var calendars = Calendars([Court { name: "a", holidays: copy closed }], 1 << 20)
   date = time.Date.parse(event) else panic("the event is a date")
+  rule = Rule { period, extra_days: plus }
   day = deadline(edit calendars, 0, date.day_number(), rule) catch problem {
     return match problem {
       :out_of_range => "out of range"
@@ -82,4 +88,49 @@ test "a court that never opens has no deadline" {
   }
 
   expect due("9990-01-01", :court_days(1, :later, none), every_day) == "out of range"
+}
+
+test "extra days are counted from where the period was moved to, and then it's moved again" {
+  expect due("2027-11-15", :calendar_days(10, :later, :later), plus: 3) == "2027-11-29"
+  expect due("2027-11-15", :calendar_days(10, :later, :later), plus: 4) == "2027-11-30"
+  expect due("2027-11-15", :calendar_days(7, :later, :later), plus: 3) == "2027-11-26"
+  expect due("2027-12-01", :calendar_days(3, :earlier, :earlier), plus: 1) == "2027-11-24"
+}
+
+test "plain calendar days with extra days may end on a closed day" {
+  expect due("2027-11-15", :calendar_days(7, :later, none), plus: 3) == "2027-11-25"
+  expect due("2027-12-01", :calendar_days(0, :earlier, none), plus: 3) == "2027-11-28"
+}
+
+test "court days with extra days end on a court day, by the rule's move or else the count's way" {
+  expect due("2027-11-19", :court_days(1, :later, none), plus: 2) == "2027-11-24"
+  expect due("2027-11-19", :court_days(1, :later, none), plus: 3) == "2027-11-26"
+  expect due("2027-11-19", :court_days(1, :later, none), plus: 5) == "2027-11-29"
+  expect due("2027-11-19", :court_days(1, :later, :earlier), plus: 5) == "2027-11-26"
+  expect due("2027-12-01", :court_days(1, :earlier, none), plus: 2) == "2027-11-26"
+  expect due("2027-12-01", :court_days(1, :earlier, :later), plus: 2) == "2027-11-29"
+}
+
+test "a move against the count can undo the extra days, but no more" {
+  expect due("2027-11-15", :calendar_days(4, :later, :earlier), plus: 2) == "2027-11-19"
+  expect due("2027-11-19", :calendar_days(4, :earlier, :later), plus: 2) == "2027-11-15"
+  expect due("2027-11-19", :calendar_days(0, :later, :earlier), plus: 1) == "2027-11-19"
+}
+
+test "extra days don't mend a period that's a mistake" {
+  expect due("2027-11-24", :calendar_days(1, :later, :earlier), plus: each(5, 9_999_999))
+    == "refused on 2027-11-24"
+  expect due("9999-12-30", :calendar_days(2, :later, :earlier), plus: 1) == "out of range"
+}
+
+test "extra days can't leave the calendar, even to be moved back inside" {
+  expect due("9999-12-29", :calendar_days(1, :later, none), plus: 1) == "9999-12-31"
+  expect due("9999-12-29", :calendar_days(1, :later, each(none, :earlier)), plus: 2)
+    == "out of range"
+  expect due("9999-12-29", :court_days(1, :later, none), plus: 1) == "out of range"
+  expect due("1583-01-04", :calendar_days(1, :earlier, none), plus: 2) == "1583-01-01"
+  expect due("1583-01-04", :calendar_days(1, :earlier, each(none, :later)), plus: 3)
+    == "out of range"
+  expect due("2027-01-04", :court_days(1, each(Direction.all), none), plus: Int.max_value())
+    == "out of range"
 }

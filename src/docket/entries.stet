@@ -81,7 +81,7 @@ pub fn recompute(edit calendars: Calendars, entries: [Entry]) -> Outcome fails B
   // Nothing that has to precede a trial is due once it has begun, nor is an answer before service.
   claim if succeeds {
     every at, entry in entries {
-      deadlines.is_on_counted_side(entry.event, entry.rule, result.deadlines[at])
+      deadlines.is_on_counted_side(entry.event, entry.rule.period, result.deadlines[at])
     }
   }
 

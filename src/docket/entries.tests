@@ -8,7 +8,15 @@ fn one_court() -> Calendars {
 }
 
 fn next_court_day(line: Size, event: Day, deadline: Day?) -> Entry {
-  Entry { line, row: line, id: "", court: 0, event, rule: :court_days(1, :later, none), deadline }
+  Entry {
+    line,
+    row: line,
+    id: "",
+    court: 0,
+    event,
+    rule: Rule { period: :court_days(1, :later, none) },
+    deadline,
+  }
 }
 
 test "only a deadline that was there and has changed is a move" {
@@ -36,7 +44,10 @@ test "each entry with no deadline is named by its line" {
   docket = [
     next_court_day(2, friday, none),
     next_court_day(7, dates.latest_day, none),
-    Entry { ..next_court_day(8, friday, none), rule: :calendar_days(3, :later, :earlier) },
+    Entry {
+      ..next_court_day(8, friday, none),
+      rule: Rule { period: :calendar_days(3, :later, :earlier) },
+    },
     next_court_day(9, friday, none),
     next_court_day(10, dates.latest_day, none),
   ]

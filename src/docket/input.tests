@@ -1,3 +1,5 @@
+import calendar/deadlines { Rule }
+
 const header = "id,court,event_date,rule,deadline\n"
 
 fn two_courts() -> Catalog {
@@ -25,7 +27,7 @@ test "columns are found by name, and others are passed over" {
       id: "",
       court: 1,
       event: 1,
-      rule: :court_days(1, :later, none),
+      rule: Rule { period: :court_days(1, :later, none) },
       deadline: none,
     },
     Entry {
@@ -34,7 +36,7 @@ test "columns are found by name, and others are passed over" {
       id: "",
       court: 0,
       event: 2,
-      rule: :calendar_days(2, :later, none),
+      rule: Rule { period: :calendar_days(2, :later, none) },
       deadline: 8,
     },
   ]

@@ -19,10 +19,12 @@ pub fn parse(text: Str) -> Rule fails BadRule {
   moved = read_move(edit words)
   words.need_end()
 
-  if not is_court_days { return :calendar_days(count, direction, moved) }
+  if not is_court_days {
+    return Rule { period: :calendar_days(count, direction, moved) }
+  }
 
   court_days = CourtDays.of(count) else fail BadRule { reason: "court days are counted from one" }
-  :court_days(court_days, direction, moved)
+  Rule { period: :court_days(court_days, direction, moved) }
 }
 
 fn read_direction(edit words: Phrase) -> Direction {

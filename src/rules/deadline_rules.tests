@@ -3,19 +3,28 @@ fn refusal(text: Str) -> Text {
   "accepted"
 }
 
+// The period of a rule that has no extra days.
+fn plain_period(text: Str) -> deadlines.Period {
+  rule = parse(text)
+  expect rule.extra_days is none
+  rule.period
+}
+
 test "the spec's rules" {
-  expect parse("fourteen court days after service") == :court_days(14, :later, none)
-  expect parse("thirty calendar days, moved forward past weekends and holidays")
+  expect plain_period("fourteen court days after service") == :court_days(14, :later, none)
+  expect plain_period("thirty calendar days, moved forward past weekends and holidays")
     == :calendar_days(30, :later, :later)
 }
 
 test "other ways to write a rule" {
-  expect parse(" 1  Court\u{a0}Day. ") == :court_days(1, :later, none)
-  expect parse("5 court days before the pretrial-conference") == :court_days(5, :earlier, none)
-  expect parse("5 court days, moved back past weekends and holidays")
+  expect plain_period(" 1  Court\u{a0}Day. ") == :court_days(1, :later, none)
+  expect plain_period("5 court days before the pretrial-conference")
+    == :court_days(5, :earlier, none)
+  expect plain_period("5 court days, moved back past weekends and holidays")
     == :court_days(5, :later, :earlier)
-  expect parse("0 calendar days after service of the complaint") == :calendar_days(0, :later, none)
-  expect parse("7 calendar days before trial moved back past weekends and holidays")
+  expect plain_period("0 calendar days after service of the complaint")
+    == :calendar_days(0, :later, none)
+  expect plain_period("7 calendar days before trial moved back past weekends and holidays")
     == :calendar_days(7, :earlier, :earlier)
 }
 

@@ -1,14 +1,14 @@
 // Why a deadline depends only on the days that its count and its move reach.
 part of deadlines
 
-proof fn only_reached_days_matter(one: Court, other: Court, event: Day, rule: Rule) {
+proof fn only_reached_days_matter(one: Court, other: Court, event: Day, period: Period) {
   require every day: Day {
-    if reaches(one, event, rule, day) { is_court_day(one, day) == is_court_day(other, day) }
+    if reaches(one, event, period, day) { is_court_day(one, day) == is_court_day(other, day) }
   }
 
-  claim landing_day(one, event, rule) == landing_day(other, event, rule)
+  claim landing_day(one, event, period) == landing_day(other, event, period)
 
-  match rule {
+  match period {
     :court_days(count, direction, _) => counts_agree(one, other, event, count, direction)
     :calendar_days(_, _, none) => {}
     :calendar_days(count, direction, some(moved)) =>
