@@ -2,7 +2,7 @@
 // rule's words as a whole, so it says exactly which texts are rejected and what the others mean.
 import time
 import calendar/dates { MonthDay, Year }
-import calendar/deadlines { Direction, Rule }
+import calendar/deadlines { Direction, ExtraDays, Rule }
 import calendar/holidays { Holiday, Shift, Yearly, Years }
 import rules/catalog { Catalog }
 import rules/deadline_rules
@@ -81,7 +81,12 @@ fn is_event(words: [Text]) -> Bool {
 
 // What a deadline's rule means, or none if it has to be rejected.
 pub fn rule_in(text: Str) -> Rule? {
-  var words = words_of(text), moved: Direction? = none
+  var words = words_of(text), moved: Direction? = none, extra_days: ExtraDays? = none
+  if take_clause(edit words, "plus") is some(clause) {
+    (number, some("day" | "days")) = clause.cut_text(" calendar ") else return none
+    extra_days = try ExtraDays.of(try number_in([number]))
+  }
+
   if words.last_items(6) is ["moved", way, "past", "weekends", "and", "holidays"] {
     if not ["forward", "back", "backward"].has(way) { return none }
     moved = if way == "forward" { :later } else { :earlier }
@@ -99,10 +104,14 @@ pub fn rule_in(text: Str) -> Rule? {
   }
 
   if words[unit] == "calendar" {
-    return Rule { period: :calendar_days(count, direction, moved) }
+    return Rule { period: :calendar_days(count, direction, moved), extra_days }
   }
 
-  if count == 0 { none } else { Rule { period: :court_days(count, direction, moved) } }
+  if count == 0 {
+    none
+  } else {
+    Rule { period: :court_days(count, direction, moved), extra_days }
+  }
 }
 
 // What a holiday's rule means, or none if it has to be rejected.
@@ -228,6 +237,9 @@ const samples: [Str] = [
   "One hundred and twenty five calendar days before the entry of the final-judgment.",
   "thirty calendar days, moved forward past weekends and holidays",
   "two hundred court days before trial moved back past weekends and holidays",
+  "21 calendar days after service, moved forward past weekends and holidays, plus 3 calendar days",
+  "ten court days before the hearing, plus twenty five calendar days",
+  "1 court day moved back past weekends and holidays, plus one calendar day.",
   "July 4",
   "February twenty-nine, not shifted",
   "May 1, Sunday to Thursday",
@@ -275,6 +287,8 @@ test "every number has its value, however it's spelled" {
   for spelling, number in numbers {
     expect parsed_rule("{spelling} calendar days")
       == Rule { period: :calendar_days(number, :later, none) }
+    expect parsed_rule("1 court day, plus {spelling} calendar days")?.extra_days
+      == ExtraDays.of(number)
   }
 }
 

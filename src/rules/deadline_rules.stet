@@ -1,9 +1,10 @@
 // Parses a docket entry's rule:
 //
-//     NUMBER court|calendar days [after|before EVENT] [, moved forward|back past weekends and holidays]
+//     NUMBER court|calendar days [after|before EVENT]
+//       [, moved forward|back past weekends and holidays] [, plus NUMBER calendar days]
 pub module
 
-import calendar/deadlines { CourtDays, Direction, Rule }
+import calendar/deadlines { CourtDays, Direction, ExtraDays, Rule }
 import ./phrase { BadRule, Phrase }
 
 pub fn parse(text: Str) -> Rule fails BadRule {
@@ -17,14 +18,15 @@ pub fn parse(text: Str) -> Rule fails BadRule {
   words.need_days()
   direction = read_direction(edit words)
   moved = read_move(edit words)
+  extra_days = read_extra_days(edit words)
   words.need_end()
 
   if not is_court_days {
-    return Rule { period: :calendar_days(count, direction, moved) }
+    return Rule { period: :calendar_days(count, direction, moved), extra_days }
   }
 
   court_days = CourtDays.of(count) else fail BadRule { reason: "court days are counted from one" }
-  Rule { period: :court_days(court_days, direction, moved) }
+  Rule { period: :court_days(court_days, direction, moved), extra_days }
 }
 
 fn read_direction(edit words: Phrase) -> Direction {
@@ -49,9 +51,10 @@ fn is_name(word: Str) -> Bool {
 }
 
 fn read_move(edit words: Phrase) -> Direction? {
+  if words.peek() == "," and words.peek(ahead: 1) == "plus" { return none }
   if not words.accept(",") and words.peek() != "moved" { return none }
 
-  words.need("moved")
+  if not words.accept("moved") { fail words.expected("\"moved\" or \"plus\"") }
   is_forward = words.accept("forward")
   if not (is_forward or words.accept("back") or words.accept("backward")) {
     fail words.expected("\"forward\" or \"back\"")
@@ -59,4 +62,15 @@ fn read_move(edit words: Phrase) -> Direction? {
 
   words.need("past weekends and holidays")
   if is_forward { :later } else { :earlier }
+}
+
+fn read_extra_days(edit words: Phrase) -> ExtraDays? {
+  if not words.accept(",") { return none }
+
+  words.need("plus")
+  count = words.accept_number() else fail words.expected("a number of extra days")
+  words.need("calendar")
+  words.need_days()
+  extra_days = ExtraDays.of(count) else fail BadRule { reason: "extra days are counted from one" }
+  extra_days
 }

@@ -42,9 +42,34 @@ test "no part of a rule is ignored" {
     == `expected the end of the rule, but found "plus"`
   expect refusal("14 court days after service+3")
     == `expected the event's name, but found "service+3"`
-  expect refusal("14 court days after service, or 21 by mail") == `expected "moved", but found "or"`
+  expect refusal("14 court days after service, or 21 by mail")
+    == `expected "moved" or "plus", but found "or"`
   expect refusal("30 calendar days, moved forward past weekends")
     == `expected "past weekends and holidays", but the rule ends`
+}
+
+test "any rule may end with extra days" {
+  expect parse("ten court days after service, plus five calendar days")
+    == Rule { period: :court_days(10, :later, none), extra_days: 5 }
+  expect parse("0 calendar days before trial,PLUS 1 Calendar Day.")
+    == Rule { period: :calendar_days(0, :earlier, none), extra_days: 1 }
+  expect parse("2 court days, moved back past weekends and holidays, plus 3 calendar days")
+    == Rule { period: :court_days(2, :later, :earlier), extra_days: 3 }
+}
+
+test "extra days have one wording, and come once and last" {
+  start = each("14 court days", "14 calendar days, moved back past weekends and holidays")
+  expect refusal("{start}, plus 3 days") == `expected "calendar", but found "days"`
+  expect refusal("{start}, plus 2 court days") == `expected "calendar", but found "court"`
+  expect refusal("{start}, plus") == "expected a number of extra days, but the rule ends"
+  expect refusal("{start}, plus zero calendar days") == "extra days are counted from one"
+  expect refusal("{start} plus 3 calendar days") == `expected the end of the rule, but found "plus"`
+  expect refusal("{start}, plus 3 calendar days after service")
+    == `expected the end of the rule, but found "after"`
+  for more in ["plus 2 calendar days", "moved forward past weekends and holidays"] {
+    expect refusal("{start}, plus 3 calendar days, {more}")
+      == `expected the end of the rule, but found ","`
+  }
 }
 
 test "any text is either read or rejected" (text: Text) { _ = refusal(text) }
