@@ -630,13 +630,14 @@ fn compare_with_model(sample_courts: [SampleCourt], year: FirstYear, cache: Str)
       start = "{name},{event},\"{court.rule.wording()}\","
       every_row += "{start}\n"
       rows_so_far += 1
-      to = model.deadline(court.holidays, event, court.rule) else {
-        mistakes.push(out_of_range(rows_so_far + 1))
+      if model.period_end(court.holidays, event, court.rule) is some(end)
+          and model.reaches_event(event, court.rule, end) {
+        mistakes.push(reaches_event(rows_so_far + 1, "{end}"))
         continue
       }
 
-      if model.reaches_event(event, court.rule, to) {
-        mistakes.push(reaches_event(rows_so_far + 1, "{to}"))
+      to = model.deadline(court.holidays, event, court.rule) else {
+        mistakes.push(out_of_range(rows_so_far + 1))
         continue
       }
 
@@ -673,8 +674,11 @@ test "matches a simple model" (
   year: FirstYear,
   is_cache_tiny: Bool,
 ) with scenarios {
-  sample_courts =
-    [first, second].map(((days, rule)) => SampleCourt { holidays: model.every_year(days), rule })
+  // Few generated rules have no extra days, so each is tried without them too.
+  sample_courts = [first, second].flat_map(((days, rule)) => [0, rule.extra].map(extra => {
+    SampleCourt { holidays: model.every_year(days), rule: model.Rule { ..rule, extra } }
+  }))
+
   compare_with_model(sample_courts, year, if is_cache_tiny { "600" } else { "1M" })
 }
 
@@ -757,6 +761,22 @@ test "every form together matches the model, in either order, at both ends of th
   ]
 
   compare_with_model(sample_courts, year, "600")
+}
+
+test "extra days on every kind of rule match the model, at both ends of the calendar"
+    with scenarios {
+  holidays = model.every_year([:fixed(1, 1, none), :last(1, 5, 0), :easter(-2)])
+    + [model.Line.yearly_run(start: 355, days: 18, years: model.Years {})]
+  (is_before, extra) = (each(false, true), each(1, 3, 5))
+  var sample_courts = List<SampleCourt>()
+  for kind in model.Kind.all {
+    for count in if kind.unit == "court" { [1, 10] } else { [0, 2] } {
+      rule = model.Rule { count, kind, is_before, extra }
+      sample_courts.push(SampleCourt { holidays, rule })
+    }
+  }
+
+  compare_with_model(sample_courts, if is_before { 1583 } else { 9998 }, "600")
 }
 
 // In twelve years, a date falls on both days of the weekend.

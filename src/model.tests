@@ -41,14 +41,19 @@ pub fn every_year(holidays: [Holiday]) -> List<Line> {
   holidays.map(holiday => Line.yearly(holiday, Years {}))
 }
 
-pub table Kind  | text: Str {
-  court         | "court days"
-  calendar      | "calendar days"
-  moved_forward | "calendar days"
-  moved_back    | "calendar days"
+// `move` is the step of the move that the rule names, or 0 if it names none.
+pub table Kind  | unit: Str  | move: Int {
+  court         | "court"    | 0
+  court_forward | "court"    | 1
+  court_back    | "court"    | -1
+  calendar      | "calendar" | 0
+  moved_forward | "calendar" | 1
+  moved_back    | "calendar" | -1
 }
 
-pub data Rule { count: Count, kind: Kind, is_before: Bool } where kind is not :court or count > 0
+// With an `extra` of 0, the rule has no extra days.
+pub data Rule { count: Count, kind: Kind, is_before: Bool, extra: Count = 0 }
+  where kind.unit != "court" or count > 0
 
 const weekdays = ["Monday", "Tuesday", "Wednesday", "Thursday", "Friday", "Saturday", "Sunday"]
 const ordinals = ["first", "second", "third", "fourth", "fifth"]
@@ -160,12 +165,11 @@ fn count_wording(offset: Offset) -> Text {
 fn real_day(month: time.Month, day: time.Day) -> Int { min(day, time.days_in_month(2028, month)) }
 
 pub fn Rule.wording(self) -> Text {
-  counted = "{@count} {@kind.text} {if @is_before { "before" } else { "after" }} service"
-  match @kind {
-    :court | :calendar => counted
-    :moved_forward => "{counted}, moved forward past weekends and holidays"
-    :moved_back => "{counted}, moved back past weekends and holidays"
-  }
+  var text = "{@count} {@kind.unit} days {if @is_before { "before" } else { "after" }} service"
+  if @kind.move > 0 { text += ", moved forward past weekends and holidays" }
+  if @kind.move < 0 { text += ", moved back past weekends and holidays" }
+  if @extra > 0 { text += ", plus {@extra} calendar days" }
+  text
 }
 
 // Returns none outside the years 1583 to 9999.
@@ -243,17 +247,32 @@ pub fn is_closed(lines: [Line], date: Date) -> Bool {
   lines.any(line => line.closes(date)) and not lines.has(:opening(date))
 }
 
-// Returns none if the count leaves the years 1583 to 9999.
-pub fn deadline(lines: [Line], event: Date, rule: Rule) -> Date? {
+fn moved(lines: [Line], start: Date, step: Int) -> Date? {
+  var date = start
+  while step != 0 and is_closed(lines, date) { date = try plus(date, step) }
+  date
+}
+
+// The deadline before any extra days, or none if it leaves the years 1583 to 9999.
+pub fn period_end(lines: [Line], event: Date, rule: Rule) -> Date? {
   var date = event, left: Int = rule.count
   while left > 0 {
     date = try plus(date, if rule.is_before { -1 } else { 1 })
-    if rule.kind is not :court or not is_closed(lines, date) { left -= 1 }
+    if rule.kind.unit != "court" or not is_closed(lines, date) { left -= 1 }
   }
 
-  while rule.kind is :moved_forward and is_closed(lines, date) { date = try plus(date, 1) }
-  while rule.kind is :moved_back and is_closed(lines, date) { date = try plus(date, -1) }
-  date
+  moved(lines, date, rule.kind.move)
+}
+
+// Returns none if the period or its extra days leave the years 1583 to 9999.
+pub fn deadline(lines: [Line], event: Date, rule: Rule) -> Date? {
+  step = if rule.is_before { -1 } else { 1 }
+  var date = try period_end(lines, event, rule)
+  for _ in 0..rule.extra { date = try plus(date, step) }
+  date = try moved(lines, date, rule.kind.move)
+
+  // SPEC.md never lets court days land on a closed day.
+  if rule.kind.unit == "court" { moved(lines, date, step) } else { date }
 }
 
 // Whether a deadline was moved to its event's own day or beyond it, which only a count of zero may.
