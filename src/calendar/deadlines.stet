@@ -106,8 +106,11 @@ spec fn extended_day(court: Court, end: Day, period: Period, extra_days: ExtraDa
 
 // What a rule means. It depends on the court's holidays alone, and not on any cache.
 pub spec fn due_day(court: Court, event: Day, rule: Rule) -> Day? {
+  claim if result is some(day) { is_on_counted_side(event, rule.period, day) }
+
   end = try period_end(court, event, rule.period)
   extra_days = rule.extra_days else return end
+  proof second_move_stops_at_period_end(court, event, rule.period, extra_days)
   extended_day(court, end, rule.period, extra_days)
 }
 
@@ -135,6 +138,11 @@ pub fn deadline(edit calendars: Calendars, court: CourtId, event: Day, rule: Rul
   }
 
   claim terminates
+
+  // Without extra days, a deadline is just where its count and its move end.
+  claim if succeeds and rule.extra_days is none {
+    landing_day(calendars.courts[court], event, rule.period) == some(result)
+  }
 
   // Nobody is told to file on a day when the court is closed, unless their rule asks for that.
   claim if succeeds and rule.period is not :calendar_days(_, _, none) {
@@ -297,8 +305,71 @@ pub proof fn moves_stop_at_first_court_day(
   search_passes_one_court_day(court, counted, moved)
 }
 
+// Nobody loses time by extra days, even to a move that goes against the count. And a row that's a
+// mistake without them is the same mistake with them.
+pub proof fn extra_days_never_shorten(
+  court: Court,
+  event: Day,
+  period: Period,
+  extra_days: ExtraDays,
+) {
+  spec plain = Rule { period }
+  spec longer = Rule { period, extra_days }
+  claim if due_day(court, event, longer) is some(day) {
+    due_day(court, event, plain) is some(end) and match period {
+      :court_days(_, :later, _) | :calendar_days(_, :later, _) => day >= end
+      :court_days(_, :earlier, _) | :calendar_days(_, :earlier, _) => day <= end
+    }
+  }
+
+  claim if problem_with(court, event, plain) is some(problem) {
+    problem_with(court, event, longer) == some(problem)
+  }
+
+  second_move_stops_at_period_end(court, event, period, extra_days)
+}
+
+// Extra days are counted from the deadline that the rule would give without them, closed days and
+// all. A move after them never passes a day when the deadline could have been filed.
+pub proof fn extra_days_are_exact(
+  court: Court,
+  event: Day,
+  period: Period,
+  extra_days: ExtraDays,
+  end: Day,
+) {
+  require due_day(court, event, Rule { period }) == some(end)
+
+  spec counted = match period {
+    :court_days(_, :later, _) | :calendar_days(_, :later, _) => end + extra_days
+    :court_days(_, :earlier, _) | :calendar_days(_, :earlier, _) => end - extra_days
+  }
+
+  claim if due_day(court, event, Rule { period, extra_days }) is some(day) {
+    match period {
+      :calendar_days(_, _, none) => day == counted
+      :calendar_days(_, _, some(way)) | :court_days(_, _, some(way)) | :court_days(_, way, none) =>
+        is_court_day(court, day) and court_days_passed(court, counted, day, way) == 1
+    }
+  }
+
+  search_passes_one_court_day(court, counted, :later)
+  search_passes_one_court_day(court, counted, :earlier)
+}
+
+// Whether a rule's count or either of its moves reaches this day. Extra days alone look at none.
+pub spec fn reaches(court: Court, event: Day, rule: Rule, day: Day) -> Bool {
+  if period_reaches(court, event, rule.period, day) { return true }
+
+  end = period_end(court, event, rule.period) else return false
+  extra_days = rule.extra_days else return false
+  moved = second_move(rule.period) else return false
+  counted = end + extra_days * direction_of(rule.period).step
+  is_on_the_way(day, counted, first_court_day(court, counted, moved), moved)
+}
+
 // Whether a period's count or its move reaches this day. Plain calendar days look at none.
-pub spec fn reaches(court: Court, event: Day, period: Period, day: Day) -> Bool {
+spec fn period_reaches(court: Court, event: Day, period: Period, day: Day) -> Bool {
   end = landing_day(court, event, period)
   match period {
     :court_days(_, direction, _) => is_on_the_way(day, event + direction.step, end, direction)
@@ -317,8 +388,8 @@ spec fn is_on_the_way(day: Int, start: Int, end: Day?, direction: Direction) -> 
   }
 }
 
-// Adding a line, anywhere among a court's others, never moves a deadline whose count and move reach
-// none of the line's days. Nor does it change whether the entry is refused, or why.
+// Adding a line, anywhere among a court's others, never moves a deadline whose count and moves
+// reach none of the line's days. Nor does it change whether the entry is refused, or why.
 pub proof fn a_line_moves_only_what_it_reaches(
   before: Court,
   after: Court,
@@ -329,21 +400,19 @@ pub proof fn a_line_moves_only_what_it_reaches(
   require at < after.holidays.size
   require before.holidays == after.holidays[..at] + after.holidays[at + 1..]
   require every day: Day {
-    if after.holidays[at].names(day) { not reaches(before, event, rule.period, day) }
+    if after.holidays[at].names(day) { not reaches(before, event, rule, day) }
   }
 
   claim due_day(after, event, rule) == due_day(before, event, rule)
   claim problem_with(after, event, rule) == problem_with(before, event, rule)
 
   prove every day: Day {
-    if reaches(before, event, rule.period, day) {
-      is_court_day(before, day) == is_court_day(after, day)
-    }
+    if reaches(before, event, rule, day) { is_court_day(before, day) == is_court_day(after, day) }
   } by {
     holidays.a_line_changes_only_its_days(before.holidays, after.holidays, at, day)
   }
 
-  only_reached_days_matter(before, after, event, rule.period)
+  only_reached_days_matter(before, after, event, rule)
 }
 
 // The order of a court's lines never changes a deadline, or why an entry is refused one.
@@ -354,5 +423,5 @@ pub proof fn order_of_lines_is_ignored(one: Court, other: Court, event: Day, rul
 
   prove every day: Day { is_court_day(one, day) == is_court_day(other, day) }
 
-  only_reached_days_matter(one, other, event, rule.period)
+  only_reached_days_matter(one, other, event, rule)
 }
