@@ -84,3 +84,20 @@ printf '[bare]\nx: open 9999-12-31\nx: 1583-01-01 through 9999-12-31\n' > closed
 printf 'court,event_date,rule,deadline\nbare,1583-01-01,1 court day,\n' > one.csv
 "$PROGRAM" one.csv closed.rules --out opened.csv > moves.csv 2> summary
 grep -q ',9999-12-31$' opened.csv
+
+# With extra days on all 200,000 entries, no deadline is earlier, and a second run changes nothing.
+sed 's/",/, plus 3 calendar days",/' third.csv > mail.csv
+"$PROGRAM" mail.csv courts.rules --out mailed.csv > moves.csv 2> summary
+grep -q '^200,000 entries: 200,000 moved, 0 new, 0 unchanged' summary
+awk -F, 'NR > 1 && $6 < 3 { exit 1 }' moves.csv
+"$PROGRAM" mailed.csv courts.rules --out again.csv --cache 600 > moves.csv 2> summary
+cmp mailed.csv again.csv
+
+# The most extra days that there can be, and the longest move after them.
+printf 'court,event_date,rule,deadline\nbare,1583-01-01,"0 calendar days, plus 3074245 calendar days",\n' > long.csv
+"$PROGRAM" long.csv bare.rules --out longest.csv > moves.csv 2> summary
+grep -q ',9999-12-31$' longest.csv
+echo 'x: open 1583-01-03' >> closed.rules
+printf 'court,event_date,rule,deadline\nbare,1583-01-01,"1 court day, plus 1 calendar day",\n' > one.csv
+"$PROGRAM" one.csv closed.rules --out opened.csv > moves.csv 2> summary
+grep -q ',9999-12-31$' opened.csv
