@@ -28,6 +28,9 @@ deadline blank. A rule is like one of these, with its number in digits or in wor
     21 calendar days after entry of judgment
     thirty calendar days, moved forward past weekends and holidays
     7 calendar days before trial, moved back past weekends and holidays
+    ten court days after service, plus five calendar days
+    16 court days before the hearing, plus 5 calendar days
+    21 calendar days after service, moved forward past weekends and holidays, plus 3 calendar days
 
 The event's own day isn't counted, and a rule with no "after" or "before" counts forward. An event's
 name is single words joined by "of", so write a longer one with hyphens, as in `final-judgment`.
@@ -37,6 +40,16 @@ nothing.
 "Moved forward" always means later, and "moved back" earlier. If the count is one or more, and the
 move would take the deadline to its event's own day or beyond it, that row is a mistake. A count of
 zero may move either way.
+
+Any rule may end with `, plus N calendar days`, once, for extra days such as those for service by
+mail. N is at least one, and "day" will do for "days". Any other wording, such as `plus 3 days`, is
+a mistake. The deadline is first worked out without them, with its move, and a row that's a mistake
+then is still one. The extra days are counted on from there, weekends and holidays included, in the
+direction of the count. If the rule names a move, it's then made again. So from 2027-05-10, the last
+rule above reaches Memorial Day, moves to June 1, and ends on June 4.
+
+A deadline that's counted in court days never lands on a closed day. So if its extra days end on
+one, and its rule names no move, it goes on to the next court day in the direction of its count.
 
 ## A rules file
 It has one or more courts. A fixed date on a Saturday is observed on Friday, and one on a Sunday on
@@ -98,14 +111,17 @@ The proofs rely on the claims of Stet's own libraries, for dates, CSV, Unicode a
   That covers shifts, counts, dates, runs and each line's years, even across New Year. A holiday
   that's shifted lands on a Monday to Friday, and only a Monday to Friday can be opened.
 - Adding a line closes or opens no day but its own, and never changes a deadline whose count and
-  move reach none of those days. The order of a court's lines never changes a deadline.
+  moves reach none of those days. The order of a court's lines never changes a deadline.
 - A deadline that's counted in court days, or moved past weekends and holidays, never lands on a day
-  when its court is closed. A count of court days is exact, a move stops at the first court day, and
-  every count ends.
+  when its court is closed, with or without extra days. A count of court days is exact, a move stops
+  at the first court day, and every count ends.
+- Extra days are counted exactly, from the deadline that the rule gives without them. They never
+  make a deadline earlier when it's counted forward, or later when it's counted back, and never mend
+  a row that has no deadline. A rule without them ends just where its count and its move do.
 - A deadline that's counted one or more days after its event is after it, and one that's counted
-  before is before. An entry is refused a deadline only if it would break that rule, or if its count
-  or its move leaves the years 1583 to 9999. Each such entry is found, in order, with its reason.
-  Printing them is only tested.
+  before is before. An entry is refused a deadline only if it would break that rule, or if its count,
+  its extra days or a move leaves the years 1583 to 9999. Each such entry is found, in order, with
+  its reason. Printing them is only tested.
 - A deadline depends only on its court's holidays, its event and its rule, whatever the cache holds.
 - The moves are exactly the entries whose deadline changed, each once, with the right distance.
   Printing them is only tested.
@@ -135,8 +151,8 @@ writing isn't. If the check ever failed, the command would exit with 101, and wr
 - Matching a docket's headings, its line numbers, and that quotes, spaces, blank rows and line
   endings are kept. Dockets are generated with their columns in any order and line breaks in cells.
 - That the command passes each step's answer to the next, and prints the right list. It's compared
-  with a plain model in any year, with any shift, and with counts of up to 1,200 days. Generated
-  lines of every form are compared with it day by day.
+  with a plain model in any year, with any shift, and with up to 1,200 days in a count and as many
+  extra. Generated lines of every form are compared with it day by day.
 - That `--cache` sets the cap, and that a court-year is expanded only once while there's room. That
   one fits in 600 bytes is tested by counting what the cache allocates, spare capacity and all.
 - That bad input writes nothing, and a crash or a failing disk never leaves half an output file.
