@@ -119,9 +119,10 @@ The proofs rely on the claims of Stet's own libraries, for dates, CSV, Unicode a
   make a deadline earlier when it's counted forward, or later when it's counted back, and never mend
   a row that has no deadline. A rule without them ends just where its count and its move do.
 - A deadline that's counted one or more days after its event is after it, and one that's counted
-  before is before. An entry is refused a deadline only if it would break that rule, or if its count,
-  its extra days or a move leaves the years 1583 to 9999. Each such entry is found, in order, with
-  its reason. Printing them is only tested.
+  before is before. That goes by the rule's own count, so it leaves out a count of zero with extra
+  days. An entry is refused a deadline only if it would break that rule, or if its count, its extra
+  days or a move leaves the years 1583 to 9999. Each such entry is found, in order, with its reason.
+  Printing them is only tested.
 - A deadline depends only on its court's holidays, its event and its rule, whatever the cache holds.
 - The moves are exactly the entries whose deadline changed, each once, with the right distance.
   Printing them is only tested.

@@ -17,7 +17,7 @@ pub type CourtDays = Int where it >= 1
 pub type CalendarDays = Int where it >= 0
 pub type ExtraDays = Int where it >= 1
 
-// `moved` is the way that the deadline moves if the court is closed. With none, it stays.
+// `moved` is the way that the deadline moves if the court is closed, if its rule names one.
 pub type Period =
   | court_days(count: CourtDays, direction: Direction, moved: Direction?)
   | calendar_days(count: CalendarDays, direction: Direction, moved: Direction?)
