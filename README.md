@@ -101,8 +101,14 @@ the line that's run onto it is lost without a warning. If that was a `[court]` l
 to the court above.
 
 ## What's proved
-The proofs rely on the claims of Stet's own libraries, for dates, CSV, Unicode and the cache.
+The proofs rely on the claims of Stet's own libraries, for dates, CSV, Unicode and the cache. Three
+jobs around them are only tested, and all that follows depends on those:
 
+- understanding the text: what a rule or a line of a rules file means, and which column is which
+- passing each step's answer to the next
+- printing the moves and the mistakes, with their ids and line numbers
+
+**Holidays**
 - Easter is the first Sunday after the church's full moon, and falls from March 22 to April 25, in
   every year from 1583 to 9999.
 - The nth weekday of a month is in that month, on that weekday and in the nth seven days, and it's
@@ -112,31 +118,36 @@ The proofs rely on the claims of Stet's own libraries, for dates, CSV, Unicode a
   that's shifted lands on a Monday to Friday, and only a Monday to Friday can be opened.
 - Adding a line closes or opens no day but its own, and never changes a deadline whose count and
   moves reach none of those days. The order of a court's lines never changes a deadline.
+
+**Deadlines**
 - A deadline that's counted in court days, or moved past weekends and holidays, never lands on a day
   when its court is closed, with or without extra days. A count of court days is exact, a move stops
   at the first court day, and every count ends.
 - Extra days are counted exactly, from the deadline that the rule gives without them. They never
-  make a deadline earlier when it's counted forward, or later when it's counted back, and never mend
-  a row that has no deadline. A rule without them ends just where its count and its move do.
+  shorten a period, though a move that's made after them, against the count, can cancel them. A row
+  that's refused without them is refused with them.
+- A rule without extra days ends just where its count and its move do.
 - A deadline that's counted one or more days after its event is after it, and one that's counted
-  before is before. That goes by the rule's own count, so it leaves out a count of zero with extra
-  days. An entry is refused a deadline only if it would break that rule, or if its count, its extra
-  days or a move leaves the years 1583 to 9999. Each such entry is found, in order, with its reason.
-  Printing them is only tested.
+  before is before. This doesn't cover a count of zero, even with extra days.
+- Once an entry has been read, it's refused only if it would break the rule above, or if its count,
+  its extra days or a move leaves the years 1583 to 9999. Each such entry is found, with its reason.
 - A deadline depends only on its court's holidays, its event and its rule, whatever the cache holds.
-- The moves are exactly the entries whose deadline changed, each once, with the right distance.
-  Printing them is only tested.
-- A line of a rules file that can't be read, or a holiday whose court is commented out, is reported
-  with its number, and then no docket is saved. Otherwise each court gets just the holidays below
-  its name, and no two courts share a name. What a single line means, and which lines are comments,
-  are commented-out courts or can't be read, is only tested.
-- In a docket that's accepted, each row that isn't blank is one entry, with the court, dates and
-  rule from its own cells. What a rule's words mean is only tested.
+- The moves are exactly the entries that had a deadline and now have another, each once, with the
+  right distance.
+
+**Files and memory**
+- A line of a rules file that can't be read, or a holiday whose court is commented out, is a mistake
+  on that line, and then no docket is saved. Otherwise each court gets just the holidays below its
+  name, and no two courts share a name.
+- In a docket that's accepted, each CSV row below the header that isn't blank is one entry, with the
+  court, dates and rule from its own cells. A row whose rule can't be read is never accepted.
 - If a saved docket is accepted again with the same calendar, it has as many entries, and no
   deadline changes. That rests on the check below. That it is accepted again is only tested.
-- No file is written until the input has been accepted and `--out` has been checked. That the checks
-  refuse an input, or the file that the moves are printed to, is only tested.
-- The cache stays within its cap, at 600 bytes for each court-year.
+- No file is written until the input and `--out` have been checked. It's only tested that a mistake
+  in the docket then stops the save, and that `--out` is refused if it's an input or the file that
+  the moves are printed to.
+- The cache keeps at most one court-year for each 600 bytes of its cap. That a court-year fits in
+  600 bytes is only tested.
 
 ## What's checked on every run
 The new docket is read back before it's saved. Each deadline has to be in its own entry's cell, and
