@@ -69,3 +69,85 @@ Not named:
   count of entries shows it.
 - **A file that's cut short can still be accepted.** `May 31` cut to `May 3` is another holiday. If
   the rule is a docket's last column, one that's cut to `3 calendar days after serv` loses its move.
+
+## 2027-01-07, second review, at 408c33b
+The code is the same, so all of the above still stands. This review looked elsewhere, and found no
+deadline that's wrong by README.md's rules. It found two more small bugs. In both, the run stops
+with a message and writes nothing.
+
+### What was tried
+- 60,000 small dockets in odd layouts, 40% of them damaged. None panicked, and no undamaged one was
+  refused. In each that was accepted, another CSV reader found only the deadlines changed, and a
+  second run changed nothing.
+- Names of events and courts, and ids, with digits, accents and other scripts.
+- Options and streams: `--cache` up to the largest number, odd file names, other spellings of an
+  input as `--out`, closed or full streams, a socket and a terminal.
+- Signals while counting and while saving, and four runs saving to one file at once. The output was
+  always the old file or a whole new one.
+- Size: 20,000 rules files with more court-years than the cache holds (1.7 s), five million entries
+  (5.5 s, 2 GB), and 200,000 counts of 2,500 court days (14 s).
+
+### Bugs
+Run each as above, with the same a.rules.
+
+3. **A rule that lacks its closing quote is blamed on another line.**
+
+       id,court,event_date,rule,deadline
+       1,A,2027-05-28,"3 calendar days, plus 3 calendar days,
+       2,A,2027-05-28,1 court day,
+       3,A,2027-05-28,"3 calendar days, plus 3 calendar days",
+
+   The message should name line 2, since SPEC.md and rule 6 in NOTES.md say that a rule which can't
+   be read is rejected with its line number. The only mistake listed is `d.csv:4: there's text after
+   a cell's closing quote`, and line 4 is correct. With 5,000 plain rows between the two, it names
+   line 5003. It names the right line if no later row has a quote.
+
+4. **An event's name is refused if it has a curly apostrophe, an accent or a digit.**
+
+       id,court,event_date,rule,deadline
+       1,A,2027-05-28,14 court days after service of defendant’s-answer,
+       2,A,2027-05-28,14 court days after notification of the arrêt,
+       3,A,2027-05-28,14 court days after the Rule-26-conference,
+
+   Each deadline should be 2027-06-18, as it is with a straight apostrophe. README.md asks only for
+   single words, joined by "of" or by hyphens, and NOTES.md says that a name is only a label. The
+   program exits with 1, and says of each row `expected the event's name, but found "…"`, quoting
+   the name. The owner might want digits refused, but no document says that they are.
+
+### For the owner to decide
+Each of these exits with 0 and gives no warning, except the last.
+
+Named in README.md or NOTES.md:
+- **Ordinary wording can pass as an event's name.** From 2027-05-10, `30 calendar days after the end
+  of the month of service` gives June 9, where its words mean June 30. No hyphen is needed for this.
+- **Two holidays that shift onto one day close just that day.** With `December 25` and `December 26`
+  and the default shifts, Tuesday 2022-12-27 is a court day.
+- **Giving one shift drops the other.** With `December 25, Sunday to Monday`, Friday 2027-12-24 is a
+  court day. And `Saturday to Wednesday` closes the Wednesday before, December 22.
+- **A slip in an `except` year is accepted.** With `last Monday of May, except 2202`, meant for
+  2022, one court day after 2022-05-27 is May 31, a day late.
+- **A recess `from 2027` leaves January 2027 open,** if it's `December 21 through January 7`.
+- **Easter is the Western one, whatever the line is called.** `Orthodox Good Friday: 2 days before
+  Easter` closes 2027-03-26, and not April 30.
+- **A comment can look just like a commented-out court, and not be one.** If a zero-width space
+  follows `# [B]`, the holidays below it go to the court above.
+
+Not named:
+- **A line that describes the calendar closes the court.** One court day after 2027-01-06 becomes
+  January 8 with `Updated: 2027-01-07`, March 29 with `Term: January 4 through March 26`, and
+  2028-01-03 with `Valid: 2027-01-01 through 2027-12-31`.
+- **An unquoted rule can lose its move or its extra days to the next column.** That happens if the
+  row also leaves off its empty last cell. Under `id,court,event_date,deadline,rule,notes`, the row
+  `1,A,2027-05-10,2027-05-27,14 calendar days, plus 3 calendar days` moves to May 24.
+- **A docket that's partly overwritten with zeros can be accepted,** though a rules file can't. I
+  zeroed one 4 KB block at a time in 1,000 rows with a column of notes. In 4 of 19 tries the run
+  succeeded with 956 entries.
+- **Leaving out the name after `--out` can destroy a rules file.** `docket d.csv --out *.rules`
+  replaces the first of them with the docket, if no entry needs that file's courts.
+- **The English sample has the special days of 2012 and 2022 alone.** It opens on 2011-04-29,
+  2020-05-08 and 2023-05-08, which were bank holidays, and closes on 2020-05-04, which wasn't.
+- **An id such as `=1+1` goes into the list of moves as it is,** where a spreadsheet would run it.
+- **An interrupted save leaves part of the docket in a hidden file** beside `--out`, until the next
+  save there.
+- **Case matters for the Turkish i.** `DİYARBAKIR` is refused as having no rules, though there's a
+  `[Diyarbakır]`. NOTES.md says that case doesn't matter, with no exception.
