@@ -516,6 +516,47 @@ test "a row with extra days is a mistake for its wording, its range or its perio
   expect_mistakes(four_holidays, [good, "e2,A,{row},"], [message])
 }
 
+const memorial_day = "[A]\nMemorial Day: last Monday of May\n"
+
+fn expect_docket_mistakes(docket: Str, messages: [Text]) {
+  with_tool(() => {
+    write_file("rules", memorial_day)
+    write_file("in", docket)
+    expect run_command("in rules -o out") == rejected_with(messages)
+    expect read_file("out") is none
+  })
+}
+
+const hidden_entry =
+  "an entry seems to be hidden between quotes (is one a ditto mark, or is a quote missing?)"
+
+test "ditto marks in two rows of notes are a mistake" with scenarios {
+  expect_docket_mistakes(
+    "id,court,event_date,rule,deadline,notes\n"
+      + "1,A,2027-05-28,1 court day,2027-05-31,by mail\n"
+      + "2,A,2027-05-28,1 court day,2027-05-31,\"\n"
+      + "3,A,2027-05-28,1 court day,2027-05-31,\"\n",
+    ["in:3: {hidden_entry}"],
+  )
+}
+
+test "ditto marks in a middle column are a mistake" with scenarios {
+  expect_docket_mistakes(
+    "id,court,judge,event_date,rule,deadline\n"
+      + "1,A,Lee,2027-05-27,1 court day,2027-05-28\n\n"
+      + "2,A,\",2027-05-28,1 court day,2027-05-31\n"
+      + "3,A,\",2027-05-28,2 court days,2027-06-01\n",
+    ["in:4: {hidden_entry}"],
+  )
+}
+
+test "ditto marks in the header and the first entry are a mistake" with scenarios {
+  expect_docket_mistakes(
+    "\nid,court,event_date,rule,deadline,\"\n1,A,2027-05-28,1 court day,2027-05-31,\"\n",
+    ["in:2: {hidden_entry}"],
+  )
+}
+
 const england: [u8] = embed "../examples/england.rules"
 const federal: [u8] = embed "../examples/federal.rules"
 
