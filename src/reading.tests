@@ -81,7 +81,8 @@ pub fn rows_in(text: Str, all_courts: [Court]) -> Rows {
 
   header = reader.row.map(cell => unicode.name_key(cell).replace(" ", "_"))
   if ["court", "event_date", "rule", "deadline"].any(name => header.count(h => h == name) != 1)
-      or header.count(h => h == "id") > 1 {
+      or header.count(h => h == "id") > 1
+      or reader.row.any(cell => holds_entry(cell)) {
     return Rows { bad_lines: [reader.line] }
   }
 
@@ -96,8 +97,16 @@ pub fn rows_in(text: Str, all_courts: [Court]) -> Rows {
   if found.bad_lines.is_empty() { found } else { Rows { bad_lines: found.bad_lines } }
 }
 
+fn holds_entry(cell: Str) -> Bool {
+  one_line = cell.replace("\r", ",").replace("\n", ",")
+  pieces = one_line.split(',').map(piece => unicode.trim(piece))
+  one_line != cell
+    and pieces.any(piece => grammar.day_in(piece) is not none)
+    and pieces.any(piece => grammar.rule_in(piece) is not none)
+}
+
 fn entry_in(reader: csv.Reader, header: [Text], all_courts: [Court]) -> Entry? {
-  if reader.row.size != header.size { return none }
+  if reader.row.size != header.size or reader.row.any(cell => holds_entry(cell)) { return none }
   var cells = Map<Text, Text>()
   for at, name in header { cells[name] = unicode.trim(reader.row[at]) }
 

@@ -1,0 +1,113 @@
+// Dockets with stray quotes, or with line breaks in a cell. They're built by hand, so what has to
+// come of them doesn't depend on how CSV pairs their quotes.
+import docket/input
+import rules/catalog { Catalog }
+
+data Lines { entries: List<Int> = [], mistakes: List<Int> = [] }
+
+fn lines_read(text: Str) -> Lines {
+  var known = Catalog()
+  expect known.add_file("[A]") == []
+  docket = input.read(text, known) catch e {
+    return Lines { mistakes: e.mistakes.map(m => m.line) }
+  }
+
+  Lines { entries: docket.entries.map(entry => entry.line) }
+}
+
+table Column | cell: Str {
+  court      | "A"
+  event_date | "2027-05-28"
+  rule       | "1 court day"
+  deadline   | "2027-05-31"
+  notes      | "by mail"
+}
+
+// A header, and then this many good entries.
+fn good_rows(columns: [Column], entries: Size) -> List<List<Text>> {
+  [columns.map(column => copy column.name)]
+    + List.filled(entries, columns.map(column => copy column.cell))
+}
+
+fn text_of(rows: [List<Text>], ending: Str = "\n") -> Text {
+  rows.map(row => row.join(",") + ending).join("")
+}
+
+// Tries a ditto mark in every choice of the cells under "notes", their headings included.
+fn expect_no_entry_hidden(columns: [Column], entries: Size, ending: Str = "\n") {
+  good = good_rows(columns, entries)
+  every_entry = Lines { entries: List.filled_by(entries, at => at + 2) }
+  expect lines_read(text_of(good, ending)) == every_entry
+
+  for chosen in 0..1 << (good.size * columns.count(column => column == :notes)) {
+    var rows = copy good, left = chosen
+    for edit row in rows {
+      for at, column in columns {
+        if column != :notes { continue }
+        if left % 2 == 1 { row[at] = "\"" }
+        left /= 2
+      }
+    }
+
+    text = text_of(rows, ending)
+    found = lines_read(text)
+    if found.mistakes.is_empty() { expect (text, found) == (text, every_entry) }
+  }
+}
+
+test "ditto marks in any one column never hide an entry" {
+  var columns: List<Column> = [:court, :event_date, :deadline]
+  columns.insert(each(0..=3), :rule)
+  columns.insert(each(0..=4), :notes)
+  expect_no_entry_hidden(columns, 6, each("\n", "\r\n"))
+}
+
+table Piece   | text: Str {
+  empty       | ""
+  words       | "by mail"
+  date        | "2027-05-28"
+  spaced_date | "\u{a0}2027-05-28\t"
+  no_date     | "2027-02-29"
+  about_date  | "on 2027-05-28"
+  rule        | "1 court day"
+  spaced_rule | " Ten Calendar Days after service. "
+  no_rule     | "1 day"
+  about_rule  | "was 1 court day"
+}
+
+// Every text of `count` pieces with a comma or a line break between each two, and those pieces.
+fn notes_of(count: Int) -> List<(Text, List<Piece>)> {
+  if count == 1 { return Piece.all.map(piece => (copy piece.text, [piece])) }
+
+  var found = List<(Text, List<Piece>)>()
+  for (start, pieces) in notes_of(count - 1) {
+    for gap in [",", "\n", "\r\n", "\r"] {
+      for piece in Piece.all { found.push((start + gap + piece.text, pieces + [piece])) }
+    }
+  }
+
+  found
+}
+
+test "a cell in any row or column is a mistake just if it has a line break, a date and a rule" {
+  (row, column) = (each(0, 1), each(0..=4))
+  var columns: List<Column> = [:court, :event_date, :rule, :deadline]
+  columns.insert(column, :notes)
+
+  for (note, pieces) in notes_of(3) {
+    var rows = good_rows(columns, 2)
+    rows[row][column] = "\"{note}\""
+
+    is_mistake = (note.has('\n') or note.has('\r'))
+      and pieces.any(piece => piece is :date | :spaced_date)
+      and pieces.any(piece => piece is :rule | :spaced_rule)
+    breaks = note.count("\n")
+    expected = if is_mistake {
+      Lines { mistakes: [row + 1] }
+    } else {
+      Lines { entries: [if row == 0 { 2 + breaks } else { 2 }, 3 + breaks] }
+    }
+
+    expect (note, lines_read(text_of(rows))) == (note, expected)
+  }
+}
