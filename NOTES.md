@@ -33,6 +33,7 @@
     or later when it's counted back.
 13. A rule without extra days gives the deadline of its count and move alone, and is no slower for
     the extra days that other rules may have.
+14. In a docket whose entries are otherwise good, ditto marks never hide one.
 
 ## Other rules
 - One mistake rejects the whole run, since a docket that's partly stale looks like a finished one.
@@ -71,6 +72,8 @@
   space, are ignored. So are those among a comment's leading `#` marks and spaces.
 - A court that's commented out ends the court above it, even if the two have the same name.
 - A docket row's first mistake is the one that's listed. Broken CSV quoting hides any later ones.
+- For finding a hidden entry, a line break in a cell is LF, CR LF or CR, and a date is one that an
+  entry could have. One that's hidden in the header hides later mistakes, as any bad header does.
 - A deadline outside 1583 to 9999 is a mistake, even if it would be moved back inside.
 - Rows whose deadline is out of range, or is moved to its event or beyond, are found once there's no
   other mistake. Each is listed, in order of line. One that's both is listed as out of range,

@@ -51,6 +51,13 @@ rule above reaches Memorial Day, moves to June 1, and ends on June 4.
 A deadline that's counted in court days never lands on a closed day. So if its extra days end on
 one, and its rule names no move, it goes on to the next court day in the direction of its count.
 
+**Don't use ditto marks.** To CSV, all that's between one lone `"` and the next is a single cell, even
+if it's another entry. So a cell is a mistake if it has a line break, and its pieces between commas
+and line breaks, spaces aside, include both a date and a rule. That goes for any column, and for the
+header, and it's listed at the line where its row begins. A real note of that shape is refused too,
+so reword it or put it on one line. A piece has to be the date or the rule alone, so a note with
+`served 2027-05-28` or `was 1 court day` is kept.
+
 ## A rules file
 It has one or more courts. A fixed date on a Saturday is observed on Friday, and one on a Sunday on
 Monday, unless its line gives other shifts.

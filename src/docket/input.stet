@@ -7,6 +7,7 @@ import unicode
 import calendar/dates { Day }
 import rules/catalog { Catalog, Mistake }
 import rules/deadline_rules
+import ./dittos
 import ./entries { Entry }
 
 // The text is kept so that all but the deadlines can be written back as it came.
@@ -15,6 +16,9 @@ pub data Docket { text: Str, deadline_column: Size, entries: List<Entry> }
 pub data BadDocket { mistakes: List<Mistake> }
 
 type BadRow { reason: Text }
+
+const hidden_entry =
+  "an entry seems to be hidden between quotes (is one a ditto mark, or is a quote missing?)"
 
 internal data Columns {
   count: Size,
@@ -109,6 +113,7 @@ pub fn read(text: Str, known: Catalog) -> Docket fails BadDocket {
 
   var reader = csv.reader(text, ','), found = List<Entry>(), mistakes = List<Mistake>()
   if not next_row(edit reader, mistakes) { fail ending_with(mistakes, 1, "there's no header row") }
+  if dittos.hides_entry(reader.row) { fail ending_with(mistakes, reader.line, hidden_entry) }
   columns = find_columns(reader.row) catch e { fail ending_with(mistakes, reader.line, e.reason) }
 
   prove if csv.rows(text, ',') returns rows { rows.size > 0 and rows[0] == reader.row }
@@ -179,6 +184,8 @@ fn read_entry(reader: csv.Reader, columns: Columns, known: Catalog) -> Entry {
   claim if succeeds {
     result.row == reader.row_number and result.line == reader.line
   }
+
+  if dittos.hides_entry(reader.row) { fail BadRow { reason: hidden_entry } }
 
   cells = reader.row.map(cell => unicode.trim(cell))
   if cells.size != columns.count {

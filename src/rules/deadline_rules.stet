@@ -29,6 +29,11 @@ pub fn parse(text: Str) -> Rule fails BadRule {
   Rule { period: :court_days(court_days, direction, moved), extra_days }
 }
 
+pub fn is_rule(text: Str) -> Bool {
+  _ = parse(text) catch _ { return false }
+  true
+}
+
 fn read_direction(edit words: Phrase) -> Direction {
   is_before = words.accept("before")
   if is_before or words.accept("after") { skip_event(edit words) }
