@@ -557,6 +557,15 @@ test "ditto marks in the header and the first entry are a mistake" with scenario
   )
 }
 
+test "ditto marks are a mistake even if no one cell gets both a date and a rule" with scenarios {
+  expect_docket_mistakes(
+    "court,event_date,deadline,judge,rule,party,clerk,notes\n"
+      + "A,2027-05-28,2027-05-31,Lee,1 court day,\",Kim,by mail\n"
+      + "A,2027-05-28,2027-05-31,\",1 court day,\",Kim,\"\n",
+    ["in:2: {hidden_entry}"],
+  )
+}
+
 const england: [u8] = embed "../examples/england.rules"
 const federal: [u8] = embed "../examples/federal.rules"
 

@@ -62,6 +62,15 @@ test "ditto marks in any one column never hide an entry" {
   expect_no_entry_hidden(columns, 6, each("\n", "\r\n"))
 }
 
+test "ditto marks in several columns never hide an entry" {
+  var columns = List.filled(4, Column.notes)
+  columns.insert(each(0..=4), :rule)
+  columns.insert(each(0..=5), :event_date)
+  columns.insert(each(0, 3, 6), :deadline)
+  columns.insert(0, :court)
+  expect_no_entry_hidden(columns, each(1, 2))
+}
+
 table Piece   | text: Str {
   empty       | ""
   words       | "by mail"
