@@ -1,6 +1,10 @@
 # Notes
 
 ## Open questions about the spec
+- **May a row be refused for ditto marks, though no one cell has a date and a rule?** The ticket
+  keeps all other cells with line breaks, but marks in several columns can hide an entry that way,
+  which rule 14 forbids. So here a row is also refused if its lone quotes, read as cells, would make
+  it two or more rows of the header's width, and a later one has a date and a rule.
 - **May extra days take a deadline that's counted in court days onto a closed day?** The ticket
   moves it again only if its rule names a move, so `ten court days after service, plus five calendar
   days` could end on a Saturday. SPEC.md and rule 3 forbid that, and the ticket doesn't lift them.

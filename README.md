@@ -56,7 +56,9 @@ if it's another entry. So a cell is a mistake if it has a line break, and its pi
 and line breaks, spaces aside, include both a date and a rule. That goes for any column, and for the
 header, and it's listed at the line where its row begins. A real note of that shape is refused too,
 so reword it or put it on one line. A piece has to be the date or the rule alone, so a note with
-`served 2027-05-28` or `was 1 court day` is kept.
+`served 2027-05-28` or `was 1 court day` is kept. Marks in several columns can split an entry among
+cells, so a row is also a mistake if its lone quotes, read as cells, would make it two or more whole
+rows, and a later one has a date and a rule.
 
 ## A rules file
 It has one or more courts. A fixed date on a Saturday is observed on Friday, and one on a Sunday on

@@ -120,3 +120,15 @@ test "a cell in any row or column is a mistake just if it has a line break, a da
     expect (note, lines_read(text_of(rows))) == (note, expected)
   }
 }
+
+// Both lines of such a row may have a date and a rule, but they aren't both whole rows.
+test "a note between lone quotes is kept, even with an earlier rule and date beside it" {
+  var rows = good_rows([:court, :event_date, :rule, :deadline], 1)
+  rows[0] += ["old_court", "old_event_date", "old_rule", "old_deadline"]
+  rows[1] += copy rows[1]
+  column = each(0..=8)
+  heading = each("notes", "\"\nnotes\n\"")
+  rows[0].insert(column, heading)
+  rows[1].insert(column, each("\"\n\"", "\"\nby mail\n\"", "\",\n1 court day,\""))
+  expect lines_read(text_of(rows)) == Lines { entries: [2 + heading.count("\n")] }
+}

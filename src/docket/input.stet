@@ -113,7 +113,9 @@ pub fn read(text: Str, known: Catalog) -> Docket fails BadDocket {
 
   var reader = csv.reader(text, ','), found = List<Entry>(), mistakes = List<Mistake>()
   if not next_row(edit reader, mistakes) { fail ending_with(mistakes, 1, "there's no header row") }
-  if dittos.hides_entry(reader.row) { fail ending_with(mistakes, reader.line, hidden_entry) }
+  if dittos.header_hides_entry(reader.row) { fail ending_with(mistakes, reader.line, hidden_entry) }
+
+  width = dittos.full_width(reader.row)
   columns = find_columns(reader.row) catch e { fail ending_with(mistakes, reader.line, e.reason) }
 
   prove if csv.rows(text, ',') returns rows { rows.size > 0 and rows[0] == reader.row }
@@ -129,7 +131,7 @@ pub fn read(text: Str, known: Catalog) -> Docket fails BadDocket {
     spec done += 1
     if is_blank_row(reader.row) { continue }
 
-    entry = read_entry(reader, columns, known) catch e {
+    entry = read_entry(reader, columns, width, known) catch e {
       mistakes.push(Mistake { line: reader.line, reason: e.reason })
       continue
     }
@@ -179,13 +181,13 @@ fn need_column(header: [Text], name: Str) -> Size {
   find_column(header, name) else fail BadRow { reason: "there's no \"{name}\" column" }
 }
 
-fn read_entry(reader: csv.Reader, columns: Columns, known: Catalog) -> Entry {
+fn read_entry(reader: csv.Reader, columns: Columns, width: Size, known: Catalog) -> Entry {
   claim if succeeds { is_read_from(result, reader.row, columns, known) }
   claim if succeeds {
     result.row == reader.row_number and result.line == reader.line
   }
 
-  if dittos.hides_entry(reader.row) { fail BadRow { reason: hidden_entry } }
+  if dittos.hides_entry(reader.row, width) { fail BadRow { reason: hidden_entry } }
 
   cells = reader.row.map(cell => unicode.trim(cell))
   if cells.size != columns.count {
