@@ -566,6 +566,17 @@ test "ditto marks are a mistake even if no one cell gets both a date and a rule"
   )
 }
 
+const split_rule = "the rule goes on in the next cell (a rule with a comma needs quotes)"
+
+test "a rule whose extra days or move are in the next cell is a mistake" with scenarios {
+  expect_docket_mistakes(
+    "id,court,event_date,deadline,rule,notes\n"
+      + "1,A,2027-05-10,2027-05-27,14 calendar days, plus 3 calendar days\n"
+      + "2,A,2027-05-17,2027-06-01,14 calendar days, {moved_forward}\n",
+    ["in:2: {split_rule}", "in:3: {split_rule}"],
+  )
+}
+
 const england: [u8] = embed "../examples/england.rules"
 const federal: [u8] = embed "../examples/federal.rules"
 
