@@ -1,14 +1,18 @@
-// Dockets with stray quotes, or with line breaks in a cell. They're built by hand, so what has to
-// come of them doesn't depend on how CSV pairs their quotes.
+// Dockets with stray or missing quotes, or with line breaks in a cell. They're built by hand, so
+// what has to come of them doesn't depend on how CSV pairs their quotes.
 import docket/input
 import rules/catalog { Catalog }
 
 data Lines { entries: List<Int> = [], mistakes: List<Int> = [] }
 
-fn lines_read(text: Str) -> Lines {
+fn one_court() -> Catalog {
   var known = Catalog()
   expect known.add_file("[A]") == []
-  docket = input.read(text, known) catch e {
+  known
+}
+
+fn lines_read(text: Str) -> Lines {
+  docket = input.read(text, one_court()) catch e {
     return Lines { mistakes: e.mistakes.map(m => m.line) }
   }
 
@@ -131,4 +135,59 @@ test "a note between lone quotes is kept, even with an earlier rule and date bes
   rows[0].insert(column, heading)
   rows[1].insert(column, each("\"\n\"", "\"\nby mail\n\"", "\",\n1 court day,\""))
   expect lines_read(text_of(rows)) == Lines { entries: [2 + heading.count("\n")] }
+}
+
+const rules_with_commas: [Str] = [
+  "14 calendar days, plus 3 calendar days",
+  "ten court days before the hearing,PLUS Five Calendar Day.",
+  "30 calendar days,\u{a0}Moved\tback past weekends and holidays",
+  "1 court day moved forward past weekends and holidays , plus\u{a0}1 calendar day",
+  "21 calendar days after service, moved forward past weekends and holidays, plus 3 calendar days",
+]
+
+test "wherever a rule is cut at a comma, and however many cells follow, the row asks for quotes" {
+  var columns: List<Column> = [:court, :event_date, :deadline]
+  column = each(0..=3)
+  columns.insert(column, :rule)
+  columns.grow_by(each(0..=3), :notes)
+
+  parts = rules_with_commas[each(0..rules_with_commas.size)].split(',').list()
+  for cut in 1..parts.size {
+    (start, end) = (parts[..cut].join(","), parts[cut..].join(","))
+    for rule in [
+      "{start},{end}",
+      "\"{start}\",{end}",
+      "{start},\"{end}\"",
+      "\"{start}\",\"{end}\"",
+    ] {
+      for cells_kept in column + 1..=columns.size {
+        var rows = good_rows(columns, 1)
+        rows[1][column] = rule
+        rows[1].truncate(cells_kept)
+
+        text = text_of(rows)
+        expect (text, reasons_for(text).map(reason => reason.contains("a comma needs quotes")))
+          == (text, [true])
+      }
+    }
+  }
+}
+
+fn reasons_for(text: Str) -> List<Text> {
+  _ = input.read(text, one_court()) catch e { return e.mistakes.map(mistake => mistake.reason) }
+  []
+}
+
+test "a note is kept unless it comes just after the rule, and would be the rest of it" {
+  (rule, next, last) = each(
+    ("1 court day", "moved by order", ""),
+    ("1 court day", "plus costs", ""),
+    ("1 court day", "plus 3 days", ""),
+    ("1 court day", "plus 3 calendar days if mailed", ""),
+    ("1 court day", "", "plus 3 calendar days"),
+    ("\"1 court day, plus 3 calendar days\"", "plus 3 calendar days", ""),
+  )
+
+  text = "court,event_date,deadline,rule,notes,more\nA,2027-05-28,,{rule},{next},{last}\n"
+  expect lines_read(text) == Lines { entries: [2] }
 }

@@ -110,6 +110,11 @@ fn entry_in(reader: csv.Reader, header: [Text], all_courts: [Court]) -> Entry? {
   var cells = Map<Text, Text>()
   for at, name in header { cells[name] = unicode.trim(reader.row[at]) }
 
+  if reader.row.get(1 + try header.find("rule")) is some(next)
+      and grammar.rule_in("{try cells.get("rule")},{unicode.trim(next)}") is not none {
+    return none
+  }
+
   deadline = try cells.get("deadline")
   Entry {
     line: reader.line,
