@@ -51,6 +51,11 @@ rule above reaches Memorial Day, moves to June 1, and ends on June 4.
 A deadline that's counted in court days never lands on a closed day. So if its extra days end on
 one, and its rule names no move, it goes on to the next court day in the direction of its count.
 
+**A rule with a comma needs quotes.** A row is a mistake if its rule, a comma and the next cell would
+together be a rule, quoted or not. So a note just after the rule can't be `plus 3 calendar days`,
+but `moved by order` is fine. An ending that's misworded, such as `plus 3 days`, passes for a note
+too, if the row leaves off both its quotes and its last cell.
+
 **Don't use ditto marks.** To CSV, all that's between one lone `"` and the next is a single cell, even
 if it's another entry. So a cell is a mistake if it has a line break, and its pieces between commas
 and line breaks, spaces aside, include both a date and a rule. That goes for any column, and for the

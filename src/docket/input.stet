@@ -17,6 +17,8 @@ pub data BadDocket { mistakes: List<Mistake> }
 
 type BadRow { reason: Text }
 
+const needs_quotes = " (a rule with a comma needs quotes)"
+
 const hidden_entry =
   "an entry seems to be hidden between quotes (is one a ditto mark, or is a quote missing?)"
 
@@ -190,8 +192,13 @@ fn read_entry(reader: csv.Reader, columns: Columns, width: Size, known: Catalog)
   if dittos.hides_entry(reader.row, width) { fail BadRow { reason: hidden_entry } }
 
   cells = reader.row.map(cell => unicode.trim(cell))
+  if columns.rule + 1 < cells.size <= columns.count
+      and deadline_rules.is_split_rule(cells[columns.rule], cells[columns.rule + 1]) {
+    fail BadRow { reason: "the rule goes on in the next cell{needs_quotes}" }
+  }
+
   if cells.size != columns.count {
-    hint = if cells.size > columns.count { " (a rule with a comma needs quotes)" } else { "" }
+    hint = if cells.size > columns.count { needs_quotes } else { "" }
     fail BadRow { reason: "expected {columns.count} cells, but found {cells.size}{hint}" }
   }
 

@@ -34,6 +34,13 @@ pub fn is_rule(text: Str) -> Bool {
   true
 }
 
+// Whether `start`, a comma and `rest` are together a rule. `rest` has to be trimmed.
+pub fn is_split_rule(start: Str, rest: Str) -> Bool {
+  // Only these words can follow a comma, and looking for them saves parsing every rule twice.
+  ["moved", "plus"].any(word => rest.first_bytes(word.size).equals_no_case_ascii(word))
+    and is_rule("{start},{rest}")
+}
+
 fn read_direction(edit words: Phrase) -> Direction {
   is_before = words.accept("before")
   if is_before or words.accept("after") { skip_event(edit words) }
