@@ -577,6 +577,17 @@ test "a rule whose extra days or move are in the next cell is a mistake" with sc
   )
 }
 
+test "a line that's named Open, but would close its day, is a mistake" with scenarios {
+  expect_mistakes(
+    "{memorial_day}Open: 2027-06-01\n",
+    ["1,A,2027-05-28,1 court day,2027-06-01"],
+    [
+      `rules:3: this line closes days, but its name says "open"`
+        + ` (an opening is written like "Special sitting: open 2027-06-01")`,
+    ],
+  )
+}
+
 const england: [u8] = embed "../examples/england.rules"
 const federal: [u8] = embed "../examples/federal.rules"
 
