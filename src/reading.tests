@@ -40,6 +40,12 @@ fn name_in(line: Str) -> Str? {
   if name != "" and unpaired_brackets(name) == "" { name } else { none }
 }
 
+fn says_open(name: Str) -> Bool {
+  letters =
+    name.chars.map(c => if unicode.category(c).label.starts_with("L") { "{c}" } else { " " })
+  " {letters.join("")} ".lower_ascii().contains(" open ")
+}
+
 // `earlier` has the courts of the files before this one.
 pub fn rules_in(text: Str, earlier: [Court] = []) -> Rules {
   var all_courts = copy earlier, bad_lines = List<Int>(), is_in_court = false
@@ -59,7 +65,8 @@ pub fn rules_in(text: Str, earlier: [Court] = []) -> Rules {
           and line.chars.first() is some(first)
           and ["Lu", "Ll", "Lt", "Lm", "Lo", "Nd"].has(unicode.category(first).label)
           and line.find(':') is some(colon)
-          and grammar.holiday_in(line[colon + 1..]) is some(holiday) {
+          and grammar.holiday_in(line[colon + 1..]) is some(holiday)
+          and (holiday is :opening(_) or not says_open(line[..colon])) {
         all_courts[all_courts.size - 1].holidays.push(holiday)
       } else {
         bad_lines.push(index + 1)
@@ -252,6 +259,40 @@ test "every letter and digit can begin a holiday's name" {
   for c in visible_characters(["L", "Nd"]) {
     expect (c, catalog_of("[A]\n{c}: Easter"))
       == (c, ([Court { name: "A", holidays: [:yearly(:easter(0), every_year)] }], []))
+  }
+}
+
+test "no line with the word open in its name closes a day, and any name can open one" {
+  rule = each(
+    "2027-06-01",
+    "2027-06-01 through 2027-06-04",
+    "June 1, from 2027",
+    "December 21 through January 7",
+    "1 day after the last Monday of May",
+    "Easter",
+    "open 2027-06-01",
+  )
+
+  word = each("open", "Open", "OPEN", "oPEn")
+  with_word = ["", "Court ", "Re-", "2", "Opening (", "Tribunal\u{a0}", "Court’s_"].flat_map(
+    start => ["", " ", " day", "2", ")", "’s", "\u{200b}", "—late"].map(end => "{start}{word}{end}")
+  )
+
+  without_word = [
+    "{word}ing of the year",
+    "Re{word}",
+    "C{word}hagen",
+    "é{word}",
+    "{word}日",
+    "O pen",
+  ]
+  for name in with_word + without_word {
+    (found, mistakes) = catalog_of("[Open Court]\n# Open: {rule}\n{name}: {rule}")
+    if with_word.has(name) and not rule.starts_with("open") {
+      expect (name, found[0].holidays, mistakes.map(mistake => mistake.line)) == (name, [], [3])
+    } else {
+      expect (name, found[0].holidays.get(0), mistakes) == (name, grammar.holiday_in(rule), [])
+    }
   }
 }
 
