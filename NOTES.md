@@ -69,6 +69,7 @@
   file with no court, even if its only court is commented out. A court with no holidays is fine.
 - The letter or digit that begins a holiday's name is one by Unicode's categories L and Nd, so `Ⅳ`
   and `½` aren't. A word such as `REM` is part of the name, and comments nothing out.
+- In looking for "open" in a name, anything outside category L ends a word, so `Re-open` has it.
 - Nothing can follow a `[court]` on its line. Any brackets in a court's name have to be in pairs.
 - A line of a rules file ends in LF or CR LF. Any other line break inside one is a mistake, even in
   a comment, and so is a byte-order mark or any control character but a tab.

@@ -106,6 +106,12 @@ lone month and day ever shifts, so a shift on a run or a count is a mistake.
 Only `#` begins a comment. A holiday's name has to begin with a letter or a digit, in any script, so
 `; Columbus Day: …` is a mistake, and `'Id al-Fitr` has to be written without its first mark.
 
+**A line that closes days can't have the word "open" in its name,** in any case. So `Open: 2027-06-01`
+is a mistake, and a day when the court sits is written `Special sitting: open 2027-06-01`. A word is
+a run of letters, so `Court open` is refused and `Opening of the legal year` isn't. An opening may
+have any name. Any other name is only a label, so `Updated: 2027-01-07` or `Term: January 4 through
+March 26` closes those days with no warning, and belongs in a comment.
+
 To comment out a court, comment out its holidays too. A comment such as `# [B]`, which would be a
 court's line without its leading `#` marks and spaces, ends the court above it, and each holiday
 from there to the next court is a mistake. Any other comment changes nothing, even `# [B] closed`.

@@ -164,7 +164,7 @@ fn read_line(whole_line: Str) -> Line {
 
   if heading(line) is some(name) { return :court(name) }
 
-  (_, some(rule)) =
+  (label, some(rule)) =
     line.cut(':') else return :unreadable("expected \"[court]\" or \"holiday's name: rule\"")
 
   // Taking this for a holiday would give the court's holidays to the court above it.
@@ -180,7 +180,19 @@ fn read_line(whole_line: Str) -> Line {
   }
 
   holiday = holiday_rules.parse(rule) catch e { return :unreadable(e.reason) }
+  if holiday is not :opening(_) and says_open(label) {
+    return :unreadable(
+      `this line closes days, but its name says "open"`
+        + ` (an opening is written like "Special sitting: open 2027-06-01")`
+    )
+  }
+
   :holiday(holiday)
+}
+
+fn says_open(name: Str) -> Bool {
+  words = unicode.split_where(name, c => not unicode.is_letter(c))
+  words.any(word => word.equals_no_case_ascii("open"))
 }
 
 fn is_unseen(c: Char) -> Bool { c.is_space() or unicode.is_default_ignorable(c) }
