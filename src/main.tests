@@ -636,6 +636,25 @@ test "bad options, and files that can't be read or written" with scenarios {
   })
 }
 
+const out_is_rules = "--out: can't end in .rules, since that names a rules file (see --help)"
+
+test "a rules file isn't lost if the output's name is forgotten" with scenarios {
+  with_tool(() => {
+    write_file("in", "id,court,event_date,rule,deadline\n1,B,2027-05-28,1 court day,2027-05-28\n")
+    write_file("a.rules", memorial_day)
+    write_file("b.rules", "[B]\n")
+    expect run_command("in --out a.rules b.rules") == refused(2, out_is_rules)
+
+    write_file(
+      "in",
+      "id,court,event_date,rule,deadline\n1,A,2027-05-28,1 court day,2027-05-31\n"
+        + "2,B,2027-05-28,1 court day,2027-05-31\n",
+    )
+    ran = run_command("in a.rules b.rules --out new.csv")
+    expect (ran.exit_code, ran.stdout) == (0, moves_header + "2,1,A,2027-05-31,2027-06-01,1\n")
+  })
+}
+
 // Excel's plain CSV, on Windows, saves a non-breaking space as this one byte.
 test "a rule that isn't UTF-8 is rejected with its line" with scenarios {
   with_tool(() => {
