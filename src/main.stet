@@ -44,6 +44,9 @@ fn run(options: Options) {
     refuse_to_overwrite_input returned _ and refuse_to_overwrite_moves returned _
   }
 
+  // The docket never takes a rules file's name.
+  claim before io.save_or_print(_, _) { not options.out.text().lower_ascii().ends_with(".rules") }
+
   memory_cap = parse_cap(options.cache)
   refuse_to_overwrite_input(options)
   refuse_to_overwrite_moves(options.out)

@@ -655,6 +655,30 @@ test "a rules file isn't lost if the output's name is forgotten" with scenarios 
   })
 }
 
+test "however --out is given, a name that ends in .rules is never written" with scenarios {
+  name = each("x.rules", "X.RULES", "./x.csv.Rules", "é.rUleS", ".rules")
+  earlier: Text? = each(none, "[West]\n")
+  with_tool(() => {
+    if earlier is some(text) { write_file(name, text) }
+    for option in ["--out {name}", "--out={name}", "-o {name}", "-o{name}"] {
+      for place in 0..=3 {
+        var args: List<Text> = ["in", "north", "south"]
+        args.insert(place, option)
+        expect run_command(args.join(" ")) == refused(2, out_is_rules)
+        expect read_file(name) == earlier
+      }
+    }
+  })
+}
+
+test "--out may have any other name" with scenarios {
+  name = each("rules", "new_rules", "x.rules.csv", "x.rule")
+  with_tool(() => {
+    expect run_command("in north south --out {name}").exit_code == 0
+    expect read_file(name) == sample_docket("2027-12-06", "2028-01-03")
+  })
+}
+
 // Excel's plain CSV, on Windows, saves a non-breaking space as this one byte.
 test "a rule that isn't UTF-8 is rejected with its line" with scenarios {
   with_tool(() => {
