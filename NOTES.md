@@ -88,4 +88,5 @@
   had no deadline counts as new, and isn't listed.
 - `--out` can't be one of the inputs, since the old docket is the only other record of what moved.
   Nor can it be the file that the moves are printed to, though they can share a pipe or a terminal.
+- A command line with no rules file is refused for that, even if its `--out` ends in `.rules`.
 - The cap covers holiday sets alone, and has to hold at least one. The docket is read whole.

@@ -18,6 +18,10 @@ Mistakes in the input are listed as `FILE:LINE: reason`, nothing is written, and
 It's 2 for a bad option or a file that can't be read, and 3 if the output couldn't be written. A
 file that isn't UTF-8 can't be read, and its first bad line is named.
 
+**`--out` can't end in `.rules`,** in any case, whether or not that file exists. So `--out *.rules`,
+with the output's name forgotten, exits with 2 and writes nothing. This goes by the name alone, so a
+rules file with another ending, or behind a link, is safe only if it's one of the run's inputs.
+
 ## The docket
 It's a UTF-8 CSV file with the columns `court`, `event_date`, `rule` and `deadline`, and optionally
 `id`. Other columns are kept. Dates are like 2027-03-01, from 1583 to 9999. Leave a new entry's

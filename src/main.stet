@@ -17,11 +17,16 @@ import rules/catalog { Catalog, Mistake }
 data Options {
   docket: cli.File,     // a CSV file with the columns court, event_date, rule and deadline
   rules: RulesFiles,    // the courts' holiday rules
-  out: cli.File,        // where to write the docket with its new deadlines
+  out: OutFile,         // where to write the docket with its new deadlines
   cache: Text = "16M",  // the most memory to use for holiday sets
 }
 
 type RulesFiles = List<cli.File> where it.size > 0
+
+// If its name is forgotten, `--out *.rules` takes a rules file, which is then no longer an input.
+type OutFile = cli.File
+  where not it.text().lower_ascii().ends_with(".rules"),
+    "can't end in .rules, since that names a rules file"
 
 Options is cli.Cli {
   docket as "DOCKET", rules as "RULES", out as "-o --out FILE", cache as "--cache SIZE"
@@ -43,9 +48,6 @@ fn run(options: Options) {
   claim before io.save_or_print(_, _) {
     refuse_to_overwrite_input returned _ and refuse_to_overwrite_moves returned _
   }
-
-  // The docket never takes a rules file's name.
-  claim before io.save_or_print(_, _) { not options.out.text().lower_ascii().ends_with(".rules") }
 
   memory_cap = parse_cap(options.cache)
   refuse_to_overwrite_input(options)
