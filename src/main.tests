@@ -588,6 +588,18 @@ test "a line that's named Open, but would close its day, is a mistake" with scen
   )
 }
 
+test "a missing closing quote is listed on its own row, not the next with a quote" with scenarios {
+  expect_docket_mistakes(
+    """
+      id,court,event_date,rule,deadline
+      1,A,2027-05-28,"3 calendar days, plus 3 calendar days,
+      2,A,2027-05-28,1 court day,
+      3,A,2027-05-28,"3 calendar days, plus 3 calendar days",
+      """,
+    ["in:2: there's text after a cell's closing quote (quotes carry this row on to line 4)"],
+  )
+}
+
 const england: [u8] = embed "../examples/england.rules"
 const federal: [u8] = embed "../examples/federal.rules"
 
