@@ -191,3 +191,27 @@ test "a note is kept unless it comes just after the rule, and would be the rest 
   text = "court,event_date,deadline,rule,notes,more\nA,2027-05-28,,{rule},{next},{last}\n"
   expect lines_read(text) == Lines { entries: [2] }
 }
+
+// Each cell is broken in each way, with other rows' quotes and line breaks above it and below it.
+test "broken quoting is listed at the line where its row begins, and nowhere else" {
+  var columns: List<Column> = [:court, :event_date, :deadline, :rule]
+  note_at = each(0, 2, 4)
+  columns.insert(note_at, :notes)
+
+  var good = good_rows(columns, 3)
+  note = each("by mail", `"Lee, Kim"`, `"the ""old"" one"`, "\"two\nlines\"", "\"a\r\n\r\nb\"")
+  for edit row in good { row[note_at] = note }
+
+  (start, ending) = each(("", "\n"), ("\u{feff}\r\n", "\r\n\r\n"))
+  for row in 0..good.size {
+    line = 1 + (start + text_of(good[..row], ending)).count("\n")
+    for column in 0..columns.size {
+      for broken in [`"a`, `"a, b`, "\"a\nb", `a"`, `a "b"`, ` "a"`, `"a" `, "\"a\nb\"c", `"a""`] {
+        var rows = copy good
+        rows[row][column] = broken
+        text = start + text_of(rows, ending)
+        expect (text, lines_read(text)) == (text, Lines { mistakes: [line] })
+      }
+    }
+  }
+}

@@ -83,7 +83,7 @@ pub data Rows { entries: List<Entry> = [], bad_lines: List<Int> = [] }
 
 pub fn rows_in(text: Str, all_courts: [Court]) -> Rows {
   var reader = csv.reader(text, ','), found = Rows {}
-  has_header = reader.next() catch e { return Rows { bad_lines: [e.line] } }
+  has_header = reader.next() catch _ { return Rows { bad_lines: [broken_row_line(text)] } }
   if not has_header { return Rows { bad_lines: [1] } }
 
   header = reader.row.map(cell => unicode.name_key(cell).replace(" ", "_"))
@@ -93,7 +93,9 @@ pub fn rows_in(text: Str, all_courts: [Court]) -> Rows {
     return Rows { bad_lines: [reader.line] }
   }
 
-  while reader.next() catch e { return Rows { bad_lines: found.bad_lines + [e.line] } } {
+  while reader.next() catch _ {
+    return Rows { bad_lines: found.bad_lines + [broken_row_line(text)] }
+  } {
     if reader.row.join("").is_blank() { continue }
     match entry_in(reader, header, all_courts) {
       some(entry) => found.entries.push(entry)
@@ -102,6 +104,17 @@ pub fn rows_in(text: Str, all_courts: [Court]) -> Rows {
   }
 
   if found.bad_lines.is_empty() { found } else { Rows { bad_lines: found.bad_lines } }
+}
+
+// The row that isn't CSV begins after the most lines that are.
+fn broken_row_line(text: Str) -> Int {
+  lines = text.split('\n').list()
+  for count in reverse 1..lines.size {
+    _ = csv.rows(lines[..count].join("\n") + "\n", ',') catch _ { continue }
+    return count + 1
+  }
+
+  1
 }
 
 fn holds_entry(cell: Str) -> Bool {
