@@ -5,6 +5,10 @@
   keeps all other cells with line breaks, but marks in several columns can hide an entry that way,
   which rule 14 forbids. So here a row is also refused if its lone quotes, read as cells, would make
   it two or more rows of the header's width, and a later one has a date and a rule.
+- **Where does broken quoting begin, if a missing quote's next quote ends a line?** That happens when
+  a later note starts with a line break. The same text could be a closed cell and then a stray
+  quote, and here it's read that way, as CSV has it. So the rest of that note is listed as a mistake
+  too. The row that lacks its quote is listed first, unless it has taken in no entry and is valid.
 - **May extra days take a deadline that's counted in court days onto a closed day?** The ticket
   moves it again only if its rule names a move, so `ten court days after service, plus five calendar
   days` could end on a Saturday. SPEC.md and rule 3 forbid that, and the ticket doesn't lift them.
@@ -38,6 +42,7 @@
 13. A rule without extra days gives the deadline of its count and move alone, and is no slower for
     the extra days that other rules may have.
 14. In a docket whose entries are otherwise good, ditto marks never hide one.
+15. Broken quoting is never blamed on a later row than the one where it begins.
 
 ## Other rules
 - One mistake rejects the whole run, since a docket that's partly stale looks like a finished one.
@@ -77,6 +82,7 @@
   space, are ignored. So are those among a comment's leading `#` marks and spaces.
 - A court that's commented out ends the court above it, even if the two have the same name.
 - A docket row's first mistake is the one that's listed. Broken CSV quoting hides any later ones.
+  So does a stray CR outside quotes, which is also listed at the line where its row begins.
 - For finding a hidden entry, a line break in a cell is LF, CR LF or CR, and a date is one that an
   entry could have. One that's hidden in the header hides later mistakes, as any bad header does.
 - A deadline outside 1583 to 9999 is a mistake, even if it would be moved back inside.

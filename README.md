@@ -16,7 +16,8 @@ so each entry that crosses a run of thousands of years takes up to about 60 ms.
 
 Mistakes in the input are listed as `FILE:LINE: reason`, nothing is written, and the exit code is 1.
 It's 2 for a bad option or a file that can't be read, and 3 if the output couldn't be written. A
-file that isn't UTF-8 can't be read, and its first bad line is named.
+file that isn't UTF-8 can't be read, and its first bad line is named. A docket's mistake, broken
+quoting included, is listed at the line where its row begins.
 
 **`--out` can't end in `.rules`,** in any case, whether or not that file exists. So `--out *.rules`,
 with the output's name forgotten, exits with 2 and writes nothing. This goes by the name alone, so a

@@ -146,7 +146,11 @@ pub fn read(text: Str, known: Catalog) -> Docket fails BadDocket {
 }
 
 fn next_row(edit reader: csv.Reader, so_far: [Mistake]) -> Bool {
-  reader.next() catch e { fail ending_with(so_far, e.line, "{e.kind.message()}") }
+  reader.next() catch e {
+    // A missing quote may only be noticed at the next one, in a row where nothing is wrong.
+    hint = if e.line > reader.line { " (quotes carry this row on to line {e.line})" } else { "" }
+    fail ending_with(so_far, reader.line, "{e.kind.message()}{hint}")
+  }
 }
 
 fn ending_with(so_far: [Mistake], line: Int, reason: Str) -> BadDocket {
