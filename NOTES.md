@@ -69,7 +69,7 @@
 - Plain calendar days can end on a weekend or a holiday, with or without extra days.
 - The comma before `plus` is needed, though the one before `moved` isn't.
 - A move against the count can undo the extra days, and leave the deadline where it was.
-- Case doesn't matter in rules, courts' names or column headings, nor do spaces around a cell.
+- Spaces around a cell's text don't matter, though one outside its quotes is a mistake.
 - A court that's given rules twice is a mistake, and so is an entry whose court has none, or a rules
   file with no court, even if its only court is commented out. A court with no holidays is fine.
 - The letter or digit that begins a holiday's name is one by Unicode's categories L and Nd, so `Ⅳ`
@@ -89,7 +89,8 @@
 - Rows whose deadline is out of range, or is moved to its event or beyond, are found once there's no
   other mistake. Each is listed, in order of line. One that's both is listed as out of range,
   unless it's only the extra days that would take it there.
-- Only the deadline cells that changed are rewritten. Rows of blank cells are kept, and not counted.
+- Only the deadline cells that changed are rewritten. Below the header, rows of blank cells are
+  kept, and not counted. Above it, only empty lines are allowed.
 - A move is measured in calendar days, and is negative if the deadline is now earlier. An entry that
   had no deadline counts as new, and isn't listed.
 - `--out` can't be one of the inputs, since the old docket is the only other record of what moved.

@@ -26,7 +26,11 @@ rules file with another ending, or behind a link, is safe only if it's one of th
 ## The docket
 It's a UTF-8 CSV file with the columns `court`, `event_date`, `rule` and `deadline`, and optionally
 `id`. Other columns are kept. Dates are like 2027-03-01, from 1583 to 9999. Leave a new entry's
-deadline blank. A rule is like one of these, with its number in digits or in words:
+deadline blank. A space outside a cell's quotes is a mistake, and so is a row of blank cells above
+the header. Case doesn't matter in rules, courts' names or headings, but it's matched by no one
+language's rules, so `İ` isn't `i`.
+
+A rule is like one of these, with its number in digits or in words:
 
     fourteen court days after service
     5 court days before the hearing
@@ -39,8 +43,9 @@ deadline blank. A rule is like one of these, with its number in digits or in wor
 
 The event's own day isn't counted, and a rule with no "after" or "before" counts forward. An event's
 name is single words joined by "of", so write a longer one with hyphens, as in `final-judgment`.
-The name is only a label. The count always starts at `event_date`, so "service-plus-three-days" adds
-nothing.
+Its words may have only A to Z, in either case, hyphens and straight apostrophes, so a digit, an
+accent or a curly apostrophe is a mistake. The name is only a label. The count always starts at
+`event_date`, so "service-plus-three-days" adds nothing.
 
 "Moved forward" always means later, and "moved back" earlier. If the count is one or more, and the
 move would take the deadline to its event's own day or beyond it, that row is a mistake. A count of

@@ -600,6 +600,80 @@ test "a missing closing quote is listed on its own row, not the next with a quot
   )
 }
 
+test "notes and names that are only like those slips are read as usual" with scenarios {
+  with_tool(() => {
+    write_file(
+      "in",
+      """
+        id,court,event_date,deadline,rule,notes
+        1,A,2027-05-28,2027-05-31,1 court day,"Served by mail,
+        2027-05-28, on Smith, Jones, Lee, and Park"
+        2,A,2027-05-28,2027-06-01,2 court days,"Was:
+        1 court day"
+        3,A,2027-09-30,2027-10-01,1 court day,"2027-09-30, 1 court day"
+        4,A,2027-05-10,2027-05-27,14 calendar days,moved by order
+        5,A,2027-07-02,2027-07-06,1 court day,plus costs
+        """,
+    )
+    write_file(
+      "rules",
+      memorial_day + """
+        Opening of the legal year: October 1
+        Independence Day: July 4
+        Open day: open 2027-07-05
+        """,
+    )
+
+    ran = run_command("in rules -o out")
+    expect ran.exit_code == 0
+    expect ran.stdout
+      == moves_header
+        + "2,1,A,2027-05-31,2027-06-01,1\n4,2,A,2027-06-01,2027-06-02,1\n"
+        + "6,3,A,2027-10-01,2027-10-04,3\n7,4,A,2027-05-27,2027-05-24,-3\n"
+        + "8,5,A,2027-07-06,2027-07-05,-1\n"
+  })
+}
+
+test "a line that only describes the calendar closes its days" with scenarios {
+  (line, move) = each(
+    ("Updated: 2027-01-07", "2,a,A,2027-01-07,2027-01-08,1"),
+    ("Term: January 4 through March 26", "2,a,A,2027-01-07,2027-03-29,81"),
+  )
+
+  expect_moves("[A]\n{line}\n", ["a,A,2027-01-06,1 court day,2027-01-07"], [move])
+}
+
+test "a space outside quotes, and blank cells above the header, are mistakes" with scenarios {
+  header = "court,event_date,rule,deadline\n"
+  (docket, message) = each(
+    (header + `A,2027-05-28, "1 court day",`, "in:2: an unquoted cell contains a quote"),
+    (header + `A,2027-05-28,"1 court day" ,`, "in:2: there's text after a cell's closing quote"),
+    (",,,\n" + header, `in:1: there's no "court" column`),
+  )
+
+  expect_docket_mistakes(docket, [message])
+}
+
+test "an event's name has only A to Z, hyphens and straight apostrophes" with scenarios {
+  name = each("defendant’s-answer", "arrêt", "rule-26-conference")
+  expect_mistakes(
+    memorial_day,
+    [
+      "a,A,2027-05-28,1 court day after Defendant's-answer,",
+      "b,A,2027-05-28,1 court day after {name},",
+    ],
+    ["in:3: can't parse the rule: expected the event's name, but found \"{name}\""],
+  )
+}
+
+test "case is matched by no one language's rules" with scenarios {
+  expect_mistakes(
+    "[izmir]\n",
+    ["a,IZMIR,2027-05-28,1 court day,", "b,İZMİR,2027-05-28,1 court day,"],
+    [`in:3: no rules file has the court "İZMİR"`],
+  )
+}
+
 const england: [u8] = embed "../examples/england.rules"
 const federal: [u8] = embed "../examples/federal.rules"
 
