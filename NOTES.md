@@ -9,14 +9,6 @@
   a later note starts with a line break. The same text could be a closed cell and then a stray
   quote, and here it's read that way, as CSV has it. So the rest of that note is listed as a mistake
   too. The row that lacks its quote is listed first, unless it has taken in no entry and is valid.
-- **May extra days take a deadline that's counted in court days onto a closed day?** The ticket
-  moves it again only if its rule names a move, so `ten court days after service, plus five calendar
-  days` could end on a Saturday. SPEC.md and rule 3 forbid that, and the ticket doesn't lift them.
-  So here it goes on to the next court day in the direction of its count: Monday, or Friday if it's
-  counted back. A rule that names a move uses that one.
-- **Is a count of zero with extra days still a count of zero, for rule 9?** Here it is. So from a
-  Friday, `0 calendar days after service, moved back past weekends and holidays, plus 1 calendar
-  day` ends on that Friday, as it does without the extra day, and isn't a mistake.
 
 ## Rules that must always hold
 1. Easter falls between March 22 and April 25, in every year from 1583 to 9999.
@@ -24,6 +16,7 @@
    weekday of a month is within its final seven days.
 3. A deadline counted in court days never lands on a weekend, or on a closed day that wasn't opened,
    even one that has shifted, run or been counted in from another year, and even after extra days.
+   If those end on such a day, and the rule names no move, it goes on in the count's direction.
 4. Recomputing with an unchanged calendar reproduces every deadline exactly, whatever the cache
    holds.
 5. Every deadline that moved is listed, with how far it moved, and no other is.
@@ -33,7 +26,8 @@
    That's a comment which would be a court's line without its leading `#` marks and spaces. Any
    other is an ordinary comment, such as `# [B] closed in 2026`, and ends no court.
 9. A deadline counted one or more days after its event is after that event, and one counted one or
-   more days before is before it.
+   more days before is before it. This goes by the rule's own count, so a count of zero with extra
+   days is still a count of zero.
 10. A line for some years or dates closes or opens no other day, so adding it never moves a deadline
     whose count and moves reach none of its days.
 11. The order of a court's lines never changes a deadline.

@@ -49,7 +49,7 @@ accent or a curly apostrophe is a mistake. The name is only a label. The count a
 
 "Moved forward" always means later, and "moved back" earlier. If the count is one or more, and the
 move would take the deadline to its event's own day or beyond it, that row is a mistake. A count of
-zero may move either way.
+zero may move either way, even if it has extra days.
 
 Any rule may end with `, plus N calendar days`, once, for extra days such as those for service by
 mail. N is at least one, and "day" will do for "days". Any other wording, such as `plus 3 days`, is
