@@ -101,3 +101,34 @@ echo 'x: open 1583-01-03' >> closed.rules
 printf 'court,event_date,rule,deadline\nbare,1583-01-01,"1 court day, plus 1 calendar day",\n' > one.csv
 "$PROGRAM" one.csv closed.rules --out opened.csv > moves.csv 2> summary
 grep -q ',9999-12-31$' opened.csv
+
+# A note of two lines on all 200,000 entries changes no deadline.
+awk 'NR == 1 { print $0 ",notes"; next } { print $0 ",\"Served by mail,\n2027-05-28, on Lee\"" }' third.csv > noted.csv
+"$PROGRAM" noted.csv courts.rules --out renoted.csv > moves.csv 2> summary
+grep -q '^200,000 entries: 0 moved, 0 new, 200,000 unchanged' summary
+cmp noted.csv renoted.csv
+
+# Writes 200,000 entries whose first, other and last notes are these, and expects them to be refused.
+refuse_notes() {
+  awk -v first="$1" -v other="$2" -v last="$3" 'BEGIN {
+    print "court,event_date,deadline,rule,notes"
+    for (i = 1; i <= 200000; i++) {
+      print "bare,2027-05-28,,1 court day," (i == 1 ? first : i == 200000 ? last : other)
+    }
+  }' > slips.csv
+  code=0
+  "$PROGRAM" slips.csv bare.rules --out rejected.csv > moves.csv 2> errors || code=$?
+  [ "$code" = 1 ]
+  [ ! -e rejected.csv ]
+  grep '^slips.csv:' errors | cut -d: -f2 > lines
+}
+
+# Each pair of ditto marks and each split rule is listed, and a quote is found however far it runs.
+refuse_notes '"' '"' '"'
+seq 2 2 200000 | cmp - lines
+refuse_notes 'plus 1 calendar day' 'plus 1 calendar day' 'plus 1 calendar day'
+seq 2 200001 | cmp - lines
+refuse_notes '"' '' '"'
+echo 2 | cmp - lines
+refuse_notes '"by mail' '' '"by mail"'
+echo 2 | cmp - lines
