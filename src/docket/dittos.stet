@@ -16,12 +16,12 @@ internal fn header_hides_entry(header: [Text]) -> Bool {
 internal fn full_width(header: [Text]) -> Size { max(header.size, rows_as_typed(header)[0].size) }
 
 internal fn hides_entry(row: [Text], width: Size) -> Bool {
-  if not row.any(cell => has_line_break(cell)) { return false }
   if row.any(cell => has_line_break(cell) and has_date_and_rule(cell.split_in(separators))) {
     return true
   }
 
   // Marks in several columns can leave an entry's dates in one cell, and its rule in another.
+  if not row.any(cell => has_line_break(cell) and is_between_lone_quotes(cell)) { return false }
   whole = rows_as_typed(row).filter(cells => cells.size == width)
   whole.size > 1 and whole[1..].any(cells => has_date_and_rule(cells))
 }

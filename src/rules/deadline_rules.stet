@@ -30,6 +30,9 @@ pub fn parse(text: Str) -> Rule fails BadRule {
 }
 
 pub fn is_rule(text: Str) -> Bool {
+  // Most of what's asked about is notes, and this is much quicker than failing to parse them.
+  if not text.lower_ascii().contains("day") { return false }
+
   _ = parse(text) catch _ { return false }
   true
 }
