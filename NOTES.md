@@ -5,10 +5,11 @@
   keeps all other cells with line breaks, but marks in several columns can hide an entry that way,
   which rule 14 forbids. So here a row is also refused if its lone quotes, read as cells, would make
   it two or more rows of the header's width, and a later one has a date and a rule.
-- **Where does broken quoting begin, if a missing quote's next quote ends a line?** That happens when
-  a later note starts with a line break. The same text could be a closed cell and then a stray
-  quote, and here it's read that way, as CSV has it. So the rest of that note is listed as a mistake
-  too. The row that lacks its quote is listed first, unless it has taken in no entry and is valid.
+- **Where does broken quoting begin, if the next quote after a missing one ends its line?** That
+  happens when a later note starts with a line break. The same text could be a closed cell and then
+  a stray quote, and here it's read that way, as CSV has it. So the rest of that note is listed as a
+  mistake, despite rule 15. The row that lacks its quote is listed before it, unless that row has
+  taken in no entry and is valid.
 
 ## Rules that must always hold
 1. Easter falls between March 22 and April 25, in every year from 1583 to 9999.

@@ -61,19 +61,19 @@ rule above reaches Memorial Day, moves to June 1, and ends on June 4.
 A deadline that's counted in court days never lands on a closed day. So if its extra days end on
 one, and its rule names no move, it goes on to the next court day in the direction of its count.
 
-**A rule with a comma needs quotes.** A row is a mistake if its rule, a comma and the next cell would
-together be a rule, quoted or not. So a note just after the rule can't be `plus 3 calendar days`,
-but `moved by order` is fine. An ending that's misworded, such as `plus 3 days`, passes for a note
-too, if the row leaves off both its quotes and its last cell.
+**A rule with a comma needs quotes.** A row is a mistake if its rule, a comma and the next cell
+would together be a rule, quoted or not. So a note just after the rule can't be
+`plus 3 calendar days`, but `moved by order` is fine. An ending that's misworded, such as
+`plus 3 days`, passes for a note too, if the row leaves off both its quotes and its last cell.
 
-**Don't use ditto marks.** To CSV, all that's between one lone `"` and the next is a single cell, even
-if it's another entry. So a cell is a mistake if it has a line break, and its pieces between commas
-and line breaks, spaces aside, include both a date and a rule. That goes for any column, and for the
-header, and it's listed at the line where its row begins. A real note of that shape is refused too,
-so reword it or put it on one line. A piece has to be the date or the rule alone, so a note with
-`served 2027-05-28` or `was 1 court day` is kept. Marks in several columns can split an entry among
-cells, so a row is also a mistake if its lone quotes, read as cells, would make it two or more whole
-rows, and a later one has a date and a rule.
+**Don't use ditto marks.** To CSV, all that's between one lone `"` and the next is a single cell,
+even if it's another entry. So a cell is a mistake if it has a line break, and its pieces between
+commas and line breaks, spaces aside, include both a date and a rule. That goes for any column, and
+for the header, and it's listed at the line where its row begins. A real note of that shape is
+refused too, so reword it or put it on one line. A piece has to be the date or the rule alone, so a
+note with `served 2027-05-28` or `was 1 court day` is kept. Marks in several columns can split an
+entry among cells, so a row is also a mistake if its lone quotes, read as cells, would make it two
+or more whole rows, and a later one has a date and a rule.
 
 ## A rules file
 It has one or more courts. A fixed date on a Saturday is observed on Friday, and one on a Sunday on
@@ -116,11 +116,12 @@ lone month and day ever shifts, so a shift on a run or a count is a mistake.
 Only `#` begins a comment. A holiday's name has to begin with a letter or a digit, in any script, so
 `; Columbus Day: …` is a mistake, and `'Id al-Fitr` has to be written without its first mark.
 
-**A line that closes days can't have the word "open" in its name,** in any case. So `Open: 2027-06-01`
-is a mistake, and a day when the court sits is written `Special sitting: open 2027-06-01`. A word is
-a run of letters, so `Court open` is refused and `Opening of the legal year` isn't. An opening may
-have any name. Any other name is only a label, so `Updated: 2027-01-07` or `Term: January 4 through
-March 26` closes those days with no warning, and belongs in a comment.
+**A line that closes days can't have the word "open" in its name,** in any case. So
+`Open: 2027-06-01` is a mistake, and a day when the court sits is written
+`Special sitting: open 2027-06-01`. A word is a run of letters, so `Court open` is refused and
+`Opening of the legal year` isn't. An opening may have any name. Any other name is only a label, so
+`Updated: 2027-01-07` or `Term: January 4 through March 26` closes those days with no warning, and
+belongs in a comment.
 
 To comment out a court, comment out its holidays too. A comment such as `# [B]`, which would be a
 court's line without its leading `#` marks and spaces, ends the court above it, and each holiday
@@ -134,7 +135,8 @@ to the court above.
 The proofs rely on the claims of Stet's own libraries, for dates, CSV, Unicode and the cache. Three
 jobs around them are only tested, and all that follows depends on those:
 
-- understanding the text: what a rule or a line of a rules file means, and which column is which
+- understanding the text: what a rule or a line of a rules file means, which column is which, and
+  whether quotes have hidden an entry or split a rule
 - passing each step's answer to the next
 - printing the moves and the mistakes, with their ids and line numbers
 
@@ -192,6 +194,10 @@ writing isn't. If the check ever failed, the command would exit with 101, and wr
   visible letter, digit, punctuation mark and symbol is tried at the start of a holiday's name.
 - Matching a docket's headings, its line numbers, and that quotes, spaces, blank rows and line
   endings are kept. Dockets are generated with their columns in any order and line breaks in cells.
+- That ditto marks hide no entry, tried in every choice of up to four columns, and which notes are
+  kept. That a rule which is cut at any comma is refused, and that broken quoting in any cell is
+  listed where its row begins.
+- That a line with "open" in its name closes nothing, and that `--out` can't end in `.rules`.
 - That the command passes each step's answer to the next, and prints the right list. It's compared
   with a plain model in any year, with any shift, and with up to 1,200 days in a count and as many
   extra. Generated lines of every form are compared with it day by day.
