@@ -1,16 +1,5 @@
 # Notes
 
-## Open questions about the spec
-- **May a row be refused for ditto marks, though no one cell has a date and a rule?** The ticket
-  keeps all other cells with line breaks, but marks in several columns can hide an entry that way,
-  which rule 14 forbids. So here a row is also refused if its lone quotes, read as cells, would make
-  it two or more rows of the header's width, and a later one has a date and a rule.
-- **Where does broken quoting begin, if the next quote after a missing one ends its line?** That
-  happens when a later note starts with a line break. The same text could be a closed cell and then
-  a stray quote, and here it's read that way, as CSV has it. So the rest of that note is listed as a
-  mistake, despite rule 15. The row that lacks its quote is listed before it, unless that row has
-  taken in no entry and is valid.
-
 ## Rules that must always hold
 1. Easter falls between March 22 and April 25, in every year from 1583 to 9999.
 2. The nth weekday of a month, when it exists, is in that month and on that weekday. The last
@@ -34,10 +23,11 @@
 11. The order of a court's lines never changes a deadline.
 12. Extra days never shorten a period. They never make a deadline earlier when it's counted forward,
     or later when it's counted back.
-13. A rule without extra days gives the deadline of its count and move alone, and is no slower for
-    the extra days that other rules may have.
-14. In a docket whose entries are otherwise good, ditto marks never hide one.
-15. Broken quoting is never blamed on a later row than the one where it begins.
+13. In a docket whose entries are otherwise good, ditto marks never hide one. So a row that they
+    have made out of several whole rows is refused, even if no one cell has a date and a rule.
+14. Broken quoting is never blamed on a later row than the one where it begins, with one exception.
+    Quotes are paired as CSV pairs them, so a missing quote is made up by the next one if that
+    begins a note which starts with a line break. The rest of that note is then listed as a mistake.
 
 ## Other rules
 - One mistake rejects the whole run, since a docket that's partly stale looks like a finished one.

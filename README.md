@@ -75,6 +75,10 @@ note with `served 2027-05-28` or `was 1 court day` is kept. Marks in several col
 entry among cells, so a row is also a mistake if its lone quotes, read as cells, would make it two
 or more whole rows, and a later one has a date and a rule.
 
+Quotes are paired as CSV pairs them. So if the next quote after a missing one begins a note that
+starts with a line break, the rest of that note is listed as a mistake. The row that lacks its quote
+is listed before it, unless that row has taken in no entry and is valid.
+
 ## A rules file
 It has one or more courts. A fixed date on a Saturday is observed on Friday, and one on a Sunday on
 Monday, unless its line gives other shifts.
