@@ -1,4 +1,5 @@
-// These tests run the real main on a simulated machine.
+// Runs the real main on a simulated machine. The tests in src/tests use these helpers, and have a
+// file for each subject.
 import bytes
 import sim
 import time
@@ -7,20 +8,21 @@ import docket/entries { Entry }
 import ./layout { Layout }
 import ./model
 import ./reading
+import ./tests/wordings { columbus_day, memorial_day, moved_back, moved_forward, winter_recess }
 import server/scenarios {
   CommandResult, check_all_or_nothing, read_file, run_command, start_command, write_file,
 }
 
-const moves_header = "line,id,court,old_deadline,new_deadline,days_moved\n"
+pub const moves_header = "line,id,court,old_deadline,new_deadline,days_moved\n"
 
-fn sample_docket(first: Str, second: Str) -> Text {
+pub fn sample_docket(first: Str, second: Str) -> Text {
   "id,court,event_date,rule,deadline\n"
     + "a,North,2027-11-15,fourteen court days after service,{first}\n"
     + "b,South,2027-12-01,\"thirty calendar days, moved forward past weekends and holidays\","
     + "{second}\n"
 }
 
-fn with_tool(scene: fn()) {
+pub fn with_tool(scene: fn()) {
   docket = sample_docket("2027-12-03", "")
   scenarios.run(
     main,
@@ -32,6 +34,53 @@ fn with_tool(scene: fn()) {
     ],
     scene,
   )
+}
+
+pub fn run_on(rules: Str, rows: [Str], options: Str = "") -> CommandResult {
+  write_file("rules", rules)
+  write_file("in", "id,court,event_date,rule,deadline\n{rows.join("\n")}\n")
+  run_command("in rules -o out {options}")
+}
+
+pub fn rejected_with(messages: [Text]) -> CommandResult {
+  count = messages.size.with_noun("mistake", "mistakes")
+  stderr = "{messages.join("\n")}\ndocket: {count}, so nothing was written\n"
+  CommandResult { exit_code: 1, stderr }
+}
+
+pub fn refused(exit_code: u8, message: Str) -> CommandResult {
+  CommandResult { exit_code, stderr: "docket: {message}\n" }
+}
+
+pub fn reaches_event(line: Int, landed: Str) -> Text {
+  "in:{line}: moving the deadline to {landed} would reach or pass its event"
+}
+
+pub fn out_of_range(line: Int) -> Text {
+  "in:{line}: the deadline is outside the years 1583 to 9999"
+}
+
+pub fn expect_mistakes(rules: Str, rows: [Str], messages: [Text]) {
+  with_tool(() => {
+    expect run_on(rules, rows) == rejected_with(messages)
+    expect read_file("out") is none
+  })
+}
+
+pub fn expect_docket_mistakes(docket: Str, messages: [Text]) {
+  with_tool(() => {
+    write_file("rules", memorial_day)
+    write_file("in", docket)
+    expect run_command("in rules -o out") == rejected_with(messages)
+    expect read_file("out") is none
+  })
+}
+
+pub fn expect_moves(rules: Str, rows: [Str], moves: [Str], options: Str = "") {
+  with_tool(() => {
+    ran = run_on(rules, rows, options)
+    expect (ran.exit_code, ran.stdout) == (0, "{moves_header}{moves.join("\n")}\n")
+  })
 }
 
 test "it writes the deadlines and lists the moves, and a second run moves nothing" with scenarios {
@@ -87,91 +136,6 @@ test "a deadline after 9999 is rejected" with scenarios {
   })
 }
 
-const columbus_day = "Columbus Day: second Monday of October"
-const ten_court_days = "a,A,2027-10-01,10 court days after service,2027-10-18"
-
-fn run_on(rules: Str, rows: [Str], options: Str = "") -> CommandResult {
-  write_file("rules", rules)
-  write_file("in", "id,court,event_date,rule,deadline\n{rows.join("\n")}\n")
-  run_command("in rules -o out {options}")
-}
-
-fn rejected_with(messages: [Text]) -> CommandResult {
-  count = messages.size.with_noun("mistake", "mistakes")
-  stderr = "{messages.join("\n")}\ndocket: {count}, so nothing was written\n"
-  CommandResult { exit_code: 1, stderr }
-}
-
-fn expect_mistakes(rules: Str, rows: [Str], messages: [Text]) {
-  with_tool(() => {
-    expect run_on(rules, rows) == rejected_with(messages)
-    expect read_file("out") is none
-  })
-}
-
-fn expect_moves(rules: Str, rows: [Str], moves: [Str], options: Str = "") {
-  with_tool(() => {
-    ran = run_on(rules, rows, options)
-    expect (ran.exit_code, ran.stdout) == (0, "{moves_header}{moves.join("\n")}\n")
-  })
-}
-
-const bad_name = "a holiday's name has to begin with a letter or a digit (comments begin with #)"
-
-test "a holiday that's commented out with another mark than # is rejected" with scenarios {
-  rules = "[A]\nChristmas: December 25\n{each("; ", "// ", "-- ", "* ")}{columbus_day}\n"
-  expect_mistakes(rules, [ten_court_days], ["rules:3: {bad_name}"])
-}
-
-test "a holiday with no name is rejected too" with scenarios {
-  rules = "[A]\n//{columbus_day}\nChristmas: December 25\n: July 4\n"
-  expect_mistakes(rules, [ten_court_days], ["rules:2: {bad_name}", "rules:4: {bad_name}"])
-}
-
-test "a holiday's name may begin with a letter or a digit of any script" with scenarios {
-  expect_moves(
-    "[A]\n# {columbus_day}\n  Épiphanie: January 6\n4th of July: July 4\n文化の日: November 3\n",
-    [
-      ten_court_days,
-      "b,A,2027-01-05,1 court day after service,2027-01-06",
-      "c,A,2027-07-02,1 court day after service,2027-07-05",
-      "d,A,2027-11-02,1 court day after service,2027-11-03",
-    ],
-    [
-      "2,a,A,2027-10-18,2027-10-15,-3",
-      "3,b,A,2027-01-06,2027-01-07,1",
-      "4,c,A,2027-07-05,2027-07-06,1",
-      "5,d,A,2027-11-03,2027-11-04,1",
-    ],
-  )
-}
-
-test "a holiday whose court is commented out doesn't go to the court above" with scenarios {
-  expect_mistakes(
-    "[A]\nChristmas: December 25\n\n# [B]\n# Its own days\n{columbus_day}\n",
-    [ten_court_days],
-    ["rules:6: this holiday's court is commented out"],
-  )
-}
-
-test "a court may be commented out with its holidays, and other comments end none" with scenarios {
-  expect_moves(
-    "[A]\n# See order [12]\nChristmas: December 25\n##[B]\n# {columbus_day}\n"
-      + "[C]\n# [12] is the order\n{columbus_day}\n",
-    [ten_court_days, "b,C,2027-10-01,10 court days after service,2027-10-15"],
-    ["2,a,A,2027-10-18,2027-10-15,-3", "3,b,C,2027-10-15,2027-10-18,3"],
-  )
-}
-
-const moved_forward = "moved forward past weekends and holidays"
-const moved_back = "moved back past weekends and holidays"
-
-fn reaches_event(line: Int, landed: Str) -> Text {
-  "in:{line}: moving the deadline to {landed} would reach or pass its event"
-}
-
-fn out_of_range(line: Int) -> Text { "in:{line}: the deadline is outside the years 1583 to 9999" }
-
 test "a deadline before a trial can't be moved to the trial's day" with scenarios {
   row = "a,A,2027-10-12,\"3 calendar days before trial, {moved_forward}\","
   expect_mistakes("[A]\n{columbus_day}\n", [row], [reaches_event(2, "2027-10-12")])
@@ -223,190 +187,9 @@ test "every row with no deadline is listed, once there's no other mistake" with 
   }
 }
 
-test "an event's name adds no days, and a line that's run onto a comment is lost" with scenarios {
-  expect_moves(
-    "[A]\n# Autumn{columbus_day}\n",
-    [ten_court_days.replace("service", "service-plus-three-days")],
-    ["2,a,A,2027-10-18,2027-10-15,-3"],
-  )
-}
-
-test "a holiday may be for some years only" with scenarios {
-  expect_moves(
-    """
-      [A]
-      Juneteenth: June 19, from 2021
-      New Year's Day: January 1, from 2022
-      Columbus Day: second Monday of October, until 2020
-      Boxing Day: December 26, Saturday to Monday, Sunday to Tuesday, from 2020, until 2021
-      """,
-    [
-      "a,A,2020-06-18,1 court day after service,2020-06-22",
-      "b,A,2021-06-17,1 court day after service,2021-06-18",
-      "c,A,2020-12-31,1 court day after service,2021-01-04",
-      "d,A,2021-12-30,1 court day after service,2021-12-31",
-      "e,A,2020-10-09,1 court day after service,2020-10-12",
-      "f,A,2021-10-08,1 court day after service,2021-10-12",
-      "g,A,2021-12-27,1 court day after service,2021-12-28",
-      "h,A,2022-12-23,1 court day after service,2022-12-27",
-    ],
-    [
-      "2,a,A,2020-06-22,2020-06-19,-3",
-      "3,b,A,2021-06-18,2021-06-21,3",
-      "4,c,A,2021-01-04,2021-01-01,-3",
-      "5,d,A,2021-12-31,2022-01-03,3",
-      "6,e,A,2020-10-12,2020-10-13,1",
-      "7,f,A,2021-10-12,2021-10-11,-1",
-      "8,g,A,2021-12-28,2021-12-29,1",
-      "9,h,A,2022-12-27,2022-12-26,-1",
-    ],
-  )
-}
-
-test "a date or a run of dates is closed just once, and never shifts" with scenarios {
-  expect_moves(
-    """
-      [A]
-      Early May: first Monday of May, except 2020
-      VE Day: 2020-05-08
-      Spring holiday: last Monday of May, except 2012 and 2022
-      Jubilee: 2022-06-02 through 2022-06-03
-      State funeral: 2022-09-19
-      A Saturday: 2023-05-06
-      """,
-    [
-      "a,A,2020-05-01,1 court day after service,2020-05-05",
-      "b,A,2020-05-07,1 court day after service,2020-05-08",
-      "c,A,2022-05-27,4 court days after service,2022-06-03",
-      "d,A,2022-08-20,\"30 calendar days, {moved_forward}\",2022-09-19",
-      "e,A,2023-05-04,2 court days after service,2023-05-08",
-      "f,A,2023-09-18,1 court day after service,2023-09-19",
-      "g,A,2021-05-28,1 court day after service,2021-06-01",
-      "h,A,2012-05-25,1 court day after service,2012-05-29",
-    ],
-    [
-      "2,a,A,2020-05-05,2020-05-04,-1",
-      "3,b,A,2020-05-08,2020-05-11,3",
-      "4,c,A,2022-06-03,2022-06-06,3",
-      "5,d,A,2022-09-19,2022-09-20,1",
-      "9,h,A,2012-05-29,2012-05-28,-1",
-    ],
-  )
-}
-
-test "court days skip a yearly run, moves pass it, and plain calendar days ignore it"
-    with scenarios {
-  expect_moves(
-    """
-      [A]
-      Winter recess: December 21 through January 7, until 2026
-      [B]
-      The longest: January 1 through June 28
-      [C]
-      Leap: FEBRUARY 29 THROUGH MARCH 2
-      """,
-    [
-      "a,A,2026-12-18,1 court day after service,2026-12-21",
-      "b,A,2027-12-20,1 court day after service,2028-01-10",
-      "c,A,2027-01-11,2 court days before trial,2027-01-07",
-      "d,A,2026-12-01,30 calendar days,2026-12-31",
-      "e,A,2026-12-01,\"30 calendar days, {moved_forward}\",2026-12-31",
-      "f,B,2026-12-31,1 court day after service,2027-01-01",
-      "g,C,2027-02-25,2 court days after service,2027-03-01",
-      "h,C,2028-02-25,2 court days after service,2028-02-29",
-    ],
-    [
-      "2,a,A,2026-12-21,2027-01-08,18",
-      "3,b,A,2028-01-10,2027-12-21,-20",
-      "4,c,A,2027-01-07,2026-12-18,-20",
-      "6,e,A,2026-12-31,2027-01-08,8",
-      "7,f,B,2027-01-01,2027-06-29,179",
-      "8,g,C,2027-03-01,2027-03-03,2",
-      "9,h,C,2028-02-29,2028-03-03,3",
-    ],
-    options: "--cache 600",
-  )
-}
-
-test "a yearly run that's too long in a leap year is a mistake" with scenarios {
-  expect_mistakes(
-    "[A]\nToo long in a leap year: January 1 through June 29\n",
-    ["a,A,2027-12-20,1 court day after service,2027-12-21"],
-    ["rules:2: a yearly run can't last more than 180 days (are its ends swapped?)"],
-  )
-}
-
-const winter_recess = "Winter recess: December 21 through January 7"
-
 test "a run can't move a deadline past its event" with scenarios {
   row = "a,A,2028-01-05,\"10 calendar days before trial, {moved_forward}\",2027-12-27"
   expect_mistakes("[A]\n{winter_recess}\n", [row], [reaches_event(2, "2028-01-10")])
-}
-
-test "a holiday may be counted from a weekday" with scenarios {
-  expect_moves(
-    """
-      [A]
-      Thanksgiving: fourth Thursday of November
-      Day after Thanksgiving: 1 day after the fourth Thursday of November
-      Election Day: one day after first Monday of November, except 2027
-      Stocktaking: 7 days after the last Monday of December, until 2026
-      Training: 2 days before fifth Friday of April
-      """,
-    [
-      "a,A,2024-11-27,1 court day after service,2024-11-29",
-      "b,A,2024-11-21,1 court day after service,2024-11-25",
-      "c,A,2022-11-07,1 court day after service,2022-11-08",
-      "d,A,2027-11-01,1 court day after service,2027-11-02",
-      "e,A,2027-01-01,1 court day after service,2027-01-04",
-      "f,A,2027-12-31,1 court day after service,2028-01-03",
-      "g,A,2027-04-27,1 court day after service,2027-04-28",
-      "h,A,2026-04-21,7 court days after service,2026-04-30",
-    ],
-    [
-      "2,a,A,2024-11-29,2024-12-02,3",
-      "3,b,A,2024-11-25,2024-11-22,-3",
-      "4,c,A,2022-11-08,2022-11-09,1",
-      "6,e,A,2027-01-04,2027-01-05,1",
-      "8,g,A,2027-04-28,2027-04-29,1",
-    ],
-  )
-}
-
-test "an opening makes a court day, in its own court alone" with scenarios {
-  expect_moves(
-    """
-      [A]
-      Special sitting: open 2027-12-28
-      Winter recess: December 21 through January 7
-      Independence Day: July 4
-      Order 9: open 2027-07-05
-      Order 10: open 2027-03-02
-      [B]
-      Winter recess: December 21 through January 7
-      """,
-    [
-      "a,A,2027-12-20,1 court day after service,2028-01-10",
-      "b,A,2027-12-20,2 court days after service,2028-01-11",
-      "c,B,2027-12-20,1 court day after service,2028-01-10",
-      "d,A,2027-07-02,1 court day after service,2027-07-06",
-      "e,A,2028-12-20,1 court day after service,2029-01-08",
-      "f,A,2027-03-01,1 court day after service,2027-03-02",
-    ],
-    [
-      "2,a,A,2028-01-10,2027-12-28,-13",
-      "3,b,A,2028-01-11,2028-01-10,-1",
-      "5,d,A,2027-07-06,2027-07-05,-1",
-    ],
-  )
-}
-
-test "opening a Saturday is a mistake" with scenarios {
-  expect_mistakes(
-    "[A]\n{winter_recess}\nSpecial sitting: open 2028-01-08\n",
-    ["a,A,2027-12-20,1 court day after service,2027-12-21"],
-    ["rules:3: 2028-01-08 is a Saturday, and can't be opened"],
-  )
 }
 
 const four_holidays = """
@@ -516,17 +299,6 @@ test "a row with extra days is a mistake for its wording, its range or its perio
   expect_mistakes(four_holidays, [good, "e2,A,{row},"], [message])
 }
 
-const memorial_day = "[A]\nMemorial Day: last Monday of May\n"
-
-fn expect_docket_mistakes(docket: Str, messages: [Text]) {
-  with_tool(() => {
-    write_file("rules", memorial_day)
-    write_file("in", docket)
-    expect run_command("in rules -o out") == rejected_with(messages)
-    expect read_file("out") is none
-  })
-}
-
 const hidden_entry =
   "an entry seems to be hidden between quotes (is one a ditto mark, or is a quote missing?)"
 
@@ -577,17 +349,6 @@ test "a rule whose extra days or move are in the next cell is a mistake" with sc
   )
 }
 
-test "a line that's named Open, but would close its day, is a mistake" with scenarios {
-  expect_mistakes(
-    "{memorial_day}Open: 2027-06-01\n",
-    ["1,A,2027-05-28,1 court day,2027-06-01"],
-    [
-      `rules:3: this line closes days, but its name says "open"`
-        + ` (an opening is written like "Special sitting: open 2027-06-01")`,
-    ],
-  )
-}
-
 test "a missing closing quote is listed on its own row, not the next with a quote" with scenarios {
   expect_docket_mistakes(
     """
@@ -632,15 +393,6 @@ test "notes and names that are only like those slips are read as usual" with sce
         + "6,3,A,2027-10-01,2027-10-04,3\n7,4,A,2027-05-27,2027-05-24,-3\n"
         + "8,5,A,2027-07-06,2027-07-05,-1\n"
   })
-}
-
-test "a line that only describes the calendar closes its days" with scenarios {
-  (line, move) = each(
-    ("Updated: 2027-01-07", "2,a,A,2027-01-07,2027-01-08,1"),
-    ("Term: January 4 through March 26", "2,a,A,2027-01-07,2027-03-29,81"),
-  )
-
-  expect_moves("[A]\n{line}\n", ["a,A,2027-01-06,1 court day,2027-01-07"], [move])
 }
 
 test "a space outside quotes, and blank cells above the header, are mistakes" with scenarios {
@@ -700,10 +452,6 @@ test "the sample calendars have England's holidays of 2022, and no Juneteenth be
 
 test "the English sample has the two days that replaced 2012's spring holiday" {
   expect holidays_of(england, 2012) == "01-02 04-06 04-09 05-07 06-04 06-05 08-27 12-25 12-26"
-}
-
-fn refused(exit_code: u8, message: Str) -> CommandResult {
-  CommandResult { exit_code, stderr: "docket: {message}\n" }
 }
 
 test "bad options, and files that can't be read or written" with scenarios {
