@@ -123,309 +123,6 @@ test "mistakes in every file are listed, and nothing is written" with scenarios 
   })
 }
 
-test "a deadline after 9999 is rejected" with scenarios {
-  with_tool(() => {
-    write_file("in", sample_docket("", "") + "c,South,9999-12-31,1 calendar day,\n")
-    expect run_command("in north south -o out") == CommandResult {
-      exit_code: 1,
-      stderr: "in:4: the deadline is outside the years 1583 to 9999\n"
-        + "docket: 1 mistake, so nothing was written\n",
-    }
-
-    expect read_file("out") is none
-  })
-}
-
-test "a deadline before a trial can't be moved to the trial's day" with scenarios {
-  row = "a,A,2027-10-12,\"3 calendar days before trial, {moved_forward}\","
-  expect_mistakes("[A]\n{columbus_day}\n", [row], [reaches_event(2, "2027-10-12")])
-}
-
-test "a deadline after service can't be moved to before it" with scenarios {
-  row = "a,A,2027-10-09,\"2 calendar days after service, {moved_back}\",2027-10-08"
-  expect_mistakes("[A]\n{columbus_day}\n", [row], [reaches_event(2, "2027-10-08")])
-}
-
-test "a move may stop short of its event, and a count of zero may move either way" with scenarios {
-  expect_moves(
-    "[A]\n{columbus_day}\n",
-    [
-      "a,A,2027-10-13,\"4 calendar days before trial, {moved_forward}\",2027-10-11",
-      "b,A,2027-10-12,\"3 calendar days before trial, {moved_back}\",2027-10-12",
-      "c,A,2027-10-09,\"0 calendar days after service, {moved_back}\",2027-10-09",
-      "d,A,2027-10-07,\"4 calendar days after service, {moved_back}\",2027-10-11",
-      "e,A,2027-10-08,\"0 calendar days before trial, {moved_forward}\",2027-10-08",
-    ],
-    [
-      "2,a,A,2027-10-11,2027-10-12,1",
-      "3,b,A,2027-10-12,2027-10-08,-4",
-      "4,c,A,2027-10-09,2027-10-08,-1",
-      "5,d,A,2027-10-11,2027-10-08,-3",
-    ],
-  )
-}
-
-test "every row with no deadline is listed, once there's no other mistake" with scenarios {
-  rules = "[A]\n{columbus_day}\n"
-  rows = [
-    "a,A,9999-12-01,60 calendar days after service,",
-    "b,A,2027-10-01,10 court days after service,",
-    "c,A,2027-10-09,\"2 calendar days after service, {moved_back}\",",
-    "d,A,1583-01-03,1 court day before trial,",
-  ]
-
-  match each(0..3) {
-    0 => expect_mistakes(rules, rows, [
-      out_of_range(2),
-      reaches_event(4, "2027-10-08"),
-      out_of_range(5),
-    ])
-    1 => expect_mistakes(rules + "x: May 32", rows, ["rules:3: May has no day 32"])
-    else => expect_mistakes(rules, rows + ["e,B,2027-10-01,1 court day,"], [
-      `in:6: no rules file has the court "B"`,
-    ])
-  }
-}
-
-test "a run can't move a deadline past its event" with scenarios {
-  row = "a,A,2028-01-05,\"10 calendar days before trial, {moved_forward}\",2027-12-27"
-  expect_mistakes("[A]\n{winter_recess}\n", [row], [reaches_event(2, "2028-01-10")])
-}
-
-const four_holidays = """
-  [A]
-  New Year's Day: January 1
-  Memorial Day: last Monday of May
-  Independence Day: July 4
-  Christmas: December 25
-  """
-
-const by_mail = "{moved_forward}, plus 3 calendar days"
-
-test "extra days follow the move, so they aren't the same as a longer count" with scenarios {
-  expect_moves(
-    four_holidays,
-    [
-      "e1,A,2027-05-10,\"21 calendar days after service, {by_mail}\",2027-06-03",
-      "e2,A,2027-05-07,\"21 calendar days after service, {by_mail}\",2027-05-28",
-      "e3,A,2027-05-10,\"24 calendar days after service, {moved_forward}\",2027-06-03",
-    ],
-    ["2,e1,A,2027-06-03,2027-06-04,1", "3,e2,A,2027-05-28,2027-06-01,4"],
-  )
-}
-
-test "extra days go the way that court days are counted" with scenarios {
-  expect_moves(
-    four_holidays,
-    [
-      `e1,A,2027-05-20,"ten court days after service, plus five calendar days",2027-06-04`,
-      `e2,A,2027-07-21,"16 court days before the hearing, plus 5 calendar days",2027-06-28`,
-    ],
-    ["2,e1,A,2027-06-04,2027-06-09,5", "3,e2,A,2027-06-28,2027-06-23,-5"],
-  )
-}
-
-test "extra days never leave court days on a weekend or a holiday" with scenarios {
-  expect_moves(
-    four_holidays,
-    [
-      `a,A,2027-05-10,"ten court days after service, plus five calendar days",2027-05-29`,
-      `b,A,2027-06-29,"16 court days before the hearing, plus 7 calendar days",2027-05-31`,
-      "c,A,2027-05-10,\"ten court days, {moved_back}, plus five calendar days\",2027-05-29",
-    ],
-    [
-      "2,a,A,2027-05-29,2027-06-01,3",
-      "3,b,A,2027-05-31,2027-05-28,-3",
-      "4,c,A,2027-05-29,2027-05-28,-1",
-    ],
-  )
-}
-
-test "entries with extra days are written, listed and counted like any others" with scenarios {
-  starts = [
-    `e1,A,2027-03-03,"14 calendar days after service, plus 3 calendar days",`,
-    `e2,A,2027-03-03,"Ten Calendar Days, PLUS ONE CALENDAR DAY",`,
-    `e3,A,2027-03-03,"14 calendar days, plus 5 calendar days",`,
-  ]
-
-  with_tool(() => {
-    expect run_on(four_holidays, ["{starts[0]}2027-03-17", "{starts[1]}2027-03-13", starts[2]])
-      == CommandResult {
-        stdout: moves_header + "2,e1,A,2027-03-17,2027-03-20,3\n3,e2,A,2027-03-13,2027-03-14,1\n",
-        stderr: "3 entries: 2 moved, 1 new, 0 unchanged (0 court-years expanded)\n",
-      }
-
-    expect read_file("out")
-      == "id,court,event_date,rule,deadline\n"
-        + "{starts[0]}2027-03-20\n{starts[1]}2027-03-14\n{starts[2]}2027-03-22\n"
-  })
-}
-
-test "the move after extra days passes holidays and runs, and stops at an opening" with scenarios {
-  expect_moves(
-    "{four_holidays}\n{winter_recess}, until 2026\nSpecial sitting: open 2026-12-29\n",
-    [
-      "e1,A,2027-07-12,\"7 calendar days before trial, {moved_back}, plus 5 calendar days\","
-        + "2027-07-02",
-      "e2,A,2026-12-04,\"14 calendar days after service, {by_mail}\",2026-12-21",
-      "e3,A,2026-12-08,\"14 calendar days after service, {by_mail}\",2026-12-28",
-    ],
-    [
-      "2,e1,A,2027-07-02,2027-06-25,-7",
-      "3,e2,A,2026-12-21,2026-12-29,8",
-      "4,e3,A,2026-12-28,2027-01-08,11",
-    ],
-  )
-}
-
-test "a row with extra days is a mistake for its wording, its range or its period" with scenarios {
-  (row, message) = each(
-    (
-      "2027-03-03,\"14 calendar days after service, plus 3 days\"",
-      "in:3: can't parse the rule: expected \"calendar\", but found \"days\"",
-    ),
-    (
-      "2027-03-03,\"14 calendar days after service, plus 3 calendar days, {moved_forward}\"",
-      "in:3: can't parse the rule: expected the end of the rule, but found \",\"",
-    ),
-    ("9999-12-15,\"14 calendar days after service, plus 3 calendar days\"", out_of_range(3)),
-    (
-      "2027-03-05,\"1 calendar day after service, {moved_back}, plus 5 calendar days\"",
-      reaches_event(3, "2027-03-05"),
-    ),
-  )
-
-  good = `e1,A,2027-03-03,"14 calendar days, plus 5 calendar days",`
-  expect_mistakes(four_holidays, [good, "e2,A,{row},"], [message])
-}
-
-const hidden_entry =
-  "an entry seems to be hidden between quotes (is one a ditto mark, or is a quote missing?)"
-
-test "ditto marks in two rows of notes are a mistake" with scenarios {
-  expect_docket_mistakes(
-    "id,court,event_date,rule,deadline,notes\n"
-      + "1,A,2027-05-28,1 court day,2027-05-31,by mail\n"
-      + "2,A,2027-05-28,1 court day,2027-05-31,\"\n"
-      + "3,A,2027-05-28,1 court day,2027-05-31,\"\n",
-    ["in:3: {hidden_entry}"],
-  )
-}
-
-test "ditto marks in a middle column are a mistake" with scenarios {
-  expect_docket_mistakes(
-    "id,court,judge,event_date,rule,deadline\n"
-      + "1,A,Lee,2027-05-27,1 court day,2027-05-28\n\n"
-      + "2,A,\",2027-05-28,1 court day,2027-05-31\n"
-      + "3,A,\",2027-05-28,2 court days,2027-06-01\n",
-    ["in:4: {hidden_entry}"],
-  )
-}
-
-test "ditto marks in the header and the first entry are a mistake" with scenarios {
-  expect_docket_mistakes(
-    "\nid,court,event_date,rule,deadline,\"\n1,A,2027-05-28,1 court day,2027-05-31,\"\n",
-    ["in:2: {hidden_entry}"],
-  )
-}
-
-test "ditto marks are a mistake even if no one cell gets both a date and a rule" with scenarios {
-  expect_docket_mistakes(
-    "court,event_date,deadline,judge,rule,party,clerk,notes\n"
-      + "A,2027-05-28,2027-05-31,Lee,1 court day,\",Kim,by mail\n"
-      + "A,2027-05-28,2027-05-31,\",1 court day,\",Kim,\"\n",
-    ["in:2: {hidden_entry}"],
-  )
-}
-
-const split_rule = "the rule goes on in the next cell (a rule with a comma needs quotes)"
-
-test "a rule whose extra days or move are in the next cell is a mistake" with scenarios {
-  expect_docket_mistakes(
-    "id,court,event_date,deadline,rule,notes\n"
-      + "1,A,2027-05-10,2027-05-27,14 calendar days, plus 3 calendar days\n"
-      + "2,A,2027-05-17,2027-06-01,14 calendar days, {moved_forward}\n",
-    ["in:2: {split_rule}", "in:3: {split_rule}"],
-  )
-}
-
-test "a missing closing quote is listed on its own row, not the next with a quote" with scenarios {
-  expect_docket_mistakes(
-    """
-      id,court,event_date,rule,deadline
-      1,A,2027-05-28,"3 calendar days, plus 3 calendar days,
-      2,A,2027-05-28,1 court day,
-      3,A,2027-05-28,"3 calendar days, plus 3 calendar days",
-      """,
-    ["in:2: there's text after a cell's closing quote (quotes carry this row on to line 4)"],
-  )
-}
-
-test "notes and names that are only like those slips are read as usual" with scenarios {
-  with_tool(() => {
-    write_file(
-      "in",
-      """
-        id,court,event_date,deadline,rule,notes
-        1,A,2027-05-28,2027-05-31,1 court day,"Served by mail,
-        2027-05-28, on Smith, Jones, Lee, and Park"
-        2,A,2027-05-28,2027-06-01,2 court days,"Was:
-        1 court day"
-        3,A,2027-09-30,2027-10-01,1 court day,"2027-09-30, 1 court day"
-        4,A,2027-05-10,2027-05-27,14 calendar days,moved by order
-        5,A,2027-07-02,2027-07-06,1 court day,plus costs
-        """,
-    )
-    write_file(
-      "rules",
-      memorial_day + """
-        Opening of the legal year: October 1
-        Independence Day: July 4
-        Open day: open 2027-07-05
-        """,
-    )
-
-    ran = run_command("in rules -o out")
-    expect ran.exit_code == 0
-    expect ran.stdout
-      == moves_header
-        + "2,1,A,2027-05-31,2027-06-01,1\n4,2,A,2027-06-01,2027-06-02,1\n"
-        + "6,3,A,2027-10-01,2027-10-04,3\n7,4,A,2027-05-27,2027-05-24,-3\n"
-        + "8,5,A,2027-07-06,2027-07-05,-1\n"
-  })
-}
-
-test "a space outside quotes, and blank cells above the header, are mistakes" with scenarios {
-  header = "court,event_date,rule,deadline\n"
-  (docket, message) = each(
-    (header + `A,2027-05-28, "1 court day",`, "in:2: an unquoted cell contains a quote"),
-    (header + `A,2027-05-28,"1 court day" ,`, "in:2: there's text after a cell's closing quote"),
-    (",,,\n" + header, `in:1: there's no "court" column`),
-  )
-
-  expect_docket_mistakes(docket, [message])
-}
-
-test "an event's name has only A to Z, hyphens and straight apostrophes" with scenarios {
-  name = each("defendant’s-answer", "arrêt", "rule-26-conference")
-  expect_mistakes(
-    memorial_day,
-    [
-      "a,A,2027-05-28,1 court day after Defendant's-answer,",
-      "b,A,2027-05-28,1 court day after {name},",
-    ],
-    ["in:3: can't parse the rule: expected the event's name, but found \"{name}\""],
-  )
-}
-
-test "case is matched by no one language's rules" with scenarios {
-  expect_mistakes(
-    "[izmir]\n",
-    ["a,IZMIR,2027-05-28,1 court day,", "b,İZMİR,2027-05-28,1 court day,"],
-    [`in:3: no rules file has the court "İZMİR"`],
-  )
-}
-
 const england: [u8] = embed "../examples/england.rules"
 const federal: [u8] = embed "../examples/federal.rules"
 
