@@ -1,6 +1,5 @@
 // Runs the real main on a simulated machine. The tests in src/tests use these helpers, and have a
 // file for each subject.
-import bytes
 import sim
 import time
 import calendar/deadlines
@@ -120,136 +119,6 @@ test "mistakes in every file are listed, and nothing is written" with scenarios 
     }
 
     expect read_file("out") == "earlier"
-  })
-}
-
-const england: [u8] = embed "../examples/england.rules"
-const federal: [u8] = embed "../examples/federal.rules"
-
-// The Mondays to Fridays of a year on which a sample's court is closed, as MM-DD.
-fn holidays_of(sample: [u8], year: Int) -> Text {
-  var known = Catalog()
-  expect known.add_file(sample.utf8() else panic("it's text")) == []
-
-  var calendars = Calendars(known.courts, 1 << 20), found = List<Text>()
-  for date in date_in(year, 1, 1).through(date_in(year, 12, 31)) {
-    if date.weekday() <= 5 and not calendars.is_open(0, date.day_number()) {
-      found.push("{date}"[5..])
-    }
-  }
-
-  found.join(" ")
-}
-
-test "the sample calendars have England's holidays of 2022, and no Juneteenth before 2021" {
-  expect holidays_of(england, 2022) == "01-03 04-15 04-18 05-02 06-02 06-03 08-29 09-19 12-26 12-27"
-  expect holidays_of(federal, 2020) == "01-01 01-20 02-17 05-25 07-03 09-07 10-12 11-11 11-26 12-25"
-  expect holidays_of(federal, 2021).contains("06-18")
-}
-
-test "the English sample has the two days that replaced 2012's spring holiday" {
-  expect holidays_of(england, 2012) == "01-02 04-06 04-09 05-07 06-04 06-05 08-27 12-25 12-26"
-}
-
-test "bad options, and files that can't be read or written" with scenarios {
-  with_tool(() => {
-    expect run_command("in north west -o out") == refused(2, `"west": no such file or folder`)
-    expect run_command("in north south -o ./in") == refused(2, "--out is one of the inputs")
-    expect run_command("in north south -o south") == refused(2, "--out is one of the inputs")
-    for size in ["599", "lots"] {
-      expect run_command("in north south -o out --cache {size}")
-        == refused(2, "--cache has to be a size such as 16M, of at least 600 bytes")
-    }
-
-    expect run_command("in north south -o no/out") == refused(3, `"no/out": no such file or folder`)
-    expect run_command("in -o out").exit_code == 2
-    expect run_command("--help").stdout.contains("usage")
-  })
-}
-
-const out_is_rules = "--out: can't end in .rules, since that names a rules file (see --help)"
-
-test "a rules file isn't lost if the output's name is forgotten" with scenarios {
-  with_tool(() => {
-    write_file("in", "id,court,event_date,rule,deadline\n1,B,2027-05-28,1 court day,2027-05-28\n")
-    write_file("a.rules", memorial_day)
-    write_file("b.rules", "[B]\n")
-    expect run_command("in --out a.rules b.rules") == refused(2, out_is_rules)
-
-    write_file(
-      "in",
-      "id,court,event_date,rule,deadline\n1,A,2027-05-28,1 court day,2027-05-31\n"
-        + "2,B,2027-05-28,1 court day,2027-05-31\n",
-    )
-    ran = run_command("in a.rules b.rules --out new.csv")
-    expect (ran.exit_code, ran.stdout) == (0, moves_header + "2,1,A,2027-05-31,2027-06-01,1\n")
-  })
-}
-
-test "however --out is given, a name that ends in .rules is never written" with scenarios {
-  name = each("x.rules", "X.RULES", "./x.csv.Rules", "é.rUleS", ".rules")
-  earlier: Text? = each(none, "[West]\n")
-  with_tool(() => {
-    if earlier is some(text) { write_file(name, text) }
-    for option in ["--out {name}", "--out={name}", "-o {name}", "-o{name}"] {
-      for place in 0..=3 {
-        var args: List<Text> = ["in", "north", "south"]
-        args.insert(place, option)
-        expect run_command(args.join(" ")) == refused(2, out_is_rules)
-        expect read_file(name) == earlier
-      }
-    }
-  })
-}
-
-test "--out may have any other name" with scenarios {
-  name = each("rules", "new_rules", "x.rules.csv", "x.rule")
-  with_tool(() => {
-    expect run_command("in north south --out {name}").exit_code == 0
-    expect read_file(name) == sample_docket("2027-12-06", "2028-01-03")
-  })
-}
-
-// Excel's plain CSV, on Windows, saves a non-breaking space as this one byte.
-test "a rule that isn't UTF-8 is rejected with its line" with scenarios {
-  with_tool(() => {
-    write_file("in", concat([
-      sample_docket("", ""),
-      "c,South,2027-01-01,14",
-      [0xa0],
-      "court days,",
-    ]))
-    expect run_command("in north south -o out") == refused(2, "in:4: this line isn't UTF-8 text")
-  })
-}
-
-test "wherever a file stops being UTF-8, that line is named" with scenarios {
-  lines = ["\u{feff}é\r\n", "\n", "\"a\n", "b\"\n", "c"]
-  (name, bad_line) = (each("in", "south"), each(0..lines.size))
-  with_tool(() => {
-    // A byte that begins no character, and characters that are cut short.
-    for bad in [concat([[0xa0]]), concat([[0xc3]]), concat([[0xe2, 0x80]])] {
-      (before, after) = (lines[..bad_line].join(""), lines[bad_line..].join(""))
-      write_file(name, concat([before, bad, after, bad]))
-      expect run_command("in north south -o out")
-        == refused(2, "{name}:{bad_line + 1}: this line isn't UTF-8 text")
-      expect read_file("out") is none
-    }
-  })
-}
-
-test "a list of moves that's lost is an error" with scenarios {
-  with_tool(() => {
-    process = start_command("in north south -o out")
-    process.close_output()
-    expect process.wait_for_exit(1m) == 3
-  })
-}
-
-test "whatever fails, the output file is the old one or the new one" with scenarios {
-  with_tool(() => {
-    write_file("out", "earlier")
-    check_all_or_nothing("in north south -o out")
   })
 }
 
@@ -542,60 +411,6 @@ test "damaged input is recomputed or rejected" (in_rules: Bool, position: u16, b
     if was_written {
       expect reading.rows_in(text_of("out"), south.courts).entries
         == with_deadlines(rows.entries, south.courts)
-    }
-  })
-}
-
-// This is here because the calendar's folder isn't allowed to measure memory.
-test "a full cache takes no more memory than its cap" {
-  var calendars = courts.Calendars([courts.Court { name: "a", holidays: [] }], 600_000)
-  for day in 0..dates.day_number(4000, 1, 1) by 100 { _ = calendars.is_open(0, day) }
-  expect calendars.expansions > 2000
-  expect bytes.memory_size(calendars) is some(size) and size <= 600_000
-}
-
-test "each court-year takes no more than its share of a cap, however small" {
-  cap = each(1, 2, 3, 17, 129) * courts.bytes_per_set
-  var calendars = courts.Calendars([courts.Court { name: "a", holidays: [] }], cap)
-  empty = bytes.memory_size(calendars) else panic("it can be measured")
-  for day in 0..dates.day_number(2200, 1, 1) by 100 { _ = calendars.is_open(0, day) }
-  expect bytes.memory_size(calendars) is some(size) and size - empty <= cap
-}
-
-// The bytes that a cache asks the heap for, spare capacity and all, as it's filled and then turned
-// over twice.
-fn heap_used(cap: MemoryCap) -> Int {
-  var calendars = Calendars([courts.Court { name: "a", holidays: [] }], cap)
-  sim.bytes_allocated(() => {
-    for years in 0..3 * (cap / courts.bytes_per_set) {
-      _ = calendars.is_open(0, dates.earliest_day + 2 + years * 53 * 7)  // a Monday
-    }
-  })
-}
-
-test "a cache whose lists have just doubled is still within its cap" {
-  expect heap_used(160_000) <= 160_000
-}
-
-// Three times as many court-years as the largest of these holds still fit in the calendar.
-type SampleCap = Int where courts.bytes_per_set <= it <= 1_600_000
-
-test "whatever the cap, the cache never asks for more" (cap: SampleCap) {
-  expect heap_used(cap) <= cap
-}
-
-test "no cache of up to 140 court-years asks for more than its cap" {
-  cap = each(1..=140) * courts.bytes_per_set
-  expect heap_used(cap) <= cap
-}
-
-test "--cache sets how many court-years are kept" with scenarios {
-  with_tool(() => {
-    rows = "North,2027-03-01,1 court day,\nSouth,2027-03-01,1 court day,\n"
-    write_file("in", "court,event_date,rule,deadline\n" + rows.repeat(3))
-    for (option, expanded) in [("--cache 1199", 6), ("--cache 1200", 2), ("", 2)] {
-      expect run_command("in north south -o out {option}").stderr
-        == "6 entries: 0 moved, 6 new, 0 unchanged ({expanded} court-years expanded)\n"
     }
   })
 }
