@@ -1,5 +1,4 @@
-// The cache's memory. These tests are here because the calendar's folder isn't allowed to measure
-// it.
+// The cache's memory, which tests in src/calendar aren't allowed to measure.
 import bytes
 import sim
 import calendar/courts { Calendars, MemoryCap }

@@ -1,12 +1,7 @@
 // Worked cases of slips in a docket, and of rows that only look like them.
-import server/scenarios {
-  CommandResult, check_all_or_nothing, read_file, run_command, start_command, write_file,
-}
-import ../main {
-  expect_docket_mistakes, expect_mistakes, expect_moves, moves_header, out_of_range, reaches_event,
-  refused, run_on, sample_docket, with_tool,
-}
-import ./wordings { columbus_day, memorial_day, moved_back, moved_forward, winter_recess }
+import server/scenarios { run_command, write_file }
+import ../main { expect_docket_mistakes, expect_mistakes, moves_header, with_tool }
+import ./wordings { memorial_day, moved_forward }
 
 const hidden_entry =
   "an entry seems to be hidden between quotes (is one a ditto mark, or is a quote missing?)"

@@ -1,12 +1,9 @@
 // Worked cases of rules that end with extra days.
-import server/scenarios {
-  CommandResult, check_all_or_nothing, read_file, run_command, start_command, write_file,
-}
+import server/scenarios { CommandResult, read_file }
 import ../main {
-  expect_docket_mistakes, expect_mistakes, expect_moves, moves_header, out_of_range, reaches_event,
-  refused, run_on, sample_docket, with_tool,
+  expect_mistakes, expect_moves, moves_header, out_of_range, reaches_event, run_on, with_tool,
 }
-import ./wordings { columbus_day, memorial_day, moved_back, moved_forward, winter_recess }
+import ./wordings { moved_back, moved_forward, winter_recess }
 
 const four_holidays = """
   [A]

@@ -1,12 +1,9 @@
 // Worked cases of how far a deadline may be moved, and of entries that have none.
-import server/scenarios {
-  CommandResult, check_all_or_nothing, read_file, run_command, start_command, write_file,
-}
+import server/scenarios { CommandResult, read_file, run_command, write_file }
 import ../main {
-  expect_docket_mistakes, expect_mistakes, expect_moves, moves_header, out_of_range, reaches_event,
-  refused, run_on, sample_docket, with_tool,
+  expect_mistakes, expect_moves, out_of_range, reaches_event, sample_docket, with_tool,
 }
-import ./wordings { columbus_day, memorial_day, moved_back, moved_forward, winter_recess }
+import ./wordings { columbus_day, moved_back, moved_forward, winter_recess }
 
 test "a deadline before a trial can't be moved to the trial's day" with scenarios {
   row = "a,A,2027-10-12,\"3 calendar days before trial, {moved_forward}\","
