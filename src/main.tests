@@ -4,7 +4,6 @@ import sim
 import calendar/deadlines
 import docket/entries { Entry }
 import server/scenarios { CommandResult, read_file, run_command, write_file }
-import ./layout { Layout }
 import ./reading
 import ./tests/wordings { memorial_day }
 
@@ -115,57 +114,6 @@ test "mistakes in every file are listed, and nothing is written" with scenarios 
     }
 
     expect read_file("out") == "earlier"
-  })
-}
-
-fn check_layout(docket: Layout) {
-  expected = docket.expected()
-  with_tool(() => {
-    write_file("in", expected.before)
-    ran = run_command("in north -o out")
-    expect (ran.exit_code, ran.stdout) == (0, moves_header + expected.moves)
-    expect read_file("out") == expected.after
-
-    expect run_command("out north -o again").stdout == moves_header
-    expect read_file("again") == expected.after
-
-    if expected.entry_lines.is_empty() { return }
-    write_file("in", expected.before.replace("calendar days", "calendar moons"))
-    messages = run_command("in north -o rejected").stderr.lines()
-    reason = `can't parse the rule: expected "days", but found "moons"`
-    expect messages[..messages.size - 1].map(message => copy message)
-      == expected.entry_lines.map(line => "in:{line}: {reason}")
-  })
-}
-
-test "in any layout, each deadline goes to its own cell, and each line is counted" (docket: Layout)
-    with scenarios {
-  check_layout(docket)
-}
-
-test "a deadline may be in any column, after any kind of row" with scenarios {
-  var first_columns: List<layout.Column> = [:note, :rule, :id, :court, :event_date]
-  first_columns.insert(each(0, 1, 5), :deadline)
-  (style, ending) = (each(layout.Style.all), each(layout.Ending.all))
-  rows: List<layout.Row> = [
-    :empty_line,
-    :entry(1, none, :plain, :lines, style),
-    :entry(2, 1, :crlf, :date, style),
-    :blank_cells(style),
-    :entry(3, 0, :empty, :quote, style),
-    :spaces,
-    :entry(4, -3, :quote, :crlf, style),
-    :entry(5, none, :comma, :empty, style),
-  ]
-
-  check_layout(Layout {
-    first_columns,
-    has_byte_order_mark: true,
-    has_empty_first_line: each(false, true),
-    header_style: style,
-    header_ending: ending,
-    rows: rows.map(row => (row, ending)),
-    has_last_ending: false,
   })
 }
 

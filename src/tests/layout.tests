@@ -1,30 +1,32 @@
 // Dockets as spreadsheets and people lay them out, each with the exact text that has to come of it.
 // This builds its CSV by hand, and counts its own lines.
+import server/scenarios { read_file, run_command, write_file }
+import ../main { moves_header, with_tool }
 
-pub type Column = id | court | event_date | rule | deadline | note
+type Column = id | court | event_date | rule | deadline | note
 
-pub table Ending | text: Str {
-  lf             | "\n"
-  crlf           | "\r\n"
+table Ending | text: Str {
+  lf         | "\n"
+  crlf       | "\r\n"
 }
 
 // Text for a cell that the program doesn't read, and how it's shown in the list of moves.
-pub table Filler | text: Str        | listed: Str {
-  empty          | ""               | ""
-  plain          | "é 1"            | "é 1"
-  date           | "2027-01-08"     | "2027-01-08"
-  comma          | "a,b"            | "\"a,b\""
-  quote          | "\"a\""          | "\"\"\"a\"\"\""
-  lines          | "a\n\nb"         | "a\u{fffd}\u{fffd}b"
-  crlf           | "a\r\n,,,,\r\nb" | "\"a\u{fffd}\u{fffd},,,,\u{fffd}\u{fffd}b\""
+table Filler | text: Str        | listed: Str {
+  empty      | ""               | ""
+  plain      | "é 1"            | "é 1"
+  date       | "2027-01-08"     | "2027-01-08"
+  comma      | "a,b"            | "\"a,b\""
+  quote      | "\"a\""          | "\"\"\"a\"\"\""
+  lines      | "a\n\nb"         | "a\u{fffd}\u{fffd}b"
+  crlf       | "a\r\n,,,,\r\nb" | "\"a\u{fffd}\u{fffd},,,,\u{fffd}\u{fffd}b\""
 }
 
-pub type Style = bare | quoted | padded | quoted_and_padded
+type Style = bare | quoted | padded | quoted_and_padded
 
-pub type Count = Int where 1 <= it <= 18
-pub type Staleness = Int where -3 <= it <= 3
+type Count = Int where 1 <= it <= 18
+type Staleness = Int where -3 <= it <= 3
 
-pub type Row =
+type Row =
   // It's due `count` days after January 10, and the docket has it `stale` days later, or not at
   // all.
   | entry(count: Count, stale: Staleness?, id: Filler, note: Filler, style: Style)
@@ -32,9 +34,9 @@ pub type Row =
   | spaces
   | blank_cells(Style)
 
-pub type Rows = List<(Row, Ending)> where it.size <= 12
+type Rows = List<(Row, Ending)> where it.size <= 12
 
-pub data Layout {
+data Layout {
   first_columns: List<Column>,  // The rest of those that are needed follow these.
   has_byte_order_mark: Bool,
   has_empty_first_line: Bool,
@@ -44,7 +46,7 @@ pub data Layout {
   has_last_ending: Bool,
 }
 
-pub data Expected { before: Text, after: Text, moves: Text, entry_lines: List<Int> }
+data Expected { before: Text, after: Text, moves: Text, entry_lines: List<Int> }
 
 fn cell(text: Str, style: Style) -> Text {
   padded = if style is :padded | :quoted_and_padded { " {text}\t" } else { copy text }
@@ -55,7 +57,7 @@ fn cell(text: Str, style: Style) -> Text {
 fn date(days: Int) -> Text { "2027-01-{(10 + days).zero_pad(2)}" }
 
 // The entries are in the court North, and each has "calendar days" in its rule.
-pub fn Layout.expected(self) -> Expected {
+fn Layout.expected(self) -> Expected {
   var columns = List<Column>()
   for column in @first_columns + [:court, :event_date, :rule, :deadline] {
     _ = columns.push_unique(column)
@@ -119,4 +121,55 @@ fn Row.texts(self, columns: [Column]) -> (Text, Text) {
       (old_cells.join(","), new_cells.join(","))
     }
   }
+}
+
+fn check_layout(docket: Layout) {
+  expected = docket.expected()
+  with_tool(() => {
+    write_file("in", expected.before)
+    ran = run_command("in north -o out")
+    expect (ran.exit_code, ran.stdout) == (0, moves_header + expected.moves)
+    expect read_file("out") == expected.after
+
+    expect run_command("out north -o again").stdout == moves_header
+    expect read_file("again") == expected.after
+
+    if expected.entry_lines.is_empty() { return }
+    write_file("in", expected.before.replace("calendar days", "calendar moons"))
+    messages = run_command("in north -o rejected").stderr.lines()
+    reason = `can't parse the rule: expected "days", but found "moons"`
+    expect messages[..messages.size - 1].map(message => copy message)
+      == expected.entry_lines.map(line => "in:{line}: {reason}")
+  })
+}
+
+test "in any layout, each deadline goes to its own cell, and each line is counted" (docket: Layout)
+    with scenarios {
+  check_layout(docket)
+}
+
+test "a deadline may be in any column, after any kind of row" with scenarios {
+  var first_columns: List<Column> = [:note, :rule, :id, :court, :event_date]
+  first_columns.insert(each(0, 1, 5), :deadline)
+  (style, ending) = (each(Style.all), each(Ending.all))
+  rows: List<Row> = [
+    :empty_line,
+    :entry(1, none, :plain, :lines, style),
+    :entry(2, 1, :crlf, :date, style),
+    :blank_cells(style),
+    :entry(3, 0, :empty, :quote, style),
+    :spaces,
+    :entry(4, -3, :quote, :crlf, style),
+    :entry(5, none, :comma, :empty, style),
+  ]
+
+  check_layout(Layout {
+    first_columns,
+    has_byte_order_mark: true,
+    has_empty_first_line: each(false, true),
+    header_style: style,
+    header_ending: ending,
+    rows: rows.map(row => (row, ending)),
+    has_last_ending: false,
+  })
 }
