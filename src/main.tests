@@ -4,7 +4,7 @@ import sim
 import calendar/deadlines
 import docket/entries { Entry }
 import server/scenarios { CommandResult, read_file, run_command, write_file }
-import ./reading
+import ./tests/models/reading
 import ./tests/wordings { memorial_day }
 
 pub const moves_header = "line,id,court,old_deadline,new_deadline,days_moved\n"
