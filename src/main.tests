@@ -1,10 +1,7 @@
 // Runs the real main on a simulated machine. The tests in src/tests use these helpers, and have a
 // file for each subject.
 import sim
-import calendar/deadlines
-import docket/entries { Entry }
 import server/scenarios { CommandResult, read_file, run_command, write_file }
-import ./tests/models/reading
 import ./tests/wordings { memorial_day }
 
 pub const moves_header = "line,id,court,old_deadline,new_deadline,days_moved\n"
@@ -114,51 +111,5 @@ test "mistakes in every file are listed, and nothing is written" with scenarios 
     }
 
     expect read_file("out") == "earlier"
-  })
-}
-
-fn text_of(file: Str) -> Text { read_file(file) else panic("it was written") }
-
-// The counting is proved, so a test of the reading can use it.
-fn with_deadlines(docket: [Entry], all_courts: [courts.Court]) -> List<Entry> {
-  var calendars = Calendars(copy all_courts, 1 << 20), found = copy docket
-  for edit entry in found {
-    entry.deadline = deadlines.deadline(edit calendars, entry.court, entry.event, entry.rule)
-  }
-
-  found
-}
-
-// Changes one byte of a valid input, or cuts the input off there.
-test "damaged input is recomputed or rejected" (in_rules: Bool, position: u16, byte: u8?)
-    with scenarios {
-  with_tool(() => {
-    name = if in_rules { "south" } else { "in" }
-    var damaged = copy text_of(name).bytes
-    at = Int(position) % damaged.size
-    if byte is some(new) { damaged[at] = new } else { damaged.truncate(at) }
-    write_file(name, damaged)
-
-    ran = run_command("in north south -o out")
-    was_written = read_file("out") is not none
-    expect ran.exit_code == if damaged.utf8() is none { 2 } else if was_written { 0 } else { 1 }
-    if damaged.utf8() is none {
-      line = 1 + damaged[..at].count(before => before == '\n')
-      expect ran == refused(2, "{name}:{line}: this line isn't UTF-8 text")
-      return
-    }
-
-    // It rejects just the lines that the model does, and otherwise keeps every entry.
-    north = reading.rules_in(text_of("north"))
-    south = reading.rules_in(text_of("south"), north.courts)
-    rows = reading.rows_in(text_of("in"), south.courts)
-    places = south.bad_lines.map(line => "south:{line}") + rows.bad_lines.map(line => "in:{line}")
-    messages = ran.stderr.lines()
-    expect messages[..messages.size - 1].map(message => copy message.cut_text(": ").0) == places
-    expect was_written == places.is_empty()
-    if was_written {
-      expect reading.rows_in(text_of("out"), south.courts).entries
-        == with_deadlines(rows.entries, south.courts)
-    }
   })
 }

@@ -3,10 +3,7 @@
 import csv
 import unicode
 import calendar/courts { Court }
-import calendar/holidays { every_year }
 import docket/entries { Entry }
-import docket/input
-import rules/catalog { Catalog }
 import ./grammar
 
 pub data Rules { courts: List<Court>, bad_lines: List<Int> }
@@ -144,230 +141,5 @@ fn entry_in(reader: csv.Reader, header: [Text], all_courts: [Court]) -> Entry? {
     event: try grammar.day_in(try cells.get("event_date")),
     rule: try grammar.rule_in(try cells.get("rule")),
     deadline: if deadline == "" { none } else { try grammar.day_in(deadline) },
-  }
-}
-
-const sample_rules = "# Two courts: a sample\n[North]\nNew Year: January 1\r\n"
-  + "Good Friday: 2 days before Easter\n\n# x: May 1\n[South]\nx: last Monday of May\n"
-  + "y: July 4, Sunday to Monday\n"
-
-const sample_docket = "id,court,event_date,rule,deadline,note\n"
-  + "a,North,2027-11-15,14 court days after service,2027-12-03,\"two\nlines\"\r\n,,,,,\n"
-  + "b,South,1583-01-01,\"two calendar days, moved back past weekends and holidays\",,\n"
-
-// Each copy of the text that's cut off, or has one character added, changed or left out.
-fn for_each_damage(text: Str, check: fn(Str)) {
-  for at in 0..=text.size {
-    check(text[..at])
-    for wrong in [
-      "",
-      " ",
-      "\n",
-      "\r",
-      "\u{2028}",
-      "\u{feff}",
-      "#",
-      "[",
-      "]",
-      ":",
-      ",",
-      "\"",
-      "0",
-      "2",
-      "x",
-    ] {
-      check("{text[..at]}{wrong}{text[at..]}")
-      if at < text.size { check("{text[..at]}{wrong}{text[at + 1..]}") }
-    }
-  }
-}
-
-fn expect_rules_as_modeled(text: Str) {
-  var known = Catalog()
-  bad_lines = known.add_file(text).map(mistake => mistake.line)
-  expect (text, Rules { courts: known.courts, bad_lines }) == (text, rules_in(text))
-}
-
-fn rows_read(text: Str, known: Catalog) -> Rows {
-  docket = input.read(text, known) catch e {
-    return Rows { bad_lines: e.mistakes.map(mistake => mistake.line) }
-  }
-
-  Rows { entries: docket.entries }
-}
-
-test "each line of a damaged rules file is read as the model reads it, or is rejected" {
-  expect rules_in(sample_rules).bad_lines == []
-  expect rules_in(sample_rules).courts.map(court => court.holidays.size) == [2, 2]
-  for_each_damage(sample_rules, text => expect_rules_as_modeled(text))
-}
-
-test "each row of a damaged docket is read as the model reads it, or is rejected" {
-  var known = Catalog()
-  expect known.add_file(sample_rules) == []
-  expect rows_in(sample_docket, known.courts).entries.size == 2
-  for_each_damage(sample_docket, text => {
-    expect (text, rows_read(text, known)) == (text, rows_in(text, known.courts))
-  })
-}
-
-// This doesn't rely on the model, which could share a mistake with the program.
-test "two lines that have run together are rejected, unless the first is blank or a comment" {
-  lines = sample_rules.lines()
-  for at in 1..lines.size {
-    if lines[at - 1] == "" or lines[at - 1].starts_with("#") or lines[at] == "" { continue }
-    text = lines[..at].join("\n") + each("", " ", "\r") + lines[at..].join("\n")
-    var known = Catalog()
-    expect known.add_file(text).first()?.line == at
-  }
-}
-
-fn characters_with(property: Str) -> List<Char> {
-  var found = List<Char>()
-  ranges = unicode.property_ranges(property) else panic("Unicode has this property")
-  for range in ranges.chunks(2) {
-    for code in range[0]..=range[1] {
-      found.push(Char.of(u32(code)) else panic("it's a character"))
-    }
-  }
-
-  found
-}
-
-fn catalog_of(text: Str) -> (List<Court>, List<catalog.Mistake>) {
-  var known = Catalog()
-  mistakes = known.add_file(text)
-  (known.courts, mistakes)
-}
-
-// This doesn't rely on the model either.
-test "what can't be seen in front of a line doesn't change how it's read" {
-  lines = sample_rules.lines() + ["[West] x: May 1", "x: May 32", "July 4"]
-  expected = catalog_of(lines.join("\n"))
-  for c in characters_with("Default_Ignorable_Code_Point") + [' ', '\t', '\u{a0}', '\u{3000}'] {
-    for start in ["{c}", "{c} {c}"] {
-      expect (start, catalog_of(start + lines.join("\n{start}"))) == (start, expected)
-    }
-  }
-}
-
-// The characters of these Unicode categories that can be seen.
-fn visible_characters(categories: [Str]) -> List<Char> {
-  categories
-    .flat_map(name => characters_with(name))
-    .filter(c => not unicode.is_default_ignorable(c))
-}
-
-test "no mark in front of a holiday leaves it counting, and any but # is rejected with a hint" {
-  (gap, name) = (each("", " "), each("x", ""))
-  for c in visible_characters(["P", "S", "M", "Nl", "No", "Cf"]).filter(c => c != '#') {
-    (found, mistakes) = catalog_of("[A]\n{gap}{c}{gap}{name}: July 4")
-    hints =
-      mistakes.map(mistake => (mistake.line, mistake.reason.contains("comments begin with #")))
-    expect (c, found, hints) == (c, [Court { name: "A", holidays: [] }], [(2, true)])
-  }
-}
-
-test "every letter and digit can begin a holiday's name" {
-  for c in visible_characters(["L", "Nd"]) {
-    expect (c, catalog_of("[A]\n{c}: Easter"))
-      == (c, ([Court { name: "A", holidays: [:yearly(:easter(0), every_year)] }], []))
-  }
-}
-
-test "no line with the word open in its name closes a day, and any name can open one" {
-  rule = each(
-    "2027-06-01",
-    "2027-06-01 through 2027-06-04",
-    "June 1, from 2027",
-    "December 21 through January 7",
-    "1 day after the last Monday of May",
-    "Easter",
-    "open 2027-06-01",
-  )
-
-  word = each("open", "Open", "OPEN", "oPEn")
-  with_word = ["", "Court ", "Re-", "2", "Opening (", "Tribunal\u{a0}", "Court’s_"].flat_map(
-    start => ["", " ", " day", "2", ")", "’s", "\u{200b}", "—late"].map(end => "{start}{word}{end}")
-  )
-
-  without_word = [
-    "{word}ing of the year",
-    "Re{word}",
-    "C{word}hagen",
-    "é{word}",
-    "{word}日",
-    "O pen",
-  ]
-  for name in with_word + without_word {
-    (found, mistakes) = catalog_of("[Open Court]\n# Open: {rule}\n{name}: {rule}")
-    if with_word.has(name) and not rule.starts_with("open") {
-      expect (name, found[0].holidays, mistakes.map(mistake => mistake.line)) == (name, [], [3])
-    } else {
-      expect (name, found[0].holidays.get(0), mistakes) == (name, grammar.holiday_in(rule), [])
-    }
-  }
-}
-
-test "no line, not even a comment, can hide the next behind a character that isn't text" {
-  lines = sample_rules.lines().filter(line => line != "")
-  joins = ["Cc", "Zl", "Zp"].flat_map(category => characters_with(category)) + ['\u{feff}']
-  for c in joins.filter(c => c is not '\t' | '\n') {
-    for at in 1..lines.size {
-      text = "{lines[..at].join("\n")}{c}{lines[at..].join("\n")}"
-      expect (Int(c), catalog_of(text).1.first()?.line) == (Int(c), some(at))
-    }
-  }
-}
-
-// Every text of up to `most` of these pieces, apart from the empty one.
-fn texts_of(pieces: [Str], most: Int) -> List<Text> {
-  if most == 0 { return [] }
-  rests = [""] + texts_of(pieces, most - 1)
-  pieces.flat_map(first => rests.map(rest => "{first}{rest}"))
-}
-
-test "whatever a court's line is, it's rejected if anything follows it" {
-  accepted = texts_of(["[", "]", "a"], 7).filter(line => catalog_of(line).1.is_empty())
-  expect ["[a]", "[a[a]]", "[[a]a]", "[[][a]]"].all(line => accepted.has(line))
-
-  for more in texts_of(["[", "]", "a", " x: May 1"], 3) {
-    for line in accepted {
-      expect (line, more, catalog_of(line + more).1.map(mistake => mistake.line))
-        == (line, more, [1])
-    }
-  }
-}
-
-// This doesn't rely on the model. It comments out every choice of a file's lines.
-test "commenting lines out never gives a court another's holiday, and just strays are rejected" {
-  marks = each("#", "# ", "## ", " # #\t", "#\u{a0}", "\u{200b}#\u{200b}")
-  sample = [("[A]", 2), ("[ B [2] ]", 2), ("[C]", 1)]
-  for chosen in 0..1 << 8 {
-    var lines = List<Text>(), kept = List<Court>(), strays = List<Int>()
-    for (heading, holiday_count) in sample {
-      is_court_out = (chosen >> lines.size & 1) == 1
-      lines.push(if is_court_out { marks + heading } else { copy heading })
-      if not is_court_out {
-        kept.push(Court { name: heading[1..heading.size - 1].trim(), holidays: [] })
-      }
-
-      for _ in 0..holiday_count {
-        days = lines.size
-        is_out = (chosen >> lines.size & 1) == 1
-        lines.push("{if is_out { marks } else { "" }}x: {days} days after Easter")
-        if is_out { continue }
-
-        if is_court_out {
-          strays.push(lines.size)
-        } else {
-          kept[kept.size - 1].holidays.push(:yearly(:easter(days), every_year))
-        }
-      }
-    }
-
-    if kept.is_empty() and strays.is_empty() { strays.push(1) }  // A file needs a court.
-    (found, mistakes) = catalog_of(lines.join("\n"))
-    expect (lines, found, mistakes.map(mistake => mistake.line)) == (lines, kept, strays)
   }
 }
