@@ -1,6 +1,5 @@
 // Runs the real main on a simulated machine. The tests in src/tests use these helpers, and have a
 // file for each subject.
-import sim
 import server/scenarios { CommandResult, read_file, run_command, write_file }
 import ./tests/wordings { memorial_day }
 

@@ -1,11 +1,7 @@
-import calendar/holidays { every_year }
+import calendar/courts { sample_calendars }
 
 // Memorial Day is Monday, May 31.
 const friday: Day = dates.day_number(2027, 5, 28)
-
-fn one_court() -> Calendars {
-  Calendars([Court { name: "a", holidays: [:yearly(:last(1, 5, 0), every_year)] }], 1 << 20)
-}
 
 fn next_court_day(line: Size, event: Day, deadline: Day?) -> Entry {
   Entry {
@@ -20,7 +16,7 @@ fn next_court_day(line: Size, event: Day, deadline: Day?) -> Entry {
 }
 
 test "only a deadline that was there and has changed is a move" {
-  var calendars = one_court()
+  var calendars = sample_calendars(1 << 20)
   docket = [
     next_court_day(2, friday, friday + 3),
     next_court_day(3, friday, friday + 4),
@@ -40,7 +36,7 @@ test "only a deadline that was there and has changed is a move" {
 }
 
 test "each entry with no deadline is named by its line" {
-  var calendars = one_court()
+  var calendars = sample_calendars(1 << 20)
   docket = [
     next_court_day(2, friday, none),
     next_court_day(7, dates.latest_day, none),

@@ -1,16 +1,15 @@
 import calendar/deadlines { Rule }
+import rules/catalog { catalog_of }
 
 const header = "id,court,event_date,rule,deadline\n"
-
-fn two_courts() -> Catalog {
-  var known = Catalog()
-  _ = known.add_file("[A]\n[B]")
-  known
-}
+const court_names = "[A]\n[B]"
 
 // Each mistake as "LINE: reason".
 fn mistakes_in(text: Str) -> List<Text> {
-  _ = read(text, two_courts()) catch e { return e.mistakes.map(m => "{m.line}: {m.reason}") }
+  _ = read(text, catalog_of(court_names)) catch e {
+    return e.mistakes.map(m => "{m.line}: {m.reason}")
+  }
+
   []
 }
 
@@ -18,7 +17,7 @@ test "columns are found by name, and others are passed over" {
   text =
     "\u{feff}Deadline,note,Rule,Event Date,Court\r\n,\"two\nlines\",1 court day,1970-01-02,b\r\n"
       + ",,,,\r\n\r\n 1970-01-09 ,,2 calendar days,1970-01-03,A"
-  docket = read(text, two_courts())
+  docket = read(text, catalog_of(court_names))
   expect docket.deadline_column == 0
   expect docket.entries == [
     Entry {
@@ -42,7 +41,7 @@ test "columns are found by name, and others are passed over" {
   ]
 }
 
-test "a docket may have no entries" { expect read(header, two_courts()).entries == [] }
+test "a docket may have no entries" { expect read(header, catalog_of(court_names)).entries == [] }
 
 test "a bad header" {
   expect mistakes_in("") == ["1: there's no header row"]

@@ -1,10 +1,9 @@
 import calendar/courts { Calendars }
-import rules/catalog { Catalog }
+import rules/catalog { catalog_of }
 
 // The new docket, the moves and the summary, for a court with no holidays.
 fn outputs(text: Str) -> (Text, Text, Text) {
-  var known = Catalog()
-  _ = known.add_file("[Smith, J.]")
+  known = catalog_of("[Smith, J.]")
   docket = input.read(text, known)
   var calendars = Calendars(known.courts, 1 << 20)
   outcome = entries.recompute(edit calendars, docket.entries)

@@ -1,13 +1,27 @@
+import calendar/courts { Calendars }
 import calendar/holidays { every_year }
+
+// What comes of reading some rules files, whether or not they have mistakes.
+pub data Attempt { courts: List<Court>, mistakes: List<Mistake> }
+
+pub fn try_files(files: [Str]) -> Attempt {
+  var known = Catalog(), mistakes = List<Mistake>()
+  for file in files { mistakes += known.add_file(file) }
+  Attempt { courts: known.courts, mistakes }
+}
+
+// The file has to have no mistakes.
+pub fn catalog_of(text: Str) -> Catalog {
+  var known = Catalog()
+  expect known.add_file(text) == []
+  known
+}
+
+pub fn calendars_of(text: Str) -> Calendars { Calendars(catalog_of(text).courts, 1 << 20) }
 
 // Each mistake in these files as "LINE: reason".
 fn mistakes_in(files: [Str]) -> List<Text> {
-  var catalog = Catalog(), found = List<Text>()
-  for file in files {
-    for mistake in catalog.add_file(file) { found.push("{mistake.line}: {mistake.reason}") }
-  }
-
-  found
+  try_files(files).mistakes.map(mistake => "{mistake.line}: {mistake.reason}")
 }
 
 test "each holiday belongs to the court above it" {
@@ -73,9 +87,8 @@ test "a file may end in a court that's commented out, and the next file starts a
 test "a comment that wouldn't be a court's line ends no court" {
   comment =
     each("#", "# See [12]", "# [12] says so", "# []", "# [ ]", "# [B] [C]", "# [B", "# ; [B]")
-  var catalog = Catalog()
-  expect catalog.add_file("[A]\n{comment}\nx: Easter") == []
-  expect catalog.courts == [Court { name: "A", holidays: [:yearly(:easter(0), every_year)] }]
+  expect catalog_of("[A]\n{comment}\nx: Easter").courts
+    == [Court { name: "A", holidays: [:yearly(:easter(0), every_year)] }]
 }
 
 test "a court's line with more after it isn't taken for a holiday, or for another court" {
@@ -94,9 +107,7 @@ test "a holiday's name is checked before its rule, and after what can't be seen"
 }
 
 test "a name may have brackets in it" {
-  var catalog = Catalog()
-  expect catalog.add_file("[High Court [KB]]\nEaster [Western]: Easter") == []
-  expect catalog.courts
+  expect catalog_of("[High Court [KB]]\nEaster [Western]: Easter").courts
     == [Court { name: "High Court [KB]", holidays: [:yearly(:easter(0), every_year)] }]
 }
 
@@ -115,16 +126,13 @@ test "another kind of line break can't hide a holiday" {
 }
 
 test "files that were joined may each begin with a byte-order mark" {
-  var catalog = Catalog()
-  expect catalog.add_file("\u{feff}[A]\n\u{feff}# x: July 4\n\u{feff}[B]\n") == []
-  expect catalog.courts == [Court { name: "A", holidays: [] }, Court { name: "B", holidays: [] }]
+  expect catalog_of("\u{feff}[A]\n\u{feff}# x: July 4\n\u{feff}[B]\n").courts
+    == [Court { name: "A", holidays: [] }, Court { name: "B", holidays: [] }]
 }
 
 test "a character that can't be seen doesn't turn a comment or a court's line into a holiday" {
   unseen = each("\u{200b}", "\u{200e}", "\u{feff}\u{feff}", " \u{feff}")
-  var catalog = Catalog()
-  expect catalog.add_file("[A]\n{unseen}# x: July 4") == []
-  expect catalog.courts == [Court { name: "A", holidays: [] }]
+  expect catalog_of("[A]\n{unseen}# x: July 4").courts == [Court { name: "A", holidays: [] }]
   expect mistakes_in(["[A]\n{unseen}[B] x: July 4"])
     == [`2: expected "[court]" alone on its line (comments begin with #)`]
 }

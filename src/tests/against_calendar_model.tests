@@ -1,7 +1,6 @@
 // Compares the program's deadlines and closed days with those of models/calendar.tests.
 import time
-import calendar/courts { Calendars }
-import rules/catalog { Catalog }
+import rules/catalog { calendars_of }
 import server/scenarios { read_file, run_command, write_file }
 import ../main { moves_header, out_of_range, reaches_event, rejected_with, with_tool }
 import ./models/calendar as model
@@ -73,10 +72,7 @@ fn compare_with_model(sample_courts: [SampleCourt], year: FirstYear, cache: Str)
 
 // Compares every day of the four years from `first`, and of the year on either side.
 fn expect_days_as_modeled(lines: [model.Line], first: model.Year) {
-  var known = Catalog()
-  expect known.add_file(rules_text("a", lines)) == []
-
-  var calendars = Calendars(known.courts, 1 << 20)
+  var calendars = calendars_of(rules_text("a", lines))
   for days in -366..5 * 366 {
     date = model.plus(time.Date { year: first, month: 1, day: 1 }, days) else continue
     expect (date, calendars.is_open(0, date.day_number()))
@@ -187,10 +183,7 @@ test "every shift that a line can give matches the model, across New Year" {
 
   for (month, day) in [(12, 29), (12, 31), (1, 1), (1, 3)] {
     holidays = model.every_year([:fixed(month, day, shift)])
-    var known = Catalog()
-    expect known.add_file(rules_text("a", holidays)) == []
-
-    var calendars = Calendars(known.courts, 1 << 20)
+    var calendars = calendars_of(rules_text("a", holidays))
     for first_year in [1582, 9988] {
       for year in first_year..first_year + 12 {
         for days in -7..=7 {

@@ -1,7 +1,7 @@
 // Compares the parsers of both kinds of rule with models/grammar.tests.
 import calendar/deadlines { ExtraDays, Rule }
 import calendar/holidays { Holiday }
-import rules/catalog { Catalog }
+import rules/catalog { try_files }
 import rules/deadline_rules
 import ./models/grammar {
   holiday_in, months, numbers, ordinals, rule_in, small, tens, weekdays, words_of,
@@ -12,8 +12,8 @@ fn parsed_rule(text: Str) -> Rule? {
 }
 
 fn parsed_holiday(text: Str) -> Holiday? {
-  var known = Catalog()
-  if known.add_file("[a]\nx: {text}").is_empty() { known.courts[0].holidays[0] } else { none }
+  attempt = try_files(["[a]\nx: {text}"])
+  if attempt.mistakes.is_empty() { attempt.courts[0].holidays[0] } else { none }
 }
 
 // Each text is tried as both kinds of rule.

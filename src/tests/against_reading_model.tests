@@ -3,7 +3,7 @@ import calendar/courts { Calendars }
 import calendar/deadlines
 import docket/entries { Entry }
 import docket/input
-import rules/catalog { Catalog }
+import rules/catalog { Catalog, catalog_of, try_files }
 import server/scenarios { read_file, run_command, write_file }
 import ../main { refused, with_tool }
 import ./models/reading { Rows, Rules, rows_in, rules_in }
@@ -41,9 +41,9 @@ fn for_each_damage(text: Str, check: fn(Str)) {
 }
 
 fn expect_rules_as_modeled(text: Str) {
-  var known = Catalog()
-  bad_lines = known.add_file(text).map(mistake => mistake.line)
-  expect (text, Rules { courts: known.courts, bad_lines }) == (text, rules_in(text))
+  attempt = try_files([text])
+  bad_lines = attempt.mistakes.map(mistake => mistake.line)
+  expect (text, Rules { courts: attempt.courts, bad_lines }) == (text, rules_in(text))
 }
 
 fn rows_read(text: Str, known: Catalog) -> Rows {
@@ -73,8 +73,7 @@ test "each line of a damaged rules file is read as the model reads it, or is rej
 }
 
 test "each row of a damaged docket is read as the model reads it, or is rejected" {
-  var known = Catalog()
-  expect known.add_file(sample_rules) == []
+  known = catalog_of(sample_rules)
   expect rows_in(varied_docket, known.courts).entries.size == 2
   for_each_damage(varied_docket, text => {
     expect (text, rows_read(text, known)) == (text, rows_in(text, known.courts))

@@ -1,7 +1,7 @@
 // The cache's memory, which tests in src/calendar aren't allowed to measure.
 import bytes
 import sim
-import calendar/courts { Calendars, MemoryCap }
+import calendar/courts { Calendars, Court, MemoryCap }
 import calendar/dates
 import server/scenarios { run_command, write_file }
 import ../main { with_tool }
@@ -9,10 +9,12 @@ import ../main { with_tool }
 // Three times as many court-years as the largest of these holds still fit in the calendar.
 type SampleCap = Int where courts.bytes_per_set <= it <= 1_600_000
 
+fn empty_cache(cap: MemoryCap) -> Calendars { Calendars([Court { name: "a", holidays: [] }], cap) }
+
 // The bytes that a cache asks the heap for, spare capacity and all, as it's filled and then turned
 // over twice.
 fn heap_used(cap: MemoryCap) -> Int {
-  var calendars = Calendars([courts.Court { name: "a", holidays: [] }], cap)
+  var calendars = empty_cache(cap)
   sim.bytes_allocated(() => {
     for years in 0..3 * (cap / courts.bytes_per_set) {
       _ = calendars.is_open(0, dates.earliest_day + 2 + years * 53 * 7)  // a Monday
@@ -21,7 +23,7 @@ fn heap_used(cap: MemoryCap) -> Int {
 }
 
 test "a full cache takes no more memory than its cap" {
-  var calendars = courts.Calendars([courts.Court { name: "a", holidays: [] }], 600_000)
+  var calendars = empty_cache(600_000)
   for day in 0..dates.day_number(4000, 1, 1) by 100 { _ = calendars.is_open(0, day) }
   expect calendars.expansions > 2000
   expect bytes.memory_size(calendars) is some(size) and size <= 600_000
@@ -29,7 +31,7 @@ test "a full cache takes no more memory than its cap" {
 
 test "each court-year takes no more than its share of a cap, however small" {
   cap = each(1, 2, 3, 17, 129) * courts.bytes_per_set
-  var calendars = courts.Calendars([courts.Court { name: "a", holidays: [] }], cap)
+  var calendars = empty_cache(cap)
   empty = bytes.memory_size(calendars) else panic("it can be measured")
   for day in 0..dates.day_number(2200, 1, 1) by 100 { _ = calendars.is_open(0, day) }
   expect bytes.memory_size(calendars) is some(size) and size - empty <= cap

@@ -1,18 +1,12 @@
 // Dockets with stray or missing quotes, or with line breaks in a cell. They're built by hand, so
 // what has to come of them doesn't depend on how CSV pairs their quotes.
 import docket/input
-import rules/catalog { Catalog }
+import rules/catalog { catalog_of }
 
 data Lines { entries: List<Int> = [], mistakes: List<Int> = [] }
 
-fn one_court() -> Catalog {
-  var known = Catalog()
-  expect known.add_file("[A]") == []
-  known
-}
-
 fn lines_read(text: Str) -> Lines {
-  docket = input.read(text, one_court()) catch e {
+  docket = input.read(text, catalog_of("[A]")) catch e {
     return Lines { mistakes: e.mistakes.map(m => m.line) }
   }
 
@@ -174,7 +168,10 @@ test "wherever a rule is cut at a comma, and however many cells follow, the row 
 }
 
 fn reasons_for(text: Str) -> List<Text> {
-  _ = input.read(text, one_court()) catch e { return e.mistakes.map(mistake => mistake.reason) }
+  _ = input.read(text, catalog_of("[A]")) catch e {
+    return e.mistakes.map(mistake => mistake.reason)
+  }
+
   []
 }
 

@@ -3,15 +3,9 @@
 import unicode
 import calendar/courts { Court }
 import calendar/holidays { every_year }
-import rules/catalog { Catalog }
+import rules/catalog { catalog_of, try_files }
 import ./models/grammar
 import ./wordings { sample_rules }
-
-fn catalog_of(text: Str) -> (List<Court>, List<catalog.Mistake>) {
-  var known = Catalog()
-  mistakes = known.add_file(text)
-  (known.courts, mistakes)
-}
 
 fn characters_with(property: Str) -> List<Char> {
   var found = List<Char>()
@@ -44,17 +38,16 @@ test "two lines that have run together are rejected, unless the first is blank o
   for at in 1..lines.size {
     if lines[at - 1] == "" or lines[at - 1].starts_with("#") or lines[at] == "" { continue }
     text = lines[..at].join("\n") + each("", " ", "\r") + lines[at..].join("\n")
-    var known = Catalog()
-    expect known.add_file(text).first()?.line == at
+    expect try_files([text]).mistakes.first()?.line == at
   }
 }
 
 test "what can't be seen in front of a line doesn't change how it's read" {
   lines = sample_rules.lines() + ["[West] x: May 1", "x: May 32", "July 4"]
-  expected = catalog_of(lines.join("\n"))
+  expected = try_files([lines.join("\n")])
   for c in characters_with("Default_Ignorable_Code_Point") + [' ', '\t', '\u{a0}', '\u{3000}'] {
     for start in ["{c}", "{c} {c}"] {
-      expect (start, catalog_of(start + lines.join("\n{start}"))) == (start, expected)
+      expect (start, try_files([start + lines.join("\n{start}")])) == (start, expected)
     }
   }
 }
@@ -62,17 +55,18 @@ test "what can't be seen in front of a line doesn't change how it's read" {
 test "no mark in front of a holiday leaves it counting, and any but # is rejected with a hint" {
   (gap, name) = (each("", " "), each("x", ""))
   for c in visible_characters(["P", "S", "M", "Nl", "No", "Cf"]).filter(c => c != '#') {
-    (found, mistakes) = catalog_of("[A]\n{gap}{c}{gap}{name}: July 4")
-    hints =
-      mistakes.map(mistake => (mistake.line, mistake.reason.contains("comments begin with #")))
-    expect (c, found, hints) == (c, [Court { name: "A", holidays: [] }], [(2, true)])
+    found = try_files(["[A]\n{gap}{c}{gap}{name}: July 4"])
+    hints = found.mistakes.map(
+      mistake => (mistake.line, mistake.reason.contains("comments begin with #"))
+    )
+    expect (c, found.courts, hints) == (c, [Court { name: "A", holidays: [] }], [(2, true)])
   }
 }
 
 test "every letter and digit can begin a holiday's name" {
   for c in visible_characters(["L", "Nd"]) {
-    expect (c, catalog_of("[A]\n{c}: Easter"))
-      == (c, ([Court { name: "A", holidays: [:yearly(:easter(0), every_year)] }], []))
+    expect (c, catalog_of("[A]\n{c}: Easter").courts)
+      == (c, [Court { name: "A", holidays: [:yearly(:easter(0), every_year)] }])
   }
 }
 
@@ -101,11 +95,13 @@ test "no line with the word open in its name closes a day, and any name can open
     "O pen",
   ]
   for name in with_word + without_word {
-    (found, mistakes) = catalog_of("[Open Court]\n# Open: {rule}\n{name}: {rule}")
+    found = try_files(["[Open Court]\n# Open: {rule}\n{name}: {rule}"])
     if with_word.has(name) and not rule.starts_with("open") {
-      expect (name, found[0].holidays, mistakes.map(mistake => mistake.line)) == (name, [], [3])
+      expect (name, found.courts[0].holidays, found.mistakes.map(mistake => mistake.line))
+        == (name, [], [3])
     } else {
-      expect (name, found[0].holidays.get(0), mistakes) == (name, grammar.holiday_in(rule), [])
+      expect (name, found.courts[0].holidays.get(0), found.mistakes)
+        == (name, grammar.holiday_in(rule), [])
     }
   }
 }
@@ -116,18 +112,18 @@ test "no line, not even a comment, can hide the next behind a character that isn
   for c in joins.filter(c => c is not '\t' | '\n') {
     for at in 1..lines.size {
       text = "{lines[..at].join("\n")}{c}{lines[at..].join("\n")}"
-      expect (Int(c), catalog_of(text).1.first()?.line) == (Int(c), some(at))
+      expect (Int(c), try_files([text]).mistakes.first()?.line) == (Int(c), some(at))
     }
   }
 }
 
 test "whatever a court's line is, it's rejected if anything follows it" {
-  accepted = texts_of(["[", "]", "a"], 7).filter(line => catalog_of(line).1.is_empty())
+  accepted = texts_of(["[", "]", "a"], 7).filter(line => try_files([line]).mistakes.is_empty())
   expect ["[a]", "[a[a]]", "[[a]a]", "[[][a]]"].all(line => accepted.has(line))
 
   for more in texts_of(["[", "]", "a", " x: May 1"], 3) {
     for line in accepted {
-      expect (line, more, catalog_of(line + more).1.map(mistake => mistake.line))
+      expect (line, more, try_files([line + more]).mistakes.map(mistake => mistake.line))
         == (line, more, [1])
     }
   }
@@ -161,7 +157,8 @@ test "commenting lines out never gives a court another's holiday, and just stray
     }
 
     if kept.is_empty() and strays.is_empty() { strays.push(1) }  // A file needs a court.
-    (found, mistakes) = catalog_of(lines.join("\n"))
-    expect (lines, found, mistakes.map(mistake => mistake.line)) == (lines, kept, strays)
+    found = try_files([lines.join("\n")])
+    expect (lines, found.courts, found.mistakes.map(mistake => mistake.line))
+      == (lines, kept, strays)
   }
 }

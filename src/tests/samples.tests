@@ -1,17 +1,13 @@
 // The sample calendars in examples/.
 import time { Date }
-import calendar/courts { Calendars }
-import rules/catalog { Catalog }
+import rules/catalog { calendars_of }
 
 const england: [u8] = embed "../../examples/england.rules"
 const federal: [u8] = embed "../../examples/federal.rules"
 
 // The Mondays to Fridays of a year on which a sample's court is closed, as MM-DD.
 fn holidays_of(sample: [u8], year: Int) -> Text {
-  var known = Catalog()
-  expect known.add_file(sample.utf8() else panic("it's text")) == []
-
-  var calendars = Calendars(known.courts, 1 << 20), found = List<Text>()
+  var calendars = calendars_of(sample.utf8() else panic("it's text")), found = List<Text>()
   for date in Date { year, month: 1, day: 1 }.through(Date { year, month: 12, day: 31 }) {
     if date.weekday() <= 5 and not calendars.is_open(0, date.day_number()) {
       found.push("{date}"[5..])
