@@ -1,7 +1,6 @@
 // Runs the real main on a simulated machine. The tests in src/tests use these helpers, and have a
 // file for each subject.
 import server/scenarios { CommandResult, read_file, run_command, write_file }
-import ./tests/wordings { memorial_day }
 
 pub const moves_header = "line,id,court,old_deadline,new_deadline,days_moved\n"
 
@@ -26,9 +25,12 @@ pub fn with_tool(scene: fn()) {
   )
 }
 
-pub fn run_on(rules: Str, rows: [Str], options: Str = "") -> CommandResult {
+// These rows below the usual header.
+pub fn docket_of(rows: [Str]) -> Text { "id,court,event_date,rule,deadline\n{rows.join("\n")}\n" }
+
+pub fn run_on(rules: Str, docket: Str, options: Str = "") -> CommandResult {
   write_file("rules", rules)
-  write_file("in", "id,court,event_date,rule,deadline\n{rows.join("\n")}\n")
+  write_file("in", docket)
   run_command("in rules -o out {options}")
 }
 
@@ -50,25 +52,16 @@ pub fn out_of_range(line: Int) -> Text {
   "in:{line}: the deadline is outside the years 1583 to 9999"
 }
 
-pub fn expect_mistakes(rules: Str, rows: [Str], messages: [Text]) {
+pub fn expect_mistakes(rules: Str, docket: Str, messages: [Text]) {
   with_tool(() => {
-    expect run_on(rules, rows) == rejected_with(messages)
-    expect read_file("out") is none
-  })
-}
-
-pub fn expect_docket_mistakes(docket: Str, messages: [Text]) {
-  with_tool(() => {
-    write_file("rules", memorial_day)
-    write_file("in", docket)
-    expect run_command("in rules -o out") == rejected_with(messages)
+    expect run_on(rules, docket) == rejected_with(messages)
     expect read_file("out") is none
   })
 }
 
 pub fn expect_moves(rules: Str, rows: [Str], moves: [Str], options: Str = "") {
   with_tool(() => {
-    ran = run_on(rules, rows, options)
+    ran = run_on(rules, docket_of(rows), options)
     expect (ran.exit_code, ran.stdout) == (0, "{moves_header}{moves.join("\n")}\n")
   })
 }

@@ -1,16 +1,19 @@
 import calendar/deadlines { Rule }
-import rules/catalog { catalog_of }
+import rules/catalog { catalog_of, listed }
 
 const header = "id,court,event_date,rule,deadline\n"
 const court_names = "[A]\n[B]"
 
-// Each mistake as "LINE: reason".
-fn mistakes_in(text: Str) -> List<Text> {
-  _ = read(text, catalog_of(court_names)) catch e {
-    return e.mistakes.map(m => "{m.line}: {m.reason}")
-  }
+// What comes of reading a docket, which has either entries or mistakes.
+pub data Attempt { entries: List<Entry> = [], mistakes: List<Mistake> = [] }
 
-  []
+pub fn try_docket(text: Str, known: Catalog) -> Attempt {
+  docket = read(text, known) catch e { return Attempt { mistakes: e.mistakes } }
+  Attempt { entries: docket.entries }
+}
+
+fn mistakes_in(text: Str) -> List<Text> {
+  listed(try_docket(text, catalog_of(court_names)).mistakes)
 }
 
 test "columns are found by name, and others are passed over" {

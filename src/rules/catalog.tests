@@ -19,10 +19,12 @@ pub fn catalog_of(text: Str) -> Catalog {
 
 pub fn calendars_of(text: Str) -> Calendars { Calendars(catalog_of(text).courts, 1 << 20) }
 
-// Each mistake in these files as "LINE: reason".
-fn mistakes_in(files: [Str]) -> List<Text> {
-  try_files(files).mistakes.map(mistake => "{mistake.line}: {mistake.reason}")
+// Each mistake as "LINE: reason".
+pub fn listed(mistakes: [Mistake]) -> List<Text> {
+  mistakes.map(mistake => "{mistake.line}: {mistake.reason}")
 }
+
+fn mistakes_in(files: [Str]) -> List<Text> { listed(try_files(files).mistakes) }
 
 test "each holiday belongs to the court above it" {
   var catalog = Catalog()

@@ -2,7 +2,7 @@
 import calendar/courts { Calendars }
 import calendar/deadlines
 import docket/entries { Entry }
-import docket/input
+import docket/input { try_docket }
 import rules/catalog { Catalog, catalog_of, try_files }
 import server/scenarios { read_file, run_command, write_file }
 import ../main { refused, with_tool }
@@ -46,12 +46,10 @@ fn expect_rules_as_modeled(text: Str) {
   expect (text, Rules { courts: attempt.courts, bad_lines }) == (text, rules_in(text))
 }
 
-fn rows_read(text: Str, known: Catalog) -> Rows {
-  docket = input.read(text, known) catch e {
-    return Rows { bad_lines: e.mistakes.map(mistake => mistake.line) }
-  }
-
-  Rows { entries: docket.entries }
+fn expect_rows_as_modeled(text: Str, known: Catalog) {
+  attempt = try_docket(text, known)
+  bad_lines = attempt.mistakes.map(mistake => mistake.line)
+  expect (text, Rows { entries: attempt.entries, bad_lines }) == (text, rows_in(text, known.courts))
 }
 
 fn text_of(file: Str) -> Text { read_file(file) else panic("it was written") }
@@ -75,9 +73,7 @@ test "each line of a damaged rules file is read as the model reads it, or is rej
 test "each row of a damaged docket is read as the model reads it, or is rejected" {
   known = catalog_of(sample_rules)
   expect rows_in(varied_docket, known.courts).entries.size == 2
-  for_each_damage(varied_docket, text => {
-    expect (text, rows_read(text, known)) == (text, rows_in(text, known.courts))
-  })
+  for_each_damage(varied_docket, text => expect_rows_as_modeled(text, known))
 }
 
 // Changes one byte of a valid input, or cuts the input off there.

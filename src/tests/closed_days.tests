@@ -1,6 +1,6 @@
 // Worked cases of the days that each form of line closes or opens.
 import server/scenarios
-import ../main { expect_mistakes, expect_moves }
+import ../main { docket_of, expect_mistakes, expect_moves }
 import ./wordings { moved_forward, winter_recess }
 
 test "a holiday may be for some years only" with scenarios {
@@ -103,7 +103,7 @@ test "court days skip a yearly run, moves pass it, and plain calendar days ignor
 test "a yearly run that's too long in a leap year is a mistake" with scenarios {
   expect_mistakes(
     "[A]\nToo long in a leap year: January 1 through June 29\n",
-    ["a,A,2027-12-20,1 court day after service,2027-12-21"],
+    docket_of(["a,A,2027-12-20,1 court day after service,2027-12-21"]),
     ["rules:2: a yearly run can't last more than 180 days (are its ends swapped?)"],
   )
 }
@@ -169,7 +169,7 @@ test "an opening makes a court day, in its own court alone" with scenarios {
 test "opening a Saturday is a mistake" with scenarios {
   expect_mistakes(
     "[A]\n{winter_recess}\nSpecial sitting: open 2028-01-08\n",
-    ["a,A,2027-12-20,1 court day after service,2027-12-21"],
+    docket_of(["a,A,2027-12-20,1 court day after service,2027-12-21"]),
     ["rules:3: 2028-01-08 is a Saturday, and can't be opened"],
   )
 }

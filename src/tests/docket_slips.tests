@@ -1,6 +1,6 @@
 // Worked cases of slips in a docket, and of rows that only look like them.
 import server/scenarios { run_command, write_file }
-import ../main { expect_docket_mistakes, expect_mistakes, moves_header, with_tool }
+import ../main { docket_of, expect_mistakes, moves_header, with_tool }
 import ./wordings { memorial_day, moved_forward }
 
 const hidden_entry =
@@ -9,7 +9,8 @@ const hidden_entry =
 const split_rule = "the rule goes on in the next cell (a rule with a comma needs quotes)"
 
 test "ditto marks in two rows of notes are a mistake" with scenarios {
-  expect_docket_mistakes(
+  expect_mistakes(
+    memorial_day,
     "id,court,event_date,rule,deadline,notes\n"
       + "1,A,2027-05-28,1 court day,2027-05-31,by mail\n"
       + "2,A,2027-05-28,1 court day,2027-05-31,\"\n"
@@ -19,7 +20,8 @@ test "ditto marks in two rows of notes are a mistake" with scenarios {
 }
 
 test "ditto marks in a middle column are a mistake" with scenarios {
-  expect_docket_mistakes(
+  expect_mistakes(
+    memorial_day,
     "id,court,judge,event_date,rule,deadline\n"
       + "1,A,Lee,2027-05-27,1 court day,2027-05-28\n\n"
       + "2,A,\",2027-05-28,1 court day,2027-05-31\n"
@@ -29,14 +31,16 @@ test "ditto marks in a middle column are a mistake" with scenarios {
 }
 
 test "ditto marks in the header and the first entry are a mistake" with scenarios {
-  expect_docket_mistakes(
+  expect_mistakes(
+    memorial_day,
     "\nid,court,event_date,rule,deadline,\"\n1,A,2027-05-28,1 court day,2027-05-31,\"\n",
     ["in:2: {hidden_entry}"],
   )
 }
 
 test "ditto marks are a mistake even if no one cell gets both a date and a rule" with scenarios {
-  expect_docket_mistakes(
+  expect_mistakes(
+    memorial_day,
     "court,event_date,deadline,judge,rule,party,clerk,notes\n"
       + "A,2027-05-28,2027-05-31,Lee,1 court day,\",Kim,by mail\n"
       + "A,2027-05-28,2027-05-31,\",1 court day,\",Kim,\"\n",
@@ -45,7 +49,8 @@ test "ditto marks are a mistake even if no one cell gets both a date and a rule"
 }
 
 test "a rule whose extra days or move are in the next cell is a mistake" with scenarios {
-  expect_docket_mistakes(
+  expect_mistakes(
+    memorial_day,
     "id,court,event_date,deadline,rule,notes\n"
       + "1,A,2027-05-10,2027-05-27,14 calendar days, plus 3 calendar days\n"
       + "2,A,2027-05-17,2027-06-01,14 calendar days, {moved_forward}\n",
@@ -54,7 +59,8 @@ test "a rule whose extra days or move are in the next cell is a mistake" with sc
 }
 
 test "a missing closing quote is listed on its own row, not the next with a quote" with scenarios {
-  expect_docket_mistakes(
+  expect_mistakes(
+    memorial_day,
     """
       id,court,event_date,rule,deadline
       1,A,2027-05-28,"3 calendar days, plus 3 calendar days,
@@ -107,17 +113,17 @@ test "a space outside quotes, and blank cells above the header, are mistakes" wi
     (",,,\n" + header, `in:1: there's no "court" column`),
   )
 
-  expect_docket_mistakes(docket, [message])
+  expect_mistakes(memorial_day, docket, [message])
 }
 
 test "an event's name has only A to Z, hyphens and straight apostrophes" with scenarios {
   name = each("defendant’s-answer", "arrêt", "rule-26-conference")
   expect_mistakes(
     memorial_day,
-    [
+    docket_of([
       "a,A,2027-05-28,1 court day after Defendant's-answer,",
       "b,A,2027-05-28,1 court day after {name},",
-    ],
+    ]),
     ["in:3: can't parse the rule: expected the event's name, but found \"{name}\""],
   )
 }
@@ -125,7 +131,7 @@ test "an event's name has only A to Z, hyphens and straight apostrophes" with sc
 test "case is matched by no one language's rules" with scenarios {
   expect_mistakes(
     "[izmir]\n",
-    ["a,IZMIR,2027-05-28,1 court day,", "b,İZMİR,2027-05-28,1 court day,"],
+    docket_of(["a,IZMIR,2027-05-28,1 court day,", "b,İZMİR,2027-05-28,1 court day,"]),
     [`in:3: no rules file has the court "İZMİR"`],
   )
 }

@@ -1,7 +1,8 @@
 // Worked cases of rules that end with extra days.
 import server/scenarios { CommandResult, read_file }
 import ../main {
-  expect_mistakes, expect_moves, moves_header, out_of_range, reaches_event, run_on, with_tool,
+  docket_of, expect_mistakes, expect_moves, moves_header, out_of_range, reaches_event, run_on,
+  with_tool,
 }
 import ./wordings { moved_back, moved_forward, winter_recess }
 
@@ -61,12 +62,12 @@ test "entries with extra days are written, listed and counted like any others" w
     `e3,A,2027-03-03,"14 calendar days, plus 5 calendar days",`,
   ]
 
+  docket = docket_of(["{starts[0]}2027-03-17", "{starts[1]}2027-03-13", starts[2]])
   with_tool(() => {
-    expect run_on(four_holidays, ["{starts[0]}2027-03-17", "{starts[1]}2027-03-13", starts[2]])
-      == CommandResult {
-        stdout: moves_header + "2,e1,A,2027-03-17,2027-03-20,3\n3,e2,A,2027-03-13,2027-03-14,1\n",
-        stderr: "3 entries: 2 moved, 1 new, 0 unchanged (0 court-years expanded)\n",
-      }
+    expect run_on(four_holidays, docket) == CommandResult {
+      stdout: moves_header + "2,e1,A,2027-03-17,2027-03-20,3\n3,e2,A,2027-03-13,2027-03-14,1\n",
+      stderr: "3 entries: 2 moved, 1 new, 0 unchanged (0 court-years expanded)\n",
+    }
 
     expect read_file("out")
       == "id,court,event_date,rule,deadline\n"
@@ -109,5 +110,5 @@ test "a row with extra days is a mistake for its wording, its range or its perio
   )
 
   good = `e1,A,2027-03-03,"14 calendar days, plus 5 calendar days",`
-  expect_mistakes(four_holidays, [good, "e2,A,{row},"], [message])
+  expect_mistakes(four_holidays, docket_of([good, "e2,A,{row},"]), [message])
 }

@@ -1,16 +1,18 @@
 // Dockets with stray or missing quotes, or with line breaks in a cell. They're built by hand, so
 // what has to come of them doesn't depend on how CSV pairs their quotes.
-import docket/input
+import docket/input { try_docket }
 import rules/catalog { catalog_of }
+
+const court_line = "[A]"
 
 data Lines { entries: List<Int> = [], mistakes: List<Int> = [] }
 
 fn lines_read(text: Str) -> Lines {
-  docket = input.read(text, catalog_of("[A]")) catch e {
-    return Lines { mistakes: e.mistakes.map(m => m.line) }
+  attempt = try_docket(text, catalog_of(court_line))
+  Lines {
+    entries: attempt.entries.map(entry => entry.line),
+    mistakes: attempt.mistakes.map(mistake => mistake.line),
   }
-
-  Lines { entries: docket.entries.map(entry => entry.line) }
 }
 
 table Column | cell: Str {
@@ -160,19 +162,12 @@ test "wherever a rule is cut at a comma, and however many cells follow, the row 
         rows[1].truncate(cells_kept)
 
         text = text_of(rows)
-        expect (text, reasons_for(text).map(reason => reason.contains("a comma needs quotes")))
+        mistakes = try_docket(text, catalog_of(court_line)).mistakes
+        expect (text, mistakes.map(mistake => mistake.reason.contains("a comma needs quotes")))
           == (text, [true])
       }
     }
   }
-}
-
-fn reasons_for(text: Str) -> List<Text> {
-  _ = input.read(text, catalog_of("[A]")) catch e {
-    return e.mistakes.map(mistake => mistake.reason)
-  }
-
-  []
 }
 
 test "a note is kept unless it comes just after the rule, and would be the rest of it" {

@@ -1,18 +1,21 @@
 // Worked cases of what a rules file may say: its names, its comments and its courts.
 import server/scenarios
-import ../main { expect_mistakes, expect_moves }
+import ../main { docket_of, expect_mistakes, expect_moves }
 import ./wordings { columbus_day, memorial_day, ten_court_days }
 
 const bad_name = "a holiday's name has to begin with a letter or a digit (comments begin with #)"
 
 test "a holiday that's commented out with another mark than # is rejected" with scenarios {
   rules = "[A]\nChristmas: December 25\n{each("; ", "// ", "-- ", "* ")}{columbus_day}\n"
-  expect_mistakes(rules, [ten_court_days], ["rules:3: {bad_name}"])
+  expect_mistakes(rules, docket_of([ten_court_days]), ["rules:3: {bad_name}"])
 }
 
 test "a holiday with no name is rejected too" with scenarios {
   rules = "[A]\n//{columbus_day}\nChristmas: December 25\n: July 4\n"
-  expect_mistakes(rules, [ten_court_days], ["rules:2: {bad_name}", "rules:4: {bad_name}"])
+  expect_mistakes(rules, docket_of([ten_court_days]), [
+    "rules:2: {bad_name}",
+    "rules:4: {bad_name}",
+  ])
 }
 
 test "a holiday's name may begin with a letter or a digit of any script" with scenarios {
@@ -36,7 +39,7 @@ test "a holiday's name may begin with a letter or a digit of any script" with sc
 test "a line that's named Open, but would close its day, is a mistake" with scenarios {
   expect_mistakes(
     "{memorial_day}Open: 2027-06-01\n",
-    ["1,A,2027-05-28,1 court day,2027-06-01"],
+    docket_of(["1,A,2027-05-28,1 court day,2027-06-01"]),
     [
       `rules:3: this line closes days, but its name says "open"`
         + ` (an opening is written like "Special sitting: open 2027-06-01")`,
@@ -56,7 +59,7 @@ test "a line that only describes the calendar closes its days" with scenarios {
 test "a holiday whose court is commented out doesn't go to the court above" with scenarios {
   expect_mistakes(
     "[A]\nChristmas: December 25\n\n# [B]\n# Its own days\n{columbus_day}\n",
-    [ten_court_days],
+    docket_of([ten_court_days]),
     ["rules:6: this holiday's court is commented out"],
   )
 }
