@@ -7,6 +7,7 @@ import rules/catalog { Catalog, catalog_of, try_files }
 import server/scenarios { read_file, run_command, write_file }
 import ../main { refused, with_tool }
 import ./models/reading { Rows, Rules, rows_in, rules_in }
+import ./quotes { Column, with_ditto_marks }
 import ./wordings { sample_rules }
 
 const varied_docket = "id,court,event_date,rule,deadline,note\n"
@@ -74,6 +75,19 @@ test "each row of a damaged docket is read as the model reads it, or is rejected
   known = catalog_of(sample_rules)
   expect rows_in(varied_docket, known.courts).entries.size == 2
   for_each_damage(varied_docket, text => expect_rows_as_modeled(text, known))
+}
+
+test "ditto marks in several columns are rejected on just the model's lines" {
+  columns: List<Column> = each(
+    [:court, :event_date, :deadline, :notes, :rule, :notes, :notes, :notes],
+    [:court, :notes, :rule, :notes, :notes, :event_date, :deadline, :notes],
+    [:notes, :notes, :court, :event_date, :notes, :deadline, :rule, :notes],
+  )
+
+  known = catalog_of("[A]")
+  for text in with_ditto_marks(columns, 2, each("\n", "\r\n")) {
+    expect_rows_as_modeled(text, known)
+  }
 }
 
 // Changes one byte of a valid input, or cuts the input off there.

@@ -15,12 +15,12 @@ fn lines_read(text: Str) -> Lines {
   }
 }
 
-table Column | cell: Str {
-  court      | "A"
-  event_date | "2027-05-28"
-  rule       | "1 court day"
-  deadline   | "2027-05-31"
-  notes      | "by mail"
+pub table Column | cell: Str {
+  court          | "A"
+  event_date     | "2027-05-28"
+  rule           | "1 court day"
+  deadline       | "2027-05-31"
+  notes          | "by mail"
 }
 
 // A header, and then this many good entries.
@@ -33,13 +33,10 @@ fn text_of(rows: [List<Text>], ending: Str = "\n") -> Text {
   rows.map(row => row.join(",") + ending).join("")
 }
 
-// Tries a ditto mark in every choice of the cells under "notes", their headings included.
-fn expect_no_entry_hidden(columns: [Column], entries: Size, ending: Str = "\n") {
+// The dockets with a ditto mark in each choice of the cells under "notes", headings included.
+pub fn with_ditto_marks(columns: [Column], entries: Size, ending: Str = "\n") -> List<Text> {
   good = good_rows(columns, entries)
-  every_entry = Lines { entries: List.filled_by(entries, at => at + 2) }
-  expect lines_read(text_of(good, ending)) == every_entry
-
-  for chosen in 0..1 << (good.size * columns.count(column => column == :notes)) {
+  List.filled_by(1 << (good.size * columns.count(column => column == :notes)), chosen => {
     var rows = copy good, left = chosen
     for edit row in rows {
       for at, column in columns {
@@ -49,7 +46,15 @@ fn expect_no_entry_hidden(columns: [Column], entries: Size, ending: Str = "\n") 
       }
     }
 
-    text = text_of(rows, ending)
+    text_of(rows, ending)
+  })
+}
+
+fn expect_no_entry_hidden(columns: [Column], entries: Size, ending: Str = "\n") {
+  every_entry = Lines { entries: List.filled_by(entries, at => at + 2) }
+  expect lines_read(text_of(good_rows(columns, entries), ending)) == every_entry
+
+  for text in with_ditto_marks(columns, entries, ending) {
     found = lines_read(text)
     if found.mistakes.is_empty() { expect (text, found) == (text, every_entry) }
   }

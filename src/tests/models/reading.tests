@@ -83,10 +83,11 @@ pub fn rows_in(text: Str, all_courts: [Court]) -> Rows {
   has_header = reader.next() catch _ { return Rows { bad_lines: [broken_row_line(text)] } }
   if not has_header { return Rows { bad_lines: [1] } }
 
+  typed_headings = typed_rows(reader.row)[0].size
   header = reader.row.map(cell => unicode.name_key(cell).replace(" ", "_"))
   if ["court", "event_date", "rule", "deadline"].any(name => header.count(h => h == name) != 1)
       or header.count(h => h == "id") > 1
-      or reader.row.any(cell => holds_entry(cell)) {
+      or hides_entry(reader.row, typed_headings) {
     return Rows { bad_lines: [reader.line] }
   }
 
@@ -94,9 +95,11 @@ pub fn rows_in(text: Str, all_courts: [Court]) -> Rows {
     return Rows { bad_lines: found.bad_lines + [broken_row_line(text)] }
   } {
     if reader.row.join("").is_blank() { continue }
-    match entry_in(reader, header, all_courts) {
-      some(entry) => found.entries.push(entry)
-      none => found.bad_lines.push(reader.line)
+    if not hides_entry(reader.row, max(header.size, typed_headings))
+        and entry_in(reader, header, all_courts) is some(entry) {
+      found.entries.push(entry)
+    } else {
+      found.bad_lines.push(reader.line)
     }
   }
 
@@ -114,16 +117,47 @@ fn broken_row_line(text: Str) -> Int {
   1
 }
 
-fn holds_entry(cell: Str) -> Bool {
-  one_line = cell.replace("\r", ",").replace("\n", ",")
-  pieces = one_line.split(',').map(piece => unicode.trim(piece))
-  one_line != cell
-    and pieces.any(piece => grammar.day_in(piece) is not none)
-    and pieces.any(piece => grammar.rule_in(piece) is not none)
+fn breaks_as(replacement: Str, cell: Str) -> Text {
+  cell.replace("\r", replacement).replace("\n", replacement)
+}
+
+fn has_date_and_rule(pieces: [Str]) -> Bool {
+  pieces.any(piece => grammar.day_in(unicode.trim(piece)) is not none)
+    and pieces.any(piece => grammar.rule_in(unicode.trim(piece)) is not none)
+}
+
+// Stands for a comma that's really inside a cell. No docket that's tested has this character.
+const quoted_comma = "\u{e000}"
+
+// Writes the row out again without its lone quotes, and cuts that into lines and cells.
+fn typed_rows(row: [Text]) -> List<List<Text>> {
+  typed = row
+    .map(cell => {
+      one_line = breaks_as(",", cell)
+      if one_line.trim().starts_with(",") and one_line.trim().ends_with(",") {
+        breaks_as("\n", cell)
+      } else {
+        breaks_as(" ", cell).replace(",", quoted_comma)
+      }
+    })
+    .join(",")
+
+  typed.split('\n').map(line => line.split(',').map(cell => cell.replace(quoted_comma, ",")))
+}
+
+// An entry is hidden either in one cell, or by marks in several columns, which make one row of two.
+fn hides_entry(row: [Text], whole_size: Int) -> Bool {
+  for cell in row {
+    one_line = breaks_as(",", cell)
+    if one_line != cell and has_date_and_rule(one_line.split(',').list()) { return true }
+  }
+
+  whole_rows = typed_rows(row).filter(cells => cells.size == whole_size)
+  any at in 1..whole_rows.size { has_date_and_rule(whole_rows[at].map(cell => cell[..])) }
 }
 
 fn entry_in(reader: csv.Reader, header: [Text], all_courts: [Court]) -> Entry? {
-  if reader.row.size != header.size or reader.row.any(cell => holds_entry(cell)) { return none }
+  if reader.row.size != header.size { return none }
   var cells = Map<Text, Text>()
   for at, name in header { cells[name] = unicode.trim(reader.row[at]) }
 
