@@ -1,6 +1,6 @@
 // Worked cases of the days that each form of line closes or opens.
-import server/scenarios
-import ../main { docket_of, expect_mistakes, expect_moves }
+import server/scenarios { run_command, write_file }
+import ../main { docket_of, expect_mistakes, expect_moves, moves_header, with_tool }
 import ./wordings { moved_forward, winter_recess }
 
 test "a holiday may be for some years only" with scenarios {
@@ -171,5 +171,53 @@ test "opening a Saturday is a mistake" with scenarios {
     "[A]\n{winter_recess}\nSpecial sitting: open 2028-01-08\n",
     docket_of(["a,A,2027-12-20,1 court day after service,2027-12-21"]),
     ["rules:3: 2028-01-08 is a Saturday, and can't be opened"],
+  )
+}
+
+test "Easter's holidays follow it from year to year, in each file's own court" with scenarios {
+  with_tool(() => {
+    write_file("a", "[A]\nGood Friday: 2 days before Easter\nEaster Monday: 1 day after Easter\n")
+    write_file("b", "[High Court]\nWhit Monday: fifty days after Easter\n")
+    docket = docket_of([
+      "a,A,2027-03-25,1 court day,2027-03-26",
+      "b,a,2038-04-22,1 court day,2038-04-23",
+      "c,A,2285-03-24,1 court day before trial,2285-03-23",
+      "d,high court,2027-05-14,1 court day,2027-05-17",
+      "e,High Court,2027-03-25,1 court day,2027-03-26",
+    ])
+    write_file("in", docket)
+
+    ran = run_command("in a b --out out")
+    expect ran.exit_code == 0
+    expect ran.stdout
+      == moves_header
+        + "2,a,A,2027-03-26,2027-03-30,4\n3,b,A,2038-04-23,2038-04-27,4\n"
+        + "4,c,A,2285-03-23,2285-03-19,-4\n5,d,High Court,2027-05-17,2027-05-18,1\n"
+  })
+}
+
+test "a holiday shifts only as its line says, and two that meet close one day" with scenarios {
+  expect_moves(
+    """
+      [A]
+      Christmas: December 25, Sunday to Monday
+      [B]
+      Christmas: December 25
+      Boxing Day: December 26
+      [C]
+      Independence Day: July 4, not shifted
+      """,
+    [
+      "a,A,2027-12-23,1 court day,2027-12-27",
+      "b,A,2022-12-23,1 court day,2022-12-26",
+      "c,B,2022-12-23,1 court day,2022-12-28",
+      "d,C,2027-07-02,1 court day,2027-07-06",
+    ],
+    [
+      "2,a,A,2027-12-27,2027-12-24,-3",
+      "3,b,A,2022-12-26,2022-12-27,1",
+      "4,c,B,2022-12-28,2022-12-27,-1",
+      "5,d,C,2027-07-06,2027-07-05,-1",
+    ],
   )
 }

@@ -71,6 +71,20 @@ test "a missing closing quote is listed on its own row, not the next with a quot
   )
 }
 
+test "a missing quote is paired with one that begins a note's line break" with scenarios {
+  header = "id,court,event_date,rule,deadline,notes\n"
+  unclosed = "1,A,2027-05-28,1 court day,,\"by mail\n"
+  stray_quote = "in:4: an unquoted cell contains a quote"
+  note = "\"\nby hand\"\n"
+  if each(true, false) {
+    docket = "{header}{unclosed}2,A,2027-05-28,1 court day,,{note}"
+    expect_mistakes(memorial_day, docket, ["in:2: {hidden_entry}", stray_quote])
+  } else {
+    // The first row takes in no entry, so it's valid.
+    expect_mistakes(memorial_day, "{header}{unclosed},,,,,{note}", [stray_quote])
+  }
+}
+
 test "notes and names that are only like those slips are read as usual" with scenarios {
   with_tool(() => {
     write_file(

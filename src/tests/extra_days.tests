@@ -4,7 +4,7 @@ import ../main {
   docket_of, expect_mistakes, expect_moves, moves_header, out_of_range, reaches_event, run_on,
   with_tool,
 }
-import ./wordings { moved_back, moved_forward, winter_recess }
+import ./wordings { memorial_day, moved_back, moved_forward, winter_recess }
 
 const four_holidays = """
   [A]
@@ -46,6 +46,23 @@ test "extra days never leave court days on a weekend or a holiday" with scenario
       `a,A,2027-05-10,"ten court days after service, plus five calendar days",2027-05-29`,
       `b,A,2027-06-29,"16 court days before the hearing, plus 7 calendar days",2027-05-31`,
       "c,A,2027-05-10,\"ten court days, {moved_back}, plus five calendar days\",2027-05-29",
+    ],
+    [
+      "2,a,A,2027-05-29,2027-06-01,3",
+      "3,b,A,2027-05-31,2027-05-28,-3",
+      "4,c,A,2027-05-29,2027-05-28,-1",
+    ],
+  )
+}
+
+test "extra days may end before their event, if the rule's own count is zero" with scenarios {
+  expect_moves(
+    memorial_day,
+    [
+      `a,A,2027-05-10,"ten court days after service, plus five calendar days",2027-05-29`,
+      `b,A,2027-06-08,"1 court day before the hearing, plus 7 calendar days",2027-05-31`,
+      "c,A,2027-05-29,\"0 calendar days after service, {moved_back}, plus 1 calendar day\","
+        + "2027-05-29",
     ],
     [
       "2,a,A,2027-05-29,2027-06-01,3",

@@ -1,7 +1,8 @@
 // Dockets as spreadsheets and people lay them out, each with the exact text that has to come of it.
 // This builds its CSV by hand, and counts its own lines.
-import server/scenarios { read_file, run_command, write_file }
-import ../main { moves_header, with_tool }
+import server/scenarios { CommandResult, read_file, run_command, write_file }
+import ../main { moves_header, run_on, with_tool }
+import ./wordings { memorial_day }
 
 type Column = id | court | event_date | rule | deadline | note
 
@@ -171,5 +172,26 @@ test "a deadline may be in any column, after any kind of row" with scenarios {
     header_ending: ending,
     rows: rows.map(row => (row, ending)),
     has_last_ending: false,
+  })
+}
+
+test "a spreadsheet's docket with no ids is recomputed, and then stays as it is" with scenarios {
+  docket = "\u{feff}Deadline,Notes,Rule,Event Date,Court\r\n"
+    + "2027-05-31,\"two\r\nlines\",1 court day,2027-05-28,A\r\n,,,,\r\n\r\n"
+    + ",,2 court days,2027-05-28,A\r\n"
+    + " 2027-06-03 ,,Three Court Days before the hearing,2027-06-03,A"
+
+  with_tool(() => {
+    expect run_on(memorial_day, docket) == CommandResult {
+      stdout: moves_header + "2,,A,2027-05-31,2027-06-01,1\n7,,A,2027-06-03,2027-05-28,-6\n",
+      stderr: "3 entries: 2 moved, 1 new, 0 unchanged (1 court-year expanded)\n",
+    }
+
+    expect run_command("out rules -o again --cache 600") == CommandResult {
+      stdout: moves_header,
+      stderr: "3 entries: 0 moved, 0 new, 3 unchanged (1 court-year expanded)\n",
+    }
+
+    expect read_file("again") == read_file("out")
   })
 }

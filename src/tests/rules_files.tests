@@ -1,6 +1,6 @@
 // Worked cases of what a rules file may say: its names, its comments and its courts.
-import server/scenarios
-import ../main { docket_of, expect_mistakes, expect_moves }
+import server/scenarios { run_command, write_file }
+import ../main { docket_of, expect_mistakes, expect_moves, rejected_with, with_tool }
 import ./wordings { columbus_day, memorial_day, ten_court_days }
 
 const bad_name = "a holiday's name has to begin with a letter or a digit (comments begin with #)"
@@ -54,6 +54,16 @@ test "a line that only describes the calendar closes its days" with scenarios {
   )
 
   expect_moves("[A]\n{line}\n", ["a,A,2027-01-06,1 court day,2027-01-07"], [move])
+}
+
+test "a court can't have rules in two files" with scenarios {
+  with_tool(() => {
+    write_file("a", memorial_day)
+    write_file("b", "# This year's\n[a]\nIndependence Day: July 4\n")
+    write_file("in", docket_of(["a,A,2027-05-28,1 court day,2027-05-31"]))
+    expect run_command("in a b --out out")
+      == rejected_with([`b:2: the court "a" already has rules`])
+  })
 }
 
 test "a holiday whose court is commented out doesn't go to the court above" with scenarios {
