@@ -22,10 +22,23 @@ pub const sunday = 7
 pub type Nth = Int where 1 <= it <= 5
 pub data MonthDay { month: time.Month, day: time.Day }
 
-// Returns none for a date before 1583.
-pub fn day_of(date: time.Date) -> Day? { Day.of(date.day_number()) }
-
 pub fn date_of(day: Day) -> time.Date { time.Date.from_day_number(day) }
+
+// Each caller words these for its own kind of file.
+pub type BadDate = not_a_date | too_early(time.Date)
+
+// What counts as a date in any input: it's written like 2027-03-01, and is in 1583 or later.
+pub fn parse(text: Str) -> Day fails BadDate {
+  claim if succeeds { time.Date.parse(text) == some(date_of(result)) }
+
+  date = time.Date.parse(text) else fail BadDate.not_a_date
+  Day.of(date.day_number()) else fail BadDate.too_early(date)
+}
+
+pub fn is_date(text: Str) -> Bool {
+  _ = parse(text) catch _ { return false }
+  true
+}
 
 // The calendar repeats every 400 years, weekdays and all, so claims let 9600 stand for 10000.
 pub const days_in_400_years = 146_097

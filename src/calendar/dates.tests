@@ -1,8 +1,13 @@
 import time
 
 expect "{date_of(earliest_day)} {date_of(latest_day)}" == "1583-01-01 9999-12-31"
-expect day_of(time.Date { year: 1582, month: 12, day: 31 }) is none
 expect day_number(10_000, 1, 1) == latest_day + 1
+
+test "a date is written in full, and is in the calendar" {
+  expect (parse("1583-01-01"), parse("9999-12-31")) == (earliest_day, latest_day)
+  expect parse("1582-12-31") fails :too_early(time.Date { year: 1582, month: 12, day: 31 })
+  expect parse(each("", "2027-02-29", "2027-3-1", " 2027-03-01")) fails :not_a_date
+}
 
 test "Easter matches the published dates" {
   expect easter(1583) == MonthDay { month: 4, day: 10 }

@@ -228,7 +228,12 @@ fn read_entry(reader: csv.Reader, columns: Columns, width: Size, known: Catalog)
 fn read_day(cell: Str, what: Str) -> Day {
   claim if succeeds { time.Date.parse(cell) == some(dates.date_of(result)) }
 
-  date = time.Date.parse(cell)
-    else fail BadRow { reason: "the {what} \"{cell}\" isn't a date such as 2027-03-01" }
-  dates.day_of(date) else fail BadRow { reason: "the {what} {date} is before 1583" }
+  dates.parse(cell) catch problem {
+    reason = match problem {
+      :not_a_date => "the {what} \"{cell}\" isn't a date such as 2027-03-01"
+      :too_early(date) => "the {what} {date} is before 1583"
+    }
+
+    fail BadRow { reason }
+  }
 }

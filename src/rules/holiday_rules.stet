@@ -84,8 +84,13 @@ fn read_date(edit words: Phrase) -> Day {
 }
 
 fn accept_date(edit words: Phrase) -> Day? {
-  date = try time.Date.parse(words.peek())
-  day = dates.day_of(date) else fail BadRule { reason: "{date} is before 1583" }
+  day = dates.parse(words.peek()) catch problem {
+    match problem {
+      :not_a_date => return none
+      :too_early(date) => fail BadRule { reason: "{date} is before 1583" }
+    }
+  }
+
   words.skip()
   day
 }
