@@ -7,21 +7,32 @@ import rules/deadline_rules
 const line_breaks = ascii_set("\r\n")
 const separators = ascii_set(",\r\n")
 
-internal fn header_hides_entry(header: [Text]) -> Bool {
-  hides_entry(header, rows_as_typed(header)[0].size)
+// Looks for hidden entries in the rows below one header. `typed_width` is how many cells a whole
+// row has as it was typed, which isn't CSV's count if the header has ditto marks of its own.
+internal type Finder { typed_width: Size }
+
+// Returns none if the header itself hides an entry.
+internal fn Finder.below(header: [Text]) -> Finder? {
+  // If the header has taken in a row, CSV's count may include some of that row's cells. So until
+  // that's ruled out, only the header's first typed row can be gone by.
+  first_row_width = rows_as_typed(header)[0].size
+  if hides_entry(header, first_row_width) { return none }
+
+  // For the rows below, either count may be too low: CSV's if two headings are ditto marks, and the
+  // first typed row's if a heading begins and ends with a line break.
+  Finder { typed_width: max(header.size, first_row_width) }
 }
 
-// How many cells a whole row has. CSV counts too few if two of the headings are ditto marks.
-internal fn full_width(header: [Text]) -> Size { max(header.size, rows_as_typed(header)[0].size) }
+internal fn Finder.finds_entry_in(self, row: [Text]) -> Bool { hides_entry(row, @typed_width) }
 
-internal fn hides_entry(row: [Text], width: Size) -> Bool {
+fn hides_entry(row: [Text], typed_width: Size) -> Bool {
   if row.any(cell => has_line_break(cell) and has_date_and_rule(cell.split_in(separators))) {
     return true
   }
 
   // Marks in several columns can leave an entry's dates in one cell, and its rule in another.
   if not row.any(cell => has_line_break(cell) and is_between_lone_quotes(cell)) { return false }
-  whole = rows_as_typed(row).filter(cells => cells.size == width)
+  whole = rows_as_typed(row).filter(cells => cells.size == typed_width)
   whole.size > 1 and whole[1..].any(cells => has_date_and_rule(cells))
 }
 

@@ -115,9 +115,9 @@ pub fn read(text: Str, known: Catalog) -> Docket fails BadDocket {
 
   var reader = csv.reader(text, ','), found = List<Entry>(), mistakes = List<Mistake>()
   if not next_row(edit reader, mistakes) { fail ending_with(mistakes, 1, "there's no header row") }
-  if dittos.header_hides_entry(reader.row) { fail ending_with(mistakes, reader.line, hidden_entry) }
 
-  width = dittos.full_width(reader.row)
+  finder =
+    dittos.Finder.below(reader.row) else fail ending_with(mistakes, reader.line, hidden_entry)
   columns = find_columns(reader.row) catch e { fail ending_with(mistakes, reader.line, e.reason) }
 
   prove if csv.rows(text, ',') returns rows { rows.size > 0 and rows[0] == reader.row }
@@ -133,7 +133,10 @@ pub fn read(text: Str, known: Catalog) -> Docket fails BadDocket {
     spec done += 1
     if is_blank_row(reader.row) { continue }
 
-    entry = read_entry(reader, columns, width, known) catch e {
+    entry = {
+      check_shape(reader.row, columns, finder)
+      read_entry(reader, columns, known)
+    } catch e {
       mistakes.push(Mistake { line: reader.line, reason: e.reason })
       continue
     }
@@ -187,39 +190,53 @@ fn need_column(header: [Text], name: Str) -> Size {
   find_column(header, name) else fail BadRow { reason: "there's no \"{name}\" column" }
 }
 
-fn read_entry(reader: csv.Reader, columns: Columns, width: Size, known: Catalog) -> Entry {
+// Refuses a row unless it's one entry with a cell for each column. Only a row's first mistake is
+// listed, so the slips that can upset the count of cells come before it, and say what to mend.
+fn check_shape(row: [Text], columns: Columns, finder: dittos.Finder) {
+  claim if succeeds { row.size == columns.count }
+
+  if finder.finds_entry_in(row) { fail BadRow { reason: hidden_entry } }
+
+  // A rule's comma that isn't quoted usually shows as a cell too many.
+  if row.size > columns.count {
+    fail BadRow { reason: wrong_count(row, columns) + needs_quotes }
+  }
+
+  // It doesn't if the row also leaves off its last cells.
+  if row.get(columns.rule + 1) is some(next)
+      and deadline_rules.is_split_rule(unicode.trim(row[columns.rule]), unicode.trim(next)) {
+    fail BadRow { reason: "the rule goes on in the next cell{needs_quotes}" }
+  }
+
+  if row.size < columns.count { fail BadRow { reason: wrong_count(row, columns) } }
+}
+
+fn wrong_count(row: [Text], columns: Columns) -> Text {
+  "expected {columns.count} cells, but found {row.size}"
+}
+
+fn read_entry(reader: csv.Reader, columns: Columns, known: Catalog) -> Entry {
+  require reader.row.size == columns.count
   claim if succeeds { is_read_from(result, reader.row, columns, known) }
   claim if succeeds {
     result.row == reader.row_number and result.line == reader.line
   }
 
-  if dittos.hides_entry(reader.row, width) { fail BadRow { reason: hidden_entry } }
-
-  cells = reader.row.map(cell => unicode.trim(cell))
-  if columns.rule + 1 < cells.size <= columns.count
-      and deadline_rules.is_split_rule(cells[columns.rule], cells[columns.rule + 1]) {
-    fail BadRow { reason: "the rule goes on in the next cell{needs_quotes}" }
-  }
-
-  if cells.size != columns.count {
-    hint = if cells.size > columns.count { needs_quotes } else { "" }
-    fail BadRow { reason: "expected {columns.count} cells, but found {cells.size}{hint}" }
-  }
-
-  rule = deadline_rules.parse(cells[columns.rule]) catch e {
+  row = reader.row
+  rule = deadline_rules.parse(unicode.trim(row[columns.rule])) catch e {
     fail BadRow { reason: "can't parse the rule: {e.reason}" }
   }
 
-  court = known.find(cells[columns.court])
-    else fail BadRow { reason: "no rules file has the court \"{cells[columns.court]}\"" }
-  deadline = cells[columns.deadline]
+  name = unicode.trim(row[columns.court])
+  court = known.find(name) else fail BadRow { reason: "no rules file has the court \"{name}\"" }
+  deadline = unicode.trim(row[columns.deadline])
 
   Entry {
     line: reader.line,
     row: reader.row_number,
-    id: if columns.id is some(at) { cells[at] } else { "" },
+    id: if columns.id is some(at) { unicode.trim(row[at]) } else { "" },
     court,
-    event: read_day(cells[columns.event_date], "event date"),
+    event: read_day(unicode.trim(row[columns.event_date]), "event date"),
     rule,
     deadline: if deadline.is_empty() { none } else { read_day(deadline, "deadline") },
   }
