@@ -4,9 +4,9 @@ pub module
 
 import lru
 import ./dates { Day, Year }
-import ./holidays { Holiday, HolidaySet }
+import ./holidays { CalendarLine, HolidaySet }
 
-pub data Court { name: Text, holidays: List<Holiday> }
+pub data Court { name: Text, lines: List<CalendarLine> }
 
 // A position in the list of courts.
 pub type CourtId = Size
@@ -34,7 +34,7 @@ pub type Calendars {
   // A set that's kept is the right one for its court and year.
   claim every key: CourtYear {
     if lru.value_of(@sets, key) is some(set) {
-      key.court < @courts.size and set.year == key.year and set.is_for(@courts[key.court].holidays)
+      key.court < @courts.size and set.year == key.year and set.is_for(@courts[key.court].lines)
     }
   }
 
@@ -49,7 +49,7 @@ pub fn Calendars.new(take courts: List<Court>, memory_cap: MemoryCap) -> Calenda
 pub spec fn is_court_day(court: Court, day: Int) -> Bool {
   dates.earliest_day <= day <= dates.latest_day
     and dates.date_of(day).weekday() <= 5
-    and not holidays.is_holiday(court.holidays, day)
+    and not holidays.is_holiday(court.lines, day)
 }
 
 pub fn Calendars.is_open(edit self, court: CourtId, day: Day) -> Bool {
@@ -64,11 +64,11 @@ pub fn Calendars.is_open(edit self, court: CourtId, day: Day) -> Bool {
 fn Calendars.holiday_set(edit self, key: CourtYear) -> HolidaySet {
   require key.court < @courts.size
   claim @courts == old @courts
-  claim result.year == key.year and result.is_for(@courts[key.court].holidays)
+  claim result.year == key.year and result.is_for(@courts[key.court].lines)
 
   if @sets.get(key) is some(kept) { return kept }
 
-  set = holidays.expand(@courts[key.court].holidays, key.year)
+  set = holidays.expand(@courts[key.court].lines, key.year)
   @expansions += 1
   _ = @sets.put(key, set, weight: bytes_per_set)  // A MemoryCap always has room for one.
   set

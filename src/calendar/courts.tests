@@ -2,8 +2,8 @@ import ./holidays { every_year }
 
 // Only the first court closes on the last Monday of May.
 pub fn sample_calendars(memory_cap: MemoryCap) -> Calendars {
-  first = Court { name: "first", holidays: [:yearly(:last(1, 5, 0), every_year)] }
-  Calendars([first, Court { name: "second", holidays: [] }], memory_cap)
+  first = Court { name: "first", lines: [:yearly(:last(1, 5, 0), every_year)] }
+  Calendars([first, Court { name: "second", lines: [] }], memory_cap)
 }
 
 fn day(year: Year, month: Int, day_of_month: Int) -> Day {

@@ -104,7 +104,7 @@ spec fn extended_day(court: Court, end: Day, period: Period, extra_days: ExtraDa
   }
 }
 
-// What a rule means. It depends on the court's holidays alone, and not on any cache.
+// What a rule means. It depends on the court's calendar alone, and not on any cache.
 pub spec fn due_day(court: Court, event: Day, rule: Rule) -> Day? {
   claim if result is some(day) { is_on_counted_side(event, rule.period, day) }
 
@@ -397,10 +397,10 @@ pub proof fn a_line_moves_only_what_it_reaches(
   event: Day,
   rule: Rule,
 ) {
-  require at < after.holidays.size
-  require before.holidays == after.holidays[..at] + after.holidays[at + 1..]
+  require at < after.lines.size
+  require before.lines == after.lines[..at] + after.lines[at + 1..]
   require every day: Day {
-    if after.holidays[at].names(day) { not reaches(before, event, rule, day) }
+    if after.lines[at].closes_or_opens(day) { not reaches(before, event, rule, day) }
   }
 
   claim due_day(after, event, rule) == due_day(before, event, rule)
@@ -409,7 +409,7 @@ pub proof fn a_line_moves_only_what_it_reaches(
   prove every day: Day {
     if reaches(before, event, rule, day) { is_court_day(before, day) == is_court_day(after, day) }
   } by {
-    holidays.a_line_changes_only_its_days(before.holidays, after.holidays, at, day)
+    holidays.a_line_changes_only_its_days(before.lines, after.lines, at, day)
   }
 
   only_reached_days_matter(before, after, event, rule)
@@ -417,7 +417,7 @@ pub proof fn a_line_moves_only_what_it_reaches(
 
 // The order of a court's lines never changes a deadline, or why an entry is refused one.
 pub proof fn order_of_lines_is_ignored(one: Court, other: Court, event: Day, rule: Rule) {
-  require is_permutation(one.holidays, other.holidays)
+  require is_permutation(one.lines, other.lines)
   claim due_day(one, event, rule) == due_day(other, event, rule)
   claim problem_with(one, event, rule) == problem_with(other, event, rule)
 

@@ -1,8 +1,8 @@
 import time
-import ./holidays { Holiday, Shift, every_year }
+import ./holidays { CalendarLine, Shift, every_year }
 
 // Thanksgiving and New Year's Day.
-const two_holidays: List<Holiday> = [
+const two_holidays: List<CalendarLine> = [
   :yearly(:nth(4, 4, 11, 0), every_year),
   :yearly(:fixed(1, 1, Shift { saturday: -1, sunday: 1 }), every_year),
 ]
@@ -10,10 +10,10 @@ const two_holidays: List<Holiday> = [
 fn due(
   event: Str,
   period: Period,
-  closed: [Holiday] = two_holidays,
+  lines: [CalendarLine] = two_holidays,
   plus: ExtraDays? = none,
 ) -> Text {
-  var calendars = Calendars([Court { name: "a", holidays: copy closed }], 1 << 20)
+  var calendars = Calendars([Court { name: "a", lines: copy lines }], 1 << 20)
   date = time.Date.parse(event) else panic("the event is a date")
   rule = Rule { period, extra_days: plus }
   day = deadline(edit calendars, 0, date.day_number(), rule) catch problem {
@@ -80,7 +80,7 @@ test "a deadline can't leave the calendar" {
 }
 
 test "a court that never opens has no deadline" {
-  var every_day = List<Holiday>()
+  var every_day = List<CalendarLine>()
   for month in 1..=12 {
     for day in 1..=31 {
       every_day.push(:yearly(:fixed(month, day, Shift { saturday: 0, sunday: 0 }), every_year))

@@ -1,4 +1,4 @@
-// A court's holiday rules, and the days of a year that they close.
+// The lines of a court's calendar, and the days of a year that they make holidays.
 pub module
 
 part proofs/holidays
@@ -27,23 +27,30 @@ pub data Years { from: Year? = none, until: Year? = none, except: List<Year> = [
 
 pub const every_year: Years = Years {}
 
-// One line of a court's calendar.
-pub type Holiday =
+// One line of a court's calendar, which either closes days or opens one.
+pub type CalendarLine =
   | yearly(rule: Yearly, years: Years)
   | dated(first: Day, last: Day)  // Both ends are closed, and they're the same for one date.
   | opening(day: Day)             // The day is no holiday, whatever the court's other lines close.
 
-// What a line means: whether it closes this day.
-pub spec fn Holiday.falls_on(self, day: Day) -> Bool {
+// Whether the line closes this day, even if another line opens it.
+pub spec fn CalendarLine.closes(self, day: Day) -> Bool {
   match self {
-    :yearly(rule, years) => rule.falls_in(years, day)
+    :yearly(rule, years) => rule.closes_in_some_year(years, day)
     :dated(first, last) => first <= day <= last
     :opening(_) => false
   }
 }
 
-spec fn Yearly.falls_in(self, years: Years, day: Day) -> Bool {
-  any year: RuleYear { years.allow(year) and @falls_on(year, day) }
+pub spec fn CalendarLine.opens(self, day: Int) -> Bool {
+  self is :opening(opened) and opened == day
+}
+
+pub spec fn CalendarLine.closes_or_opens(self, day: Day) -> Bool { @closes(day) or @opens(day) }
+
+// Whether the holiday of any of these years is observed on this day.
+spec fn Yearly.closes_in_some_year(self, years: Years, day: Day) -> Bool {
+  any year: RuleYear { years.allow(year) and @is_observed_on(year, day) }
 }
 
 pub spec fn Years.allow(self, year: Int) -> Bool {
@@ -55,7 +62,7 @@ pub spec fn Years.allow(self, year: Int) -> Bool {
 // Whether this year's holiday is observed on this day. The year is that of the day that's named,
 // before any shift or count, or that of a run's start. This starts from the day, and asks std/time
 // for its date, where `observed` starts from the year and works the days out.
-pub spec fn Yearly.falls_on(self, year: RuleYear, day: Day) -> Bool {
+pub spec fn Yearly.is_observed_on(self, year: RuleYear, day: Day) -> Bool {
   match self {
     :fixed(month, day_of_month, shift) => {
       named = MonthDay { month, day: day_of_month }
@@ -122,9 +129,9 @@ pub fn Yearly.observed(self, year: RuleYear) -> Span? {
   }
 
   claim every day: Day {
-    @falls_on(year, day) == (result is some(span) and span.first <= day <= span.last)
+    @is_observed_on(year, day) == (result is some(span) and span.first <= day <= span.last)
   } by {
-    falls_on_by_number(self, year, day)
+    observed_on_by_number(self, year, day)
   }
 
   match self {
@@ -172,27 +179,28 @@ fn Shift.applied_to(self, day: Int) -> Int {
 
 fn new_year(year: RuleYear) -> Int { dates.day_number(year, 1, 1) }
 
-pub spec fn is_closed(holidays: [Holiday], day: Int) -> Bool {
-  Day.of(day) is some(valid) and any holiday in holidays { holiday.falls_on(valid) }
+pub spec fn any_line_closes(lines: [CalendarLine], day: Int) -> Bool {
+  Day.of(day) is some(valid) and any line in lines { line.closes(valid) }
 }
 
-pub spec fn is_opened(holidays: [Holiday], day: Int) -> Bool {
-  any holiday in holidays { holiday is :opening(opened) and opened == day }
+pub spec fn any_line_opens(lines: [CalendarLine], day: Int) -> Bool {
+  any line in lines { line.opens(day) }
 }
 
-pub spec fn is_holiday(holidays: [Holiday], day: Int) -> Bool {
-  is_closed(holidays, day) and not is_opened(holidays, day)
-}
-
-// Whether this is one of the days that the line closes or opens.
-pub spec fn Holiday.names(self, day: Day) -> Bool {
-  @falls_on(day) or self is :opening(opened) and opened == day
+// Weekends are no concern of the lines. `courts.is_court_day` adds them.
+pub spec fn is_holiday(lines: [CalendarLine], day: Int) -> Bool {
+  any_line_closes(lines, day) and not any_line_opens(lines, day)
 }
 
 // Adding a line, anywhere among the others, closes or opens no day but its own.
-pub proof fn a_line_changes_only_its_days(before: [Holiday], after: [Holiday], at: Size, day: Day) {
+pub proof fn a_line_changes_only_its_days(
+  before: [CalendarLine],
+  after: [CalendarLine],
+  at: Size,
+  day: Day,
+) {
   require at < after.size and before == after[..at] + after[at + 1..]
-  claim after[at].names(day) or is_holiday(after, day) == is_holiday(before, day)
+  claim after[at].closes_or_opens(day) or is_holiday(after, day) == is_holiday(before, day)
 }
 
 // The days of one year on which a holiday is observed.
@@ -216,23 +224,23 @@ fn DayBits.remove(edit self, removed: DayOfYear) {
   @bytes[removed / 8] &= ~(1 << (removed % 8))
 }
 
-// Whether the set has each of these holidays that falls in its year, and no other day.
-pub spec fn HolidaySet.is_for(self, holidays: [Holiday]) -> Bool {
+// Whether the set has each holiday that these lines give its year, and no other day.
+pub spec fn HolidaySet.is_for(self, lines: [CalendarLine]) -> Bool {
   every at in 0..365 + Int(time.days_in_month(@year, 2) == 29) {
-    @days.has(at) == is_holiday(holidays, new_year(@year) + at)
+    @days.has(at) == is_holiday(lines, new_year(@year) + at)
   }
 }
 
-pub fn expand(holidays: [Holiday], year: Year) -> HolidaySet {
-  claim result.year == year and result.is_for(holidays)
+pub fn expand(lines: [CalendarLine], year: Year) -> HolidaySet {
+  claim result.year == year and result.is_for(lines)
 
   var days = DayBits {}
-  for done, holiday in holidays {
+  for done, line in lines {
     invariant every at in 0..new_year(year + 1) - new_year(year) {
-      days.has(at) == is_closed(holidays[..done], new_year(year) + at)
+      days.has(at) == any_line_closes(lines[..done], new_year(year) + at)
     }
 
-    match holiday {
+    match line {
       :yearly(rule, years) => mark_yearly(edit days, year, rule, years)
       :dated(first, last) => mark(edit days, year, Span { first, last })
       :opening(_) => {}
@@ -240,14 +248,14 @@ pub fn expand(holidays: [Holiday], year: Year) -> HolidaySet {
   }
 
   // Openings come last, so that it doesn't matter where their lines stand.
-  for done, holiday in holidays {
+  for done, line in lines {
     invariant every at in 0..new_year(year + 1) - new_year(year) {
       days.has(at)
-        == (is_closed(holidays, new_year(year) + at)
-          and not is_opened(holidays[..done], new_year(year) + at))
+        == (any_line_closes(lines, new_year(year) + at)
+          and not any_line_opens(lines[..done], new_year(year) + at))
     }
 
-    if holiday is :opening(day) and new_year(year) <= day < new_year(year + 1) {
+    if line is :opening(day) and new_year(year) <= day < new_year(year + 1) {
       days.remove(day - new_year(year))
     }
   }
@@ -257,7 +265,7 @@ pub fn expand(holidays: [Holiday], year: Year) -> HolidaySet {
 
 fn mark_yearly(edit days: DayBits, year: Year, rule: Yearly, years: Years) {
   claim every at in 0..new_year(year + 1) - new_year(year) {
-    days.has(at) == ((old days).has(at) or rule.falls_in(years, new_year(year) + at))
+    days.has(at) == ((old days).has(at) or rule.closes_in_some_year(years, new_year(year) + at))
   }
 
   proof three_years_suffice(rule, year)

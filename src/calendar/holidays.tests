@@ -1,8 +1,8 @@
 const nearest_weekday = Shift { saturday: -1, sunday: 1 }
 
 // Lists the year's holidays as MM-DD.
-fn closed_by(holidays: [Holiday], year: Year) -> Text {
-  set = expand(holidays, year)
+fn closed_by(lines: [CalendarLine], year: Year) -> Text {
+  set = expand(lines, year)
   var found = List<Text>()
   for day in new_year(year)..new_year(year + 1) {
     if set.has(day) { found.push("{dates.date_of(day)}"[5..]) }
@@ -12,7 +12,7 @@ fn closed_by(holidays: [Holiday], year: Year) -> Text {
 }
 
 fn listed(rules: [Yearly], year: Year, years: Years = every_year) -> Text {
-  closed_by(rules.map(rule => Holiday.yearly(rule, years)), year)
+  closed_by(rules.map(rule => CalendarLine.yearly(rule, years)), year)
 }
 
 test "each kind of holiday" {
@@ -66,11 +66,11 @@ test "the years beside the calendar count, unless from or until leaves them out"
 }
 
 test "a run between two dates closes each year's part of it, and never shifts" {
-  recess = Holiday.dated(dates.day_number(2027, 12, 30), dates.day_number(2028, 1, 2))
+  recess = CalendarLine.dated(dates.day_number(2027, 12, 30), dates.day_number(2028, 1, 2))
   expect [2026, 2027, 2028, 2029].map(year => closed_by([recess], year))
     == ["", "12-30 12-31", "01-01 01-02", ""]
 
-  whole_calendar = Holiday.dated(dates.earliest_day, dates.latest_day)
+  whole_calendar = CalendarLine.dated(dates.earliest_day, dates.latest_day)
   expect [1583, 2028, 9999].map(year => closed_by([whole_calendar], year).words().count())
     == [365, 366, 365]
 }
@@ -118,7 +118,7 @@ test "a count from a weekday belongs to the weekday's year, however far it goes"
 
 test "an opening outranks every line that closes its day, wherever it stands" {
   july_5 = dates.day_number(2027, 7, 5)
-  var lines: List<Holiday> = [
+  var lines: List<CalendarLine> = [
     :yearly(:fixed(7, 4, nearest_weekday), every_year),
     :yearly(run((7, 5), (7, 6)), every_year),
     :dated(july_5 - 3, july_5),
@@ -129,6 +129,6 @@ test "an opening outranks every line that closes its day, wherever it stands" {
 }
 
 test "opening a day that's already open changes nothing" {
-  opening = Holiday.opening(dates.day_number(2027, 3, 2))
+  opening = CalendarLine.opening(dates.day_number(2027, 3, 2))
   expect closed_by([opening, :yearly(:easter(0), every_year), opening], 2027) == "03-28"
 }

@@ -7,7 +7,7 @@ pub module
 
 import unicode
 import calendar/courts { Court, CourtId }
-import calendar/holidays { Holiday }
+import calendar/holidays { CalendarLine }
 import ./holiday_rules
 
 // Something that's wrong in an input file. Lines are counted from 1.
@@ -35,7 +35,7 @@ pub fn Catalog.find(self, name: Str) -> CourtId? {
 }
 
 // Adds a file's courts, and returns all of its mistakes. A court with a mistake is still added, so
-// that its docket entries can be checked, but it's missing a holiday and mustn't be counted on.
+// that its docket entries can be checked, but it's missing a line and mustn't be counted on.
 pub fn Catalog.add_file(edit self, text: Str) -> List<Mistake> {
   spec all_lines = text.lines().map(line => read_line(line))
 
@@ -46,12 +46,12 @@ pub fn Catalog.add_file(edit self, text: Str) -> List<Mistake> {
     }
   }
 
-  // A file that's accepted adds just its own courts, each with just the holidays below its name.
+  // A file that's accepted adds just its own courts, each with just the calendar below its name.
   claim if result.is_empty() { adds_courts(@courts, old @courts, all_lines) }
 
-  // Nor does a court get a holiday from below a name that's commented out.
+  // Nor does a court get a line from below a name that's commented out.
   claim every index, line in all_lines {
-    if line is :holiday(_) and ends_in_commented_court(all_lines[..index]) {
+    if line is :calendar_line(_) and ends_in_commented_court(all_lines[..index]) {
       any mistake in result { mistake.line == index + 1 }
     }
   }
@@ -69,7 +69,7 @@ pub fn Catalog.add_file(edit self, text: Str) -> List<Mistake> {
     }
 
     invariant every done in 0..index {
-      if lines[done] is :holiday(_) and ends_in_commented_court(lines[..done]) {
+      if lines[done] is :calendar_line(_) and ends_in_commented_court(lines[..done]) {
         any mistake in mistakes { mistake.line == done + 1 }
       }
     }
@@ -105,27 +105,28 @@ spec fn ends_in_commented_court(lines: [Line]) -> Bool {
   last is :commented_court or ends_in_commented_court(lines[..lines.size - 1])
 }
 
-// The holidays that have exactly `nth` courts' names above them, in order.
-spec fn holidays_below(lines: [Line], nth: Int) -> [Holiday] {
+// The calendar lines that have exactly `nth` courts' names above them, in order.
+spec fn calendar_below(lines: [Line], nth: Int) -> [CalendarLine] {
   claim if nth > count_courts(lines) { result.size == 0 }
 
   last = lines.last() else return []
   above = lines[..lines.size - 1]
-  earlier = holidays_below(above, nth)
-  if last is :holiday(holiday) and count_courts(above) == nth {
-    earlier + [holiday]
+  earlier = calendar_below(above, nth)
+  if last is :calendar_line(calendar_line) and count_courts(above) == nth {
+    earlier + [calendar_line]
   } else {
     earlier
   }
 }
 
-// Whether `after` is `before` and then the courts in these lines, and no holiday was left over.
+// Whether `after` is `before` and then the courts in these lines, and no calendar line was left
+// over.
 spec fn adds_courts(after: [Court], before: [Court], lines: [Line]) -> Bool {
   after.size == before.size + count_courts(lines)
     and after[..before.size] == before
-    and holidays_below(lines, 0).size == 0
+    and calendar_below(lines, 0).size == 0
     and (every id in before.size..after.size {
-      after[id].holidays == holidays_below(lines, id - before.size + 1)
+      after[id].lines == calendar_below(lines, id - before.size + 1)
     })
     and every at, line in lines {
       if line is :court(name) { after[before.size + count_courts(lines[..at])].name == name }
@@ -137,7 +138,7 @@ type Line =
   | nothing
   | court(name: Text)
   | commented_court
-  | holiday(Holiday)
+  | calendar_line(CalendarLine)
   | unreadable(reason: Text)
 
 fn read_line(whole_line: Str) -> Line {
@@ -179,15 +180,15 @@ fn read_line(whole_line: Str) -> Line {
     )
   }
 
-  holiday = holiday_rules.parse(rule) catch e { return :unreadable(e.reason) }
-  if holiday is not :opening(_) and says_open(label) {
+  calendar_line = holiday_rules.parse(rule) catch e { return :unreadable(e.reason) }
+  if calendar_line is not :opening(_) and says_open(label) {
     return :unreadable(
       `this line closes days, but its name says "open"`
         + ` (an opening is written like "Special sitting: open 2027-06-01")`
     )
   }
 
-  :holiday(holiday)
+  :calendar_line(calendar_line)
 }
 
 fn says_open(name: Str) -> Bool {
@@ -233,11 +234,11 @@ fn Catalog.add_line(edit self, edit section: Section, line: Line) -> Text? {
       section = :commented_court
       none
     }
-    :holiday(holiday) => match section {
+    :calendar_line(calendar_line) => match section {
       :top => "this holiday has no [court] line above it"
       :commented_court => "this holiday's court is commented out"
       :court(id) => {
-        @courts[id].holidays.push(holiday)
+        @courts[id].lines.push(calendar_line)
         none
       }
     }
@@ -247,6 +248,6 @@ fn Catalog.add_line(edit self, edit section: Section, line: Line) -> Text? {
 // Returns false if the name is taken, in which case it still finds the earlier court.
 fn Catalog.add_court(edit self, name: Str) -> Bool {
   id = @courts.size
-  @courts.push(Court { name, holidays: [] })
+  @courts.push(Court { name, lines: [] })
   @ids.get_or_insert(unicode.name_key(name), id) == id
 }

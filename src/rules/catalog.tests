@@ -33,9 +33,9 @@ test "each holiday belongs to the court above it" {
   ) == []
   expect catalog.add_file("[C]\n") == []
   expect catalog.courts == [
-    Court { name: "A", holidays: [:yearly(:easter(0), every_year)] },
-    Court { name: "Île B", holidays: [:yearly(:last(1, 5, 0), every_year)] },
-    Court { name: "C", holidays: [] },
+    Court { name: "A", lines: [:yearly(:easter(0), every_year)] },
+    Court { name: "Île B", lines: [:yearly(:last(1, 5, 0), every_year)] },
+    Court { name: "C", lines: [] },
   ]
 
   expect catalog.find(" île b") == 1
@@ -90,7 +90,7 @@ test "a comment that wouldn't be a court's line ends no court" {
   comment =
     each("#", "# See [12]", "# [12] says so", "# []", "# [ ]", "# [B] [C]", "# [B", "# ; [B]")
   expect catalog_of("[A]\n{comment}\nx: Easter").courts
-    == [Court { name: "A", holidays: [:yearly(:easter(0), every_year)] }]
+    == [Court { name: "A", lines: [:yearly(:easter(0), every_year)] }]
 }
 
 test "a court's line with more after it isn't taken for a holiday, or for another court" {
@@ -110,7 +110,7 @@ test "a holiday's name is checked before its rule, and after what can't be seen"
 
 test "a name may have brackets in it" {
   expect catalog_of("[High Court [KB]]\nEaster [Western]: Easter").courts
-    == [Court { name: "High Court [KB]", holidays: [:yearly(:easter(0), every_year)] }]
+    == [Court { name: "High Court [KB]", lines: [:yearly(:easter(0), every_year)] }]
 }
 
 test "nothing can follow a court's line when its name has brackets, either" {
@@ -129,12 +129,12 @@ test "another kind of line break can't hide a holiday" {
 
 test "files that were joined may each begin with a byte-order mark" {
   expect catalog_of("\u{feff}[A]\n\u{feff}# x: July 4\n\u{feff}[B]\n").courts
-    == [Court { name: "A", holidays: [] }, Court { name: "B", holidays: [] }]
+    == [Court { name: "A", lines: [] }, Court { name: "B", lines: [] }]
 }
 
 test "a character that can't be seen doesn't turn a comment or a court's line into a holiday" {
   unseen = each("\u{200b}", "\u{200e}", "\u{feff}\u{feff}", " \u{feff}")
-  expect catalog_of("[A]\n{unseen}# x: July 4").courts == [Court { name: "A", holidays: [] }]
+  expect catalog_of("[A]\n{unseen}# x: July 4").courts == [Court { name: "A", lines: [] }]
   expect mistakes_in(["[A]\n{unseen}[B] x: July 4"])
     == [`2: expected "[court]" alone on its line (comments begin with #)`]
 }

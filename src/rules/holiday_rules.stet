@@ -1,4 +1,4 @@
-// Parses one holiday's rule:
+// Parses the rule on one line of a court's calendar, which follows the line's name:
 //
 //     open DATE
 //     DATE [through DATE]
@@ -12,7 +12,7 @@
 //     [NUMBER days before|after] Easter
 import time
 import calendar/dates { Day, MonthDay, Weekday, Year }
-import calendar/holidays { Holiday, Offset, Shift, ShiftDays, Yearly, Years }
+import calendar/holidays { CalendarLine, Offset, Shift, ShiftDays, Yearly, Years }
 import ./phrase { BadRule, Phrase }
 
 const ordinals: [Str] = ["first", "second", "third", "fourth", "fifth"]
@@ -25,7 +25,7 @@ const weekdays: [Str] = [
 const a_leap_year = 2000
 const max_run_days = 180
 
-internal fn parse(text: Str) -> Holiday {
+internal fn parse(text: Str) -> CalendarLine {
   // A holiday that's shifted is never lost on the other day of the weekend.
   claim if succeeds and result is :yearly(:fixed(_, _, shift), _) { lands_on_weekdays(shift) }
 
@@ -33,9 +33,9 @@ internal fn parse(text: Str) -> Holiday {
   claim if succeeds and result is :opening(day) { dates.date_of(day).weekday() <= 5 }
 
   var words = Phrase(text)
-  holiday = read_holiday(edit words)
+  line = read_calendar_line(edit words)
   words.need_end()
-  holiday
+  line
 }
 
 spec fn lands_on_weekdays(shift: Shift) -> Bool {
@@ -45,7 +45,7 @@ spec fn lands_on_weekdays(shift: Shift) -> Bool {
 
 spec fn weekday_after(from: Weekday, days: Int) -> Int { (from - 1 + days).floor_mod(7) + 1 }
 
-fn read_holiday(edit words: Phrase) -> Holiday {
+fn read_calendar_line(edit words: Phrase) -> CalendarLine {
   if words.accept("open") { return read_opening(edit words) }
   if accept_date(edit words) is some(first) { return read_dated(edit words, first) }
 
@@ -53,7 +53,7 @@ fn read_holiday(edit words: Phrase) -> Holiday {
   :yearly(rule, read_years(edit words))
 }
 
-fn read_opening(edit words: Phrase) -> Holiday {
+fn read_opening(edit words: Phrase) -> CalendarLine {
   day = read_date(edit words)
   weekday = dates.weekday(day)
   if weekday >= dates.saturday {
@@ -66,7 +66,7 @@ fn read_opening(edit words: Phrase) -> Holiday {
   :opening(day)
 }
 
-fn read_dated(edit words: Phrase, first: Day) -> Holiday {
+fn read_dated(edit words: Phrase, first: Day) -> CalendarLine {
   last = if words.accept("through") { read_date(edit words) } else { first }
   if last < first { fail BadRule { reason: "the run ends before it starts" } }
   refuse_years_and_shifts(words)

@@ -5,7 +5,7 @@ import server/scenarios { read_file, run_command, write_file }
 import ../main { moves_header, out_of_range, reaches_event, rejected_with, with_tool }
 import ./models/calendar as model
 
-data SampleCourt { holidays: List<model.Line>, rule: model.Rule }
+data SampleCourt { lines: List<model.Line>, rule: model.Rule }
 
 type FirstYear = Int where 1583 <= it <= 9998
 
@@ -13,8 +13,8 @@ type FirstOfFour = Int where 1583 <= it <= 9996
 
 fn date_in(year: Int, month: Int, day: Int) -> time.Date { time.Date { year, month, day } }
 
-fn rules_text(name: Str, holidays: [model.Line]) -> Text {
-  "[{name}]\n" + holidays.map(holiday => "x: {holiday.wording()}\n").join("")
+fn rules_text(name: Str, lines: [model.Line]) -> Text {
+  "[{name}]\n" + lines.map(line => "x: {line.wording()}\n").join("")
 }
 
 // Each court has an entry for every fifth day of two years, so that its holidays are met. A long
@@ -23,7 +23,7 @@ fn compare_with_model(sample_courts: [SampleCourt], year: FirstYear, cache: Str)
   header = "court,event_date,rule,deadline\n"
   var rules = "", before = copy header, after = copy header, moves = copy moves_header, line = 1
   var every_row = copy header, rows_so_far = 0, mistakes = List<Text>()
-  for name, court in sample_courts { rules += rules_text("{name}", court.holidays) }
+  for name, court in sample_courts { rules += rules_text("{name}", court.lines) }
 
   for days in 0..731 by 5 {
     event = model.plus(time.Date { year, month: 1, day: 1 }, days) else break
@@ -32,13 +32,13 @@ fn compare_with_model(sample_courts: [SampleCourt], year: FirstYear, cache: Str)
       start = "{name},{event},\"{court.rule.wording()}\","
       every_row += "{start}\n"
       rows_so_far += 1
-      if model.period_end(court.holidays, event, court.rule) is some(end)
+      if model.period_end(court.lines, event, court.rule) is some(end)
           and model.reaches_event(event, court.rule, end) {
         mistakes.push(reaches_event(rows_so_far + 1, "{end}"))
         continue
       }
 
-      to = model.deadline(court.holidays, event, court.rule) else {
+      to = model.deadline(court.lines, event, court.rule) else {
         mistakes.push(out_of_range(rows_so_far + 1))
         continue
       }
@@ -88,14 +88,14 @@ test "matches a simple model" (
 ) with scenarios {
   // Few generated rules have no extra days, so each is tried without them too.
   sample_courts = [first, second].flat_map(((days, rule)) => [0, rule.extra].map(extra => {
-    SampleCourt { holidays: model.every_year(days), rule: model.Rule { ..rule, extra } }
+    SampleCourt { lines: model.every_year(days), rule: model.Rule { ..rule, extra } }
   }))
 
   compare_with_model(sample_courts, year, if is_cache_tiny { "600" } else { "1M" })
 }
 
 test "matches the model at both ends of the calendar, and where a century ends" with scenarios {
-  holidays = model.every_year([
+  lines = model.every_year([
     :fixed(1, 1, none),
     :fixed(2, 29, none),
     :nth(5, 5, 12, 0),
@@ -114,14 +114,14 @@ test "matches the model at both ends of the calendar, and where a century ends" 
     model.Rule { count: 3, kind: :moved_back, is_before },
   ]
 
-  sample_courts = rules.map(rule => SampleCourt { holidays, rule })
+  sample_courts = rules.map(rule => SampleCourt { lines, rule })
   compare_with_model(sample_courts, each(1583, 1999, 2099, 9998), "1200")
 }
 
 test "every form together matches the model, in either order, at both ends of the calendar"
     with scenarios {
   year = each(1583, 2099, 9998)
-  holidays: List<model.Line> = [
+  lines: List<model.Line> = [
     :opening(date_in(year + 1, 1, 4).monday()),
     :yearly_run(start: 355, days: 18, years: model.Years { until: year }),
     :yearly_run(start: 59, days: 3, years: model.Years {}),
@@ -133,14 +133,14 @@ test "every form together matches the model, in either order, at both ends of th
   ]
 
   sample_courts = [
-    SampleCourt { holidays, rule: model.Rule { count: 5, kind: :court, is_before: false } },
-    SampleCourt { holidays, rule: model.Rule { count: 9, kind: :moved_back, is_before: false } },
+    SampleCourt { lines, rule: model.Rule { count: 5, kind: :court, is_before: false } },
+    SampleCourt { lines, rule: model.Rule { count: 9, kind: :moved_back, is_before: false } },
     SampleCourt {
-      holidays: holidays.reversed(),
+      lines: lines.reversed(),
       rule: model.Rule { count: 5, kind: :court, is_before: true },
     },
     SampleCourt {
-      holidays: holidays.reversed(),
+      lines: lines.reversed(),
       rule: model.Rule { count: 2, kind: :moved_forward, is_before: false },
     },
   ]
@@ -150,14 +150,14 @@ test "every form together matches the model, in either order, at both ends of th
 
 test "extra days on every kind of rule match the model, at both ends of the calendar"
     with scenarios {
-  holidays = model.every_year([:fixed(1, 1, none), :last(1, 5, 0), :easter(-2)])
+  lines = model.every_year([:fixed(1, 1, none), :last(1, 5, 0), :easter(-2)])
     + [model.Line.yearly_run(start: 355, days: 18, years: model.Years {})]
   (is_before, extra) = (each(false, true), each(1, 3, 5))
   var sample_courts = List<SampleCourt>()
   for kind in model.Kind.all {
     for count in if kind.unit == "court" { [1, 10] } else { [0, 2] } {
       rule = model.Rule { count, kind, is_before, extra }
-      sample_courts.push(SampleCourt { holidays, rule })
+      sample_courts.push(SampleCourt { lines, rule })
     }
   }
 
@@ -182,13 +182,13 @@ test "every shift that a line can give matches the model, across New Year" {
   }
 
   for (month, day) in [(12, 29), (12, 31), (1, 1), (1, 3)] {
-    holidays = model.every_year([:fixed(month, day, shift)])
-    var calendars = calendars_of(rules_text("a", holidays))
+    lines = model.every_year([:fixed(month, day, shift)])
+    var calendars = calendars_of(rules_text("a", lines))
     for first_year in [1582, 9988] {
       for year in first_year..first_year + 12 {
         for days in -7..=7 {
           date = model.plus(time.Date { year, month: 12, day: 31 }, days) else continue
-          expect calendars.is_open(0, date.day_number()) != model.is_closed(holidays, date)
+          expect calendars.is_open(0, date.day_number()) != model.is_closed(lines, date)
         }
       }
     }

@@ -1,25 +1,25 @@
 // Compares the parsers of both kinds of rule with models/grammar.tests.
 import calendar/deadlines { ExtraDays, Rule }
-import calendar/holidays { Holiday }
+import calendar/holidays { CalendarLine }
 import rules/catalog { try_files }
 import rules/deadline_rules
 import ./models/grammar {
-  holiday_in, months, numbers, ordinals, rule_in, small, tens, weekdays, words_of,
+  calendar_line_in, months, numbers, ordinals, rule_in, small, tens, weekdays, words_of,
 }
 
 fn parsed_rule(text: Str) -> Rule? {
   deadline_rules.parse(text) catch _ { none }
 }
 
-fn parsed_holiday(text: Str) -> Holiday? {
+fn parsed_calendar_line(text: Str) -> CalendarLine? {
   attempt = try_files(["[a]\nx: {text}"])
-  if attempt.mistakes.is_empty() { attempt.courts[0].holidays[0] } else { none }
+  if attempt.mistakes.is_empty() { attempt.courts[0].lines[0] } else { none }
 }
 
 // Each text is tried as both kinds of rule.
 fn expect_as_modeled(text: Str) {
   expect (text, parsed_rule(text)) == (text, rule_in(text))
-  expect (text, parsed_holiday(text)) == (text, holiday_in(text))
+  expect (text, parsed_calendar_line(text)) == (text, calendar_line_in(text))
 }
 
 const samples: [Str] = [
@@ -69,7 +69,7 @@ const vocabulary = small
 
 test "the samples are accepted, and read as the model reads them" {
   for sample in samples {
-    expect (rule_in(sample) is none) != (holiday_in(sample) is none)
+    expect (rule_in(sample) is none) != (calendar_line_in(sample) is none)
     expect_as_modeled(sample)
   }
 }

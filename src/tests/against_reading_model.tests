@@ -67,7 +67,7 @@ fn with_deadlines(docket: [Entry], all_courts: [courts.Court]) -> List<Entry> {
 
 test "each line of a damaged rules file is read as the model reads it, or is rejected" {
   expect rules_in(sample_rules).bad_lines == []
-  expect rules_in(sample_rules).courts.map(court => court.holidays.size) == [2, 2]
+  expect rules_in(sample_rules).courts.map(court => court.lines.size) == [2, 2]
   for_each_damage(sample_rules, text => expect_rules_as_modeled(text))
 }
 

@@ -9,7 +9,7 @@ import ../main { with_tool }
 // Three times as many court-years as the largest of these holds still fit in the calendar.
 type SampleCap = Int where courts.bytes_per_set <= it <= 1_600_000
 
-fn empty_cache(cap: MemoryCap) -> Calendars { Calendars([Court { name: "a", holidays: [] }], cap) }
+fn empty_cache(cap: MemoryCap) -> Calendars { Calendars([Court { name: "a", lines: [] }], cap) }
 
 // The bytes that a cache asks the heap for, spare capacity and all, as it's filled and then turned
 // over twice.

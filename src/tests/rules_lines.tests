@@ -59,14 +59,14 @@ test "no mark in front of a holiday leaves it counting, and any but # is rejecte
     hints = found.mistakes.map(
       mistake => (mistake.line, mistake.reason.contains("comments begin with #"))
     )
-    expect (c, found.courts, hints) == (c, [Court { name: "A", holidays: [] }], [(2, true)])
+    expect (c, found.courts, hints) == (c, [Court { name: "A", lines: [] }], [(2, true)])
   }
 }
 
 test "every letter and digit can begin a holiday's name" {
   for c in visible_characters(["L", "Nd"]) {
     expect (c, catalog_of("[A]\n{c}: Easter").courts)
-      == (c, [Court { name: "A", holidays: [:yearly(:easter(0), every_year)] }])
+      == (c, [Court { name: "A", lines: [:yearly(:easter(0), every_year)] }])
   }
 }
 
@@ -97,11 +97,11 @@ test "no line with the word open in its name closes a day, and any name can open
   for name in with_word + without_word {
     found = try_files(["[Open Court]\n# Open: {rule}\n{name}: {rule}"])
     if with_word.has(name) and not rule.starts_with("open") {
-      expect (name, found.courts[0].holidays, found.mistakes.map(mistake => mistake.line))
+      expect (name, found.courts[0].lines, found.mistakes.map(mistake => mistake.line))
         == (name, [], [3])
     } else {
-      expect (name, found.courts[0].holidays.get(0), found.mistakes)
-        == (name, grammar.holiday_in(rule), [])
+      expect (name, found.courts[0].lines.get(0), found.mistakes)
+        == (name, grammar.calendar_line_in(rule), [])
     }
   }
 }
@@ -139,7 +139,7 @@ test "commenting lines out never gives a court another's holiday, and just stray
       is_court_out = (chosen >> lines.size & 1) == 1
       lines.push(if is_court_out { marks + heading } else { copy heading })
       if not is_court_out {
-        kept.push(Court { name: heading[1..heading.size - 1].trim(), holidays: [] })
+        kept.push(Court { name: heading[1..heading.size - 1].trim(), lines: [] })
       }
 
       for _ in 0..holiday_count {
@@ -151,7 +151,7 @@ test "commenting lines out never gives a court another's holiday, and just stray
         if is_court_out {
           strays.push(lines.size)
         } else {
-          kept[kept.size - 1].holidays.push(:yearly(:easter(days), every_year))
+          kept[kept.size - 1].lines.push(:yearly(:easter(days), every_year))
         }
       }
     }

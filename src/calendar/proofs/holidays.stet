@@ -1,11 +1,11 @@
-// Why `Yearly.observed` gives just the days that `Yearly.falls_on` describes.
+// Why `Yearly.observed` gives just the days that `Yearly.is_observed_on` describes.
 part of holidays
 
 // A year's holidays all come from it, or from a year beside it.
 proof fn three_years_suffice(rule: Yearly, year: Year) {
   claim every own: RuleYear {
     every day in new_year(year)..new_year(year + 1) {
-      if rule.falls_on(own, day) {
+      if rule.is_observed_on(own, day) {
         own == year or not rule.stays_in_its_year() and year - 1 <= own <= year + 1
       }
     }
@@ -16,12 +16,12 @@ proof fn three_years_suffice(rule: Yearly, year: Year) {
 
 proof fn own_year_is_near(rule: Yearly, year: Year, own: RuleYear, day: Day) {
   require new_year(year) <= day < new_year(year + 1)
-  claim if rule.falls_on(own, day) {
+  claim if rule.is_observed_on(own, day) {
     own == year or not rule.stays_in_its_year() and year - 1 <= own <= year + 1
   }
 
   span = rule.observed(own) else return
-  prove rule.falls_on(own, day) == (span.first <= day <= span.last)
+  prove rule.is_observed_on(own, day) == (span.first <= day <= span.last)
   prove if rule.stays_in_its_year() {
     new_year(own) <= span.first and span.last <= dates.day_number(own, 12, 31)
   }
@@ -36,20 +36,21 @@ proof fn years_are_in_order(one: RuleYear, other: Year) {
   claim if one < other - 1 { dates.day_number(one, 12, 31) + 365 < new_year(other) }
 }
 
-// Says what `falls_on` asks of a day's date in terms of day numbers, which `observed` works in.
-proof fn falls_on_by_number(rule: Yearly, year: RuleYear, day: Day) {
+// Says what `is_observed_on` asks of a day's date in terms of day numbers, which `observed` works
+// in.
+proof fn observed_on_by_number(rule: Yearly, year: RuleYear, day: Day) {
   claim match rule {
-    :fixed(month, day_of_month, shift) => rule.falls_on(year, day)
+    :fixed(month, day_of_month, shift) => rule.is_observed_on(year, day)
       == (day_of_month <= time.days_in_month(year, month)
         and day == shift.applied_to(dates.day_number(year, month, day_of_month)))
-    :nth(nth, weekday, month, offset) => rule.falls_on(year, day)
+    :nth(nth, weekday, month, offset) => rule.is_observed_on(year, day)
       == (dates.nth_weekday(year, month, weekday, nth) is some(found)
         and day - offset == dates.day_number(year, month, found))
-    :last(weekday, month, offset) => rule.falls_on(year, day)
+    :last(weekday, month, offset) => rule.is_observed_on(year, day)
       == (day - offset == dates.day_number(year, month, dates.last_weekday(year, month, weekday)))
-    :easter(offset) => rule.falls_on(year, day)
+    :easter(offset) => rule.is_observed_on(year, day)
       == (day - offset == dates.day_number(year, dates.easter(year).month, dates.easter(year).day))
-    :run(first, last) => rule.falls_on(year, day)
+    :run(first, last) => rule.is_observed_on(year, day)
       == (StartYear.of(year) is some(start)
         and run_days(start, first, last).first <= day <= run_days(start, first, last).last)
   }

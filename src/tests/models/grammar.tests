@@ -3,7 +3,7 @@
 import time
 import calendar/dates { MonthDay, Year }
 import calendar/deadlines { Direction, ExtraDays, Rule }
-import calendar/holidays { Holiday, Shift, Yearly, Years }
+import calendar/holidays { CalendarLine, Shift, Yearly, Years }
 
 pub const small = words_of(
   "zero one two three four five six seven eight nine ten eleven twelve thirteen fourteen fifteen"
@@ -112,8 +112,8 @@ pub fn rule_in(text: Str) -> Rule? {
   }
 }
 
-// What a holiday's rule means, or none if it has to be rejected.
-pub fn holiday_in(text: Str) -> Holiday? {
+// What a calendar line's rule means, or none if it has to be rejected.
+pub fn calendar_line_in(text: Str) -> CalendarLine? {
   var words = words_of(text), years = Years {}
   if words is ["open", date] {
     day = try day_in(date)

@@ -52,7 +52,7 @@ pub fn rules_in(text: Str, earlier: [Court] = []) -> Rules {
       bad_lines.push(index + 1)
     } else if name_in(line) is some(name) {
       if court_named(all_courts, name) is not none { bad_lines.push(index + 1) }
-      all_courts.push(Court { name, holidays: [] })
+      all_courts.push(Court { name, lines: [] })
       is_in_court = true
     } else if line.starts_with("#") {
       while line.starts_with("#") { line = from_first_seen(line[1..]) }
@@ -62,9 +62,9 @@ pub fn rules_in(text: Str, earlier: [Court] = []) -> Rules {
           and line.chars.first() is some(first)
           and ["Lu", "Ll", "Lt", "Lm", "Lo", "Nd"].has(unicode.category(first).label)
           and line.find(':') is some(colon)
-          and grammar.holiday_in(line[colon + 1..]) is some(holiday)
-          and (holiday is :opening(_) or not says_open(line[..colon])) {
-        all_courts[all_courts.size - 1].holidays.push(holiday)
+          and grammar.calendar_line_in(line[colon + 1..]) is some(calendar_line)
+          and (calendar_line is :opening(_) or not says_open(line[..colon])) {
+        all_courts[all_courts.size - 1].lines.push(calendar_line)
       } else {
         bad_lines.push(index + 1)
       }
