@@ -130,7 +130,7 @@ fn recompute(options: Options, memory_cap: MemoryCap) -> Report {
 fn mistake_in(entry: BadEntry) -> Mistake {
   reason = match entry.problem {
     :out_of_range => "the deadline is outside the years 1583 to 9999"
-    :reaches_event(landed) =>
+    :moved_too_far(landed) =>
       "moving the deadline to {dates.date_of(landed)} would reach or pass its event"
   }
 

@@ -44,7 +44,7 @@ pub fn refused(exit_code: u8, message: Str) -> CommandResult {
   CommandResult { exit_code, stderr: "docket: {message}\n" }
 }
 
-pub fn reaches_event(line: Int, landed: Str) -> Text {
+pub fn moved_too_far(line: Int, landed: Str) -> Text {
   "in:{line}: moving the deadline to {landed} would reach or pass its event"
 }
 

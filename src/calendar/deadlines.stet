@@ -29,7 +29,7 @@ pub data Rule { period: Period, extra_days: ExtraDays? = none }
 // Why a rule gives no deadline.
 pub type Problem =
   | out_of_range                // It would be outside the years 1583 to 9999.
-  | reaches_event(landed: Day)  // It would be moved to its event's own day, or beyond it.
+  | moved_too_far(landed: Day)  // It would be moved to its event's own day, or beyond it.
 
 pub fn deadline(edit calendars: Calendars, court: CourtId, event: Day, rule: Rule) -> Day
     fails Problem {
@@ -59,7 +59,7 @@ pub fn deadline(edit calendars: Calendars, court: CourtId, event: Day, rule: Rul
   if rule.period is :calendar_days(count, direction, some(_))
       and count > 0
       and (end - event) * direction.step <= 0 {
-    fail Problem.reaches_event(end)
+    fail Problem.moved_too_far(end)
   }
 
   extra_days = rule.extra_days else return end
@@ -78,16 +78,17 @@ fn extension(period: Period, extra_days: ExtraDays) -> Period {
   }
 }
 
-fn count_and_move(edit calendars: Calendars, court: CourtId, event: Day, period: Period) -> Day? {
+// `start` is an event, or a period's end if this is its extension. That day itself isn't counted.
+fn count_and_move(edit calendars: Calendars, court: CourtId, start: Day, period: Period) -> Day? {
   require court < calendars.courts.size
   claim calendars.courts == old calendars.courts
-  claim result == landing_day(calendars.courts[court], event, period)
+  claim result == landing_day(calendars.courts[court], start, period)
 
   match period {
     :court_days(count, direction, _) =>
-      count_court_days(edit calendars, court, event, count, direction)
+      count_court_days(edit calendars, court, start, count, direction)
     :calendar_days(count, direction, moved) => {
-      counted = try Day.of(try event.checked_add(count * direction.step))
+      counted = try Day.of(try start.checked_add(count * direction.step))
       if moved is some(way) { find_open_day(edit calendars, court, counted, way) } else { counted }
     }
   }
@@ -96,27 +97,27 @@ fn count_and_move(edit calendars: Calendars, court: CourtId, event: Day, period:
 fn count_court_days(
   edit calendars: Calendars,
   court: CourtId,
-  event: Day,
+  start: Day,
   count: CourtDays,
   direction: Direction,
 ) -> Day? {
   require court < calendars.courts.size
   claim calendars.courts == old calendars.courts
-  claim result == nth_court_day(calendars.courts[court], event, count, direction)
+  claim result == nth_court_day(calendars.courts[court], start, count, direction)
 
   // A docket may have many such counts, and each would be followed to the end of the calendar.
   days_to_end = if direction is :later {
-    dates.latest_day - event
+    dates.latest_day - start
   } else {
-    event - dates.earliest_day
+    start - dates.earliest_day
   }
 
   if count > days_to_end { return none }
 
-  var day = event
+  var day = start
   for counted in 0..count {
     invariant calendars.courts == old calendars.courts
-    invariant nth_court_day(calendars.courts[court], event, counted, direction) == day
+    invariant nth_court_day(calendars.courts[court], start, counted, direction) == day
 
     day = try find_open_day(edit calendars, court, day + direction.step, direction)
   }

@@ -19,7 +19,7 @@ fn due(
   day = deadline(edit calendars, 0, date.day_number(), rule) catch problem {
     return match problem {
       :out_of_range => "out of range"
-      :reaches_event(landed) => "refused on {dates.date_of(landed)}"
+      :moved_too_far(landed) => "refused on {dates.date_of(landed)}"
     }
   }
 

@@ -51,7 +51,7 @@ test "each entry with no deadline is named by its line" {
   expect recompute(edit calendars, docket) fails BadEntries {
     entries: [
       BadEntry { line: 7, problem: :out_of_range },
-      BadEntry { line: 8, problem: :reaches_event(friday) },
+      BadEntry { line: 8, problem: :moved_too_far(friday) },
       BadEntry { line: 10, problem: :out_of_range },
     ],
   }

@@ -2,7 +2,7 @@
 import time
 import rules/catalog { calendars_of }
 import server/scenarios { read_file, run_command, write_file }
-import ../main { moves_header, out_of_range, reaches_event, rejected_with, with_tool }
+import ../main { moved_too_far, moves_header, out_of_range, rejected_with, with_tool }
 import ./models/calendar as model
 
 data SampleCourt { lines: List<model.Line>, rule: model.Rule }
@@ -33,8 +33,8 @@ fn compare_with_model(sample_courts: [SampleCourt], year: FirstYear, cache: Str)
       every_row += "{start}\n"
       rows_so_far += 1
       if model.period_end(court.lines, event, court.rule) is some(end)
-          and model.reaches_event(event, court.rule, end) {
-        mistakes.push(reaches_event(rows_so_far + 1, "{end}"))
+          and model.is_moved_too_far(event, court.rule, end) {
+        mistakes.push(moved_too_far(rows_so_far + 1, "{end}"))
         continue
       }
 

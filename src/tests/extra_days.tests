@@ -1,7 +1,7 @@
 // Worked cases of rules that end with extra days.
 import server/scenarios { CommandResult, read_file }
 import ../main {
-  docket_of, expect_mistakes, expect_moves, moves_header, out_of_range, reaches_event, run_on,
+  docket_of, expect_mistakes, expect_moves, moved_too_far, moves_header, out_of_range, run_on,
   with_tool,
 }
 import ./wordings { memorial_day, moved_back, moved_forward, winter_recess }
@@ -122,7 +122,7 @@ test "a row with extra days is a mistake for its wording, its range or its perio
     ("9999-12-15,\"14 calendar days after service, plus 3 calendar days\"", out_of_range(3)),
     (
       "2027-03-05,\"1 calendar day after service, {moved_back}, plus 5 calendar days\"",
-      reaches_event(3, "2027-03-05"),
+      moved_too_far(3, "2027-03-05"),
     ),
   )
 

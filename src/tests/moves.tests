@@ -1,23 +1,23 @@
 // Worked cases of how far a deadline may be moved, and of entries that have none.
 import server/scenarios { CommandResult, read_file, run_command, write_file }
 import ../main {
-  docket_of, expect_mistakes, expect_moves, out_of_range, reaches_event, sample_docket, with_tool,
+  docket_of, expect_mistakes, expect_moves, moved_too_far, out_of_range, sample_docket, with_tool,
 }
 import ./wordings { columbus_day, moved_back, moved_forward, winter_recess }
 
 test "a deadline before a trial can't be moved to the trial's day" with scenarios {
   row = "a,A,2027-10-12,\"3 calendar days before trial, {moved_forward}\","
-  expect_mistakes("[A]\n{columbus_day}\n", docket_of([row]), [reaches_event(2, "2027-10-12")])
+  expect_mistakes("[A]\n{columbus_day}\n", docket_of([row]), [moved_too_far(2, "2027-10-12")])
 }
 
 test "a deadline after service can't be moved to before it" with scenarios {
   row = "a,A,2027-10-09,\"2 calendar days after service, {moved_back}\",2027-10-08"
-  expect_mistakes("[A]\n{columbus_day}\n", docket_of([row]), [reaches_event(2, "2027-10-08")])
+  expect_mistakes("[A]\n{columbus_day}\n", docket_of([row]), [moved_too_far(2, "2027-10-08")])
 }
 
 test "a run can't move a deadline past its event" with scenarios {
   row = "a,A,2028-01-05,\"10 calendar days before trial, {moved_forward}\",2027-12-27"
-  expect_mistakes("[A]\n{winter_recess}\n", docket_of([row]), [reaches_event(2, "2028-01-10")])
+  expect_mistakes("[A]\n{winter_recess}\n", docket_of([row]), [moved_too_far(2, "2028-01-10")])
 }
 
 test "a move may stop short of its event, and a count of zero may move either way" with scenarios {
@@ -64,7 +64,7 @@ test "every row with no deadline is listed, once there's no other mistake" with 
   match each(0..3) {
     0 => expect_mistakes(rules, docket_of(rows), [
       out_of_range(2),
-      reaches_event(4, "2027-10-08"),
+      moved_too_far(4, "2027-10-08"),
       out_of_range(5),
     ])
     1 => expect_mistakes(rules + "x: May 32", docket_of(rows), ["rules:3: May has no day 32"])

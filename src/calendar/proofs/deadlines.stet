@@ -105,14 +105,16 @@ pub proof fn a_line_moves_only_what_it_reaches(
   require at < after.lines.size
   require before.lines == after.lines[..at] + after.lines[at + 1..]
   require every day: Day {
-    if after.lines[at].closes_or_opens(day) { not reaches(before, event, rule, day) }
+    if after.lines[at].closes_or_opens(day) { not rule_reaches(before, event, rule, day) }
   }
 
   claim due_day(after, event, rule) == due_day(before, event, rule)
   claim problem_with(after, event, rule) == problem_with(before, event, rule)
 
   prove every day: Day {
-    if reaches(before, event, rule, day) { is_court_day(before, day) == is_court_day(after, day) }
+    if rule_reaches(before, event, rule, day) {
+      is_court_day(before, day) == is_court_day(after, day)
+    }
   } by {
     holidays.a_line_changes_only_its_days(before.lines, after.lines, at, day)
   }
@@ -144,7 +146,7 @@ proof fn search_passes_one_court_day(court: Court, start: Int, direction: Direct
 
 proof fn only_reached_days_matter(one: Court, other: Court, event: Day, rule: Rule) {
   require every day: Day {
-    if reaches(one, event, rule, day) { is_court_day(one, day) == is_court_day(other, day) }
+    if rule_reaches(one, event, rule, day) { is_court_day(one, day) == is_court_day(other, day) }
   }
 
   claim landing_day(one, event, rule.period) == landing_day(other, event, rule.period)
@@ -154,7 +156,7 @@ proof fn only_reached_days_matter(one: Court, other: Court, event: Day, rule: Ru
   if period_end(one, event, rule.period) is some(end)
       and rule.extra_days is some(extra_days)
       and second_move(rule.period) is some(moved) {
-    searches_agree(one, other, end + extra_days * direction_of(rule.period).step, moved)
+    searches_agree(one, other, extra_days_end(end, rule.period, extra_days), moved)
   }
 }
 
@@ -227,7 +229,7 @@ proof fn second_move_stops_at_period_end(
 
   if period_end(court, event, period) is some(end) and second_move(period) is some(moved) {
     prove is_court_day(court, end)
-    search_stops_at_court_day(court, end + extra_days * direction_of(period).step, moved, end)
+    search_stops_at_court_day(court, extra_days_end(end, period, extra_days), moved, end)
   }
 }
 

@@ -62,6 +62,11 @@ spec fn direction_of(period: Period) -> Direction {
   }
 }
 
+// Where the extra days end, before any move. It may be outside the calendar.
+spec fn extra_days_end(end: Day, period: Period, extra_days: ExtraDays) -> Int {
+  end + extra_days * direction_of(period).step
+}
+
 // The way that a deadline moves if its extra days end on a closed day.
 spec fn second_move(period: Period) -> Direction? {
   match period {
@@ -73,7 +78,7 @@ spec fn second_move(period: Period) -> Direction? {
 
 // Where the extra days and the move after them end, or none if that's outside the calendar.
 spec fn extended_day(court: Court, end: Day, period: Period, extra_days: ExtraDays) -> Day? {
-  counted = end + extra_days * direction_of(period).step
+  counted = extra_days_end(end, period, extra_days)
   if second_move(period) is some(moved) {
     first_court_day(court, counted, moved)
   } else {
@@ -93,7 +98,7 @@ pub spec fn due_day(court: Court, event: Day, rule: Rule) -> Day? {
 
 pub spec fn problem_with(court: Court, event: Day, rule: Rule) -> Problem? {
   day = landing_day(court, event, rule.period) else return :out_of_range
-  if not is_on_counted_side(event, rule.period, day) { return :reaches_event(day) }
+  if not is_on_counted_side(event, rule.period, day) { return :moved_too_far(day) }
   if due_day(court, event, rule) is none { :out_of_range } else { none }
 }
 
@@ -112,13 +117,13 @@ spec fn court_days_passed(court: Court, start: Int, end: Int, direction: Directi
 }
 
 // Whether a rule's count or either of its moves reaches this day. Extra days alone look at none.
-pub spec fn reaches(court: Court, event: Day, rule: Rule, day: Day) -> Bool {
+pub spec fn rule_reaches(court: Court, event: Day, rule: Rule, day: Day) -> Bool {
   if period_reaches(court, event, rule.period, day) { return true }
 
   end = period_end(court, event, rule.period) else return false
   extra_days = rule.extra_days else return false
   moved = second_move(rule.period) else return false
-  counted = end + extra_days * direction_of(rule.period).step
+  counted = extra_days_end(end, rule.period, extra_days)
   is_on_the_way(day, counted, first_court_day(court, counted, moved), moved)
 }
 

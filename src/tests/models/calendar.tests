@@ -276,6 +276,6 @@ pub fn deadline(lines: [Line], event: Date, rule: Rule) -> Date? {
 }
 
 // Whether a deadline was moved to its event's own day or beyond it, which only a count of zero may.
-pub fn reaches_event(event: Date, rule: Rule, date: Date) -> Bool {
+pub fn is_moved_too_far(event: Date, rule: Rule, date: Date) -> Bool {
   rule.count >= 1 and if rule.is_before { date >= event } else { date <= event }
 }
