@@ -7,6 +7,13 @@ pub module
 import calendar/deadlines { CourtDays, Direction, ExtraDays, Rule }
 import ./phrase { BadRule, Phrase }
 
+// All that may follow a comma, each at most once and in this order. A clause is named for its first
+// word. To add one, give it a row here, and the compiler will ask for its arm in `parse`.
+table Clause | needs_comma: Bool {
+  moved      | false
+  plus       | true
+}
+
 pub fn parse(text: Str) -> Rule fails BadRule {
   var words = Phrase(text)
   count = words.accept_number() else fail words.expected("a number of days")
@@ -17,8 +24,16 @@ pub fn parse(text: Str) -> Rule fails BadRule {
 
   words.need_days()
   direction = read_direction(edit words)
-  moved = read_move(edit words)
-  extra_days = read_extra_days(edit words)
+
+  var moved: Direction? = none, extra_days: ExtraDays? = none, clauses_passed = 0
+  while accept_clause(edit words, Clause.all[clauses_passed..]) is some(clause) {
+    clauses_passed = Int(clause) + 1
+    match clause {
+      :moved => moved = read_move(edit words)
+      :plus => extra_days = read_extra_days(edit words)
+    }
+  }
+
   words.need_end()
 
   if not is_court_days {
@@ -39,8 +54,8 @@ pub fn is_rule(text: Str) -> Bool {
 
 // Whether `start`, a comma and `rest` are together a rule. `rest` has to be trimmed.
 pub fn is_split_rule(start: Str, rest: Str) -> Bool {
-  // Only these words can follow a comma, and looking for them saves parsing every rule twice.
-  ["moved", "plus"].any(word => rest.first_bytes(word.size).equals_no_case_ascii(word))
+  // Looking for a clause's first word saves parsing every rule twice.
+  Clause.all.any(clause => rest.first_bytes(clause.name.size).equals_no_case_ascii(clause.name))
     and is_rule("{start},{rest}")
 }
 
@@ -65,11 +80,23 @@ fn is_name(word: Str) -> Bool {
   not word.is_empty() and word.bytes.all(byte => byte.is_letter() or byte is '-' | '\'')
 }
 
-fn read_move(edit words: Phrase) -> Direction? {
-  if words.peek() == "," and words.peek(ahead: 1) == "plus" { return none }
-  if not words.accept(",") and words.peek() != "moved" { return none }
+// Moves past the comma and the first word of one of these clauses, if one comes next.
+fn accept_clause(edit words: Phrase, allowed: [Clause]) -> Clause? {
+  if allowed.is_empty() { return none }
 
-  if not words.accept("moved") { fail words.expected("\"moved\" or \"plus\"") }
+  has_comma = words.accept(",")
+  for clause in allowed {
+    if (has_comma or not clause.needs_comma) and words.accept(clause.name) { return clause }
+  }
+
+  if has_comma {
+    fail words.expected(phrase.quoted_list(allowed.map(clause => clause.name), "or"))
+  }
+
+  none
+}
+
+fn read_move(edit words: Phrase) -> Direction {
   is_forward = words.accept("forward")
   if not (is_forward or words.accept("back") or words.accept("backward")) {
     fail words.expected("\"forward\" or \"back\"")
@@ -79,13 +106,9 @@ fn read_move(edit words: Phrase) -> Direction? {
   if is_forward { :later } else { :earlier }
 }
 
-fn read_extra_days(edit words: Phrase) -> ExtraDays? {
-  if not words.accept(",") { return none }
-
-  words.need("plus")
+fn read_extra_days(edit words: Phrase) -> ExtraDays {
   count = words.accept_number() else fail words.expected("a number of extra days")
   words.need("calendar")
   words.need_days()
-  extra_days = ExtraDays.of(count) else fail BadRule { reason: "extra days are counted from one" }
-  extra_days
+  ExtraDays.of(count) else fail BadRule { reason: "extra days are counted from one" }
 }

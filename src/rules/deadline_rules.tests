@@ -72,4 +72,11 @@ test "extra days have one wording, and come once and last" {
   }
 }
 
+test "after a comma, just the clauses that may still come are expected" {
+  moved = "moved back past weekends and holidays"
+  expect refusal("1 court day,") == `expected "moved" or "plus", but the rule ends`
+  expect refusal("1 court day, {moved}, {moved}") == `expected "plus", but found "moved"`
+  expect refusal("1 court day {moved} {moved}") == `expected the end of the rule, but found "moved"`
+}
+
 test "any text is either read or rejected" (text: Text) { _ = refusal(text) }

@@ -22,6 +22,11 @@ const weekdays: [Str] = [
   "Monday", "Tuesday", "Wednesday", "Thursday", "Friday", "Saturday", "Sunday",
 ]
 
+// The clauses that may end a yearly line, each at most once and in this order. One is named for its
+// first word. To add one, give it a case here, and the compiler will ask for its arm in
+// `read_years`.
+type YearClause = from | until | except
+
 const a_leap_year = 2000
 const max_run_days = 180
 
@@ -172,9 +177,8 @@ fn read_shift(edit words: Phrase) -> Shift {
     } else if shift.sunday == 0 and words.accept("sunday") {
       shift.sunday = read_target(edit words, dates.sunday)
     } else {
-      fail words.expected(
-        `"not shifted", one shift for each of Saturday and Sunday, "from", "until" or "except"`
-      )
+      shifts = `"not shifted", one shift for each of Saturday and Sunday`
+      fail words.expected("{shifts}, {year_clauses("or")}")
     }
 
     if not accept_shift_comma(edit words) { return shift }
@@ -183,7 +187,7 @@ fn read_shift(edit words: Phrase) -> Shift {
 
 // Moves past a comma, unless it begins the line's years.
 fn accept_shift_comma(edit words: Phrase) -> Bool {
-  words.peek(1) is not "from" | "until" | "except" and words.accept(",")
+  YearClause.from_name(words.peek(1)) is none and words.accept(",")
 }
 
 // Reads "to Monday", and returns how far off the nearest such day is.
@@ -225,15 +229,20 @@ fn offset_of(days: Int, from: Str) -> Offset {
 
 fn read_years(edit words: Phrase) -> Years {
   var years = Years {}
-  if accept_clause(edit words, "from") { years.from = read_year(edit words) }
-  if accept_clause(edit words, "until") { years.until = read_year(edit words) }
-  if accept_clause(edit words, "except") {
-    years.except.push(read_year(edit words))
-    while words.accept("and") { years.except.push(read_year(edit words)) }
+  for clause in YearClause.all {
+    if not accept_clause(edit words, clause) { continue }
+    match clause {
+      :from => years.from = read_year(edit words)
+      :until => years.until = read_year(edit words)
+      :except => {
+        years.except.push(read_year(edit words))
+        while words.accept("and") { years.except.push(read_year(edit words)) }
+      }
+    }
   }
 
   if words.accept(",") {
-    fail words.expected(`only "from", "until" and "except" here, once each and in that order`)
+    fail words.expected("only {year_clauses("and")} here, once each and in that order")
   }
 
   if years.from is some(first) and years.until is some(last) and first > last {
@@ -243,9 +252,13 @@ fn read_years(edit words: Phrase) -> Years {
   years
 }
 
-// Moves past a comma and this word, if both come next.
-fn accept_clause(edit words: Phrase, word: Str) -> Bool {
-  words.peek(1) == word and words.accept(",") and words.accept(word)
+// Moves past a comma and this clause's first word, if both come next.
+fn accept_clause(edit words: Phrase, clause: YearClause) -> Bool {
+  words.peek(1) == clause.name and words.accept(",") and words.accept(clause.name)
+}
+
+fn year_clauses(conjunction: Str) -> Text {
+  phrase.quoted_list(YearClause.all.map(clause => clause.name), conjunction)
 }
 
 fn read_year(edit words: Phrase) -> Year {

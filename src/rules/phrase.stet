@@ -57,6 +57,13 @@ internal fn Phrase.expected(self, what: Str) -> BadRule {
   BadRule { reason: "expected {what}, but {found}" }
 }
 
+// Lists words for a message, as in `"from", "until" or "except"`. There has to be at least one.
+internal fn quoted_list(words: [Str], conjunction: Str) -> Text {
+  quoted = words.map(word => "\"{word}\"")
+  last = quoted.size - 1
+  if last == 0 { quoted[0] } else { "{quoted[..last].join(", ")} {conjunction} {quoted[last]}" }
+}
+
 const below_twenty: [Str] = [
   "zero", "one", "two", "three", "four", "five", "six", "seven", "eight", "nine",
   "ten", "eleven", "twelve", "thirteen", "fourteen",

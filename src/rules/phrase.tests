@@ -28,3 +28,9 @@ test "what isn't a number" {
   expect number(each("", "-3", "+3", "1.5", "1,000", "99999999999999999999", "fourty")) is none
   expect number(each("twenty-", "twenty-ten", "twenty zero", "one hundred and", "hundred")) is none
 }
+
+test quoted_list {
+  ["a"], "or"            => `"a"`
+  ["a", "b"], "or"       => `"a" or "b"`
+  ["a", "b", "c"], "and" => `"a", "b" and "c"`
+}
