@@ -11,7 +11,8 @@ import calendar/dates
 import docket/entries { BadEntry }
 import docket/input
 import docket/output
-import rules/catalog { Catalog, Mistake }
+import rules/catalog { Catalog }
+import rules/mistakes { Mistake }
 
 // Recomputes a docket's deadlines from the courts' holiday rules, and prints those that moved.
 data Options {

@@ -5,8 +5,9 @@ import csv
 import time
 import unicode
 import calendar/dates { Day }
-import rules/catalog { Catalog, Mistake }
+import rules/catalog { Catalog }
 import rules/deadline_rules
+import rules/mistakes { Mistake }
 import ./dittos
 import ./entries { Entry }
 

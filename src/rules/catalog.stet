@@ -9,9 +9,7 @@ import unicode
 import calendar/courts { Court, CourtId }
 import calendar/holidays { CalendarLine }
 import ./holiday_rules
-
-// Something that's wrong in an input file. Lines are counted from 1.
-pub data Mistake { line: Int, reason: Text }
+import ./mistakes { Mistake }
 
 pub type Catalog { pub readonly courts: List<Court> = [], ids: Map<Text, CourtId> = Map() }
   claim every key, id in @ids {
