@@ -1,14 +1,10 @@
-// Reads rules files, and finds a court by its name. A file has one or more courts, each like this:
-//
-//     # A comment
-//     [Court's name]
-//     Holiday's name: rule
+// Gathers the courts of rules files, each with its own lines, and finds a court by its name.
 pub module
 
 import unicode
 import calendar/courts { Court, CourtId }
 import calendar/holidays { CalendarLine }
-import ./holiday_rules
+import ./file_lines { FileLine }
 import ./mistakes { Mistake }
 
 pub type Catalog { pub readonly courts: List<Court> = [], ids: Map<Text, CourtId> = Map() }
@@ -35,7 +31,7 @@ pub fn Catalog.find(self, name: Str) -> CourtId? {
 // Adds a file's courts, and returns all of its mistakes. A court with a mistake is still added, so
 // that its docket entries can be checked, but it's missing a line and mustn't be counted on.
 pub fn Catalog.add_file(edit self, text: Str) -> List<Mistake> {
-  spec all_lines = text.lines().map(line => read_line(line))
+  spec all_lines = text.lines().map(line => file_lines.parse(line))
 
   // A line that can't be read is never skipped.
   claim every index, line in all_lines {
@@ -57,7 +53,7 @@ pub fn Catalog.add_file(edit self, text: Str) -> List<Mistake> {
   // No calendar is hidden behind another of the same name, in this file or an earlier one.
   claim if result.is_empty() and (old self).finds_each_court() { @finds_each_court() }
 
-  lines = text.lines().map(line => read_line(line))
+  lines = text.lines().map(line => file_lines.parse(line))
   var mistakes = List<Mistake>(), section = Section.top
   for index, line in lines {
     invariant every done in 0..index {
@@ -94,17 +90,17 @@ spec fn Catalog.finds_each_court(self) -> Bool {
   every id, court in @courts { @find(court.name) == some(id) }
 }
 
-spec fn count_courts(lines: [Line]) -> Int { lines.count(line => line is :court(_)) }
+spec fn count_courts(lines: [FileLine]) -> Int { lines.count(line => line is :court(_)) }
 
 // Whether the last court's name in these lines is one that's commented out.
-spec fn ends_in_commented_court(lines: [Line]) -> Bool {
+spec fn ends_in_commented_court(lines: [FileLine]) -> Bool {
   last = lines.last() else return false
   if last is :court(_) { return false }
   last is :commented_court or ends_in_commented_court(lines[..lines.size - 1])
 }
 
 // The calendar lines that have exactly `nth` courts' names above them, in order.
-spec fn calendar_below(lines: [Line], nth: Int) -> [CalendarLine] {
+spec fn calendar_below(lines: [FileLine], nth: Int) -> [CalendarLine] {
   claim if nth > count_courts(lines) { result.size == 0 }
 
   last = lines.last() else return []
@@ -119,7 +115,7 @@ spec fn calendar_below(lines: [Line], nth: Int) -> [CalendarLine] {
 
 // Whether `after` is `before` and then the courts in these lines, and no calendar line was left
 // over.
-spec fn adds_courts(after: [Court], before: [Court], lines: [Line]) -> Bool {
+spec fn adds_courts(after: [Court], before: [Court], lines: [FileLine]) -> Bool {
   after.size == before.size + count_courts(lines)
     and after[..before.size] == before
     and calendar_below(lines, 0).size == 0
@@ -131,96 +127,11 @@ spec fn adds_courts(after: [Court], before: [Court], lines: [Line]) -> Bool {
     }
 }
 
-// What one line of a rules file says.
-type Line =
-  | nothing
-  | court(name: Text)
-  | commented_court
-  | calendar_line(CalendarLine)
-  | unreadable(reason: Text)
-
-fn read_line(whole_line: Str) -> Line {
-  // The first character that can be seen says what kind of line it is. Pasted text may begin with a
-  // zero-width space, and each of several files that were joined with a byte-order mark.
-  (_, from_first_seen) = unicode.split_prefix_where(whole_line, c => is_unseen(c))
-  line = unicode.trim(from_first_seen)
-
-  // What follows one would be lost in a comment or a name, though an editor shows it as a line.
-  if line.chars.any(c => c is '\u{b}'..='\r' | '\u{85}' | '\u{2028}' | '\u{2029}') {
-    return :unreadable("this line has a line break that isn't LF or CR LF")
-  }
-
-  // So would what follows one of these, which show where files were joined or damaged.
-  if line.chars.any(c => c != '\t' and c is '\u{0}'..='\u{1f}' | '\u{7f}'..='\u{9f}' | '\u{feff}') {
-    return :unreadable("this line has a control character or a byte-order mark inside it")
-  }
-
-  if line.is_empty() { return :nothing }
-  if line.starts_with("#") {
-    (_, comment) = unicode.split_prefix_where(line, c => c == '#' or is_unseen(c))
-    return if heading(comment) is none { :nothing } else { :commented_court }
-  }
-
-  if heading(line) is some(name) { return :court(name) }
-
-  (label, some(rule)) =
-    line.cut(':') else return :unreadable("expected \"[court]\" or \"holiday's name: rule\"")
-
-  // Taking this for a holiday would give the court's holidays to the court above it.
-  if line.starts_with("[") {
-    return :unreadable("expected \"[court]\" alone on its line (comments begin with #)")
-  }
-
-  // Any other mark, such as ";" or "//", may have been meant to comment the holiday out.
-  if not begins_with_letter_or_digit(line) {
-    return :unreadable(
-      "a holiday's name has to begin with a letter or a digit (comments begin with #)"
-    )
-  }
-
-  calendar_line = holiday_rules.parse(rule) catch e { return :unreadable(e.reason) }
-  if calendar_line is not :opening(_) and says_open(label) {
-    return :unreadable(
-      `this line closes days, but its name says "open"`
-        + ` (an opening is written like "Special sitting: open 2027-06-01")`
-    )
-  }
-
-  :calendar_line(calendar_line)
-}
-
-fn says_open(name: Str) -> Bool {
-  words = unicode.split_where(name, c => not unicode.is_letter(c))
-  words.any(word => word.equals_no_case_ascii("open"))
-}
-
-fn is_unseen(c: Char) -> Bool { c.is_space() or unicode.is_default_ignorable(c) }
-
-fn begins_with_letter_or_digit(line: Str) -> Bool {
-  line.chars.first() is some(c) and (unicode.is_letter(c) or unicode.is_digit(c))
-}
-
-fn heading(line: Str) -> Str? {
-  name = unicode.trim(try (try line.strip_prefix("[")).strip_suffix("]"))
-  if name.is_empty() or not has_paired_brackets(name) { none } else { name }
-}
-
-fn has_paired_brackets(name: Str) -> Bool {
-  var depth = 0
-  for byte in name.bytes {
-    if byte == '[' { depth += 1 }
-    if byte == ']' { depth -= 1 }
-    if depth < 0 { return false }
-  }
-
-  depth == 0
-}
-
 // The part of a file that a line is in, which is set by the nearest court's name above it.
 type Section = top | court(CourtId) | commented_court
 
 // Returns why the line is a mistake, if it is.
-fn Catalog.add_line(edit self, edit section: Section, line: Line) -> Text? {
+fn Catalog.add_line(edit self, edit section: Section, line: FileLine) -> Text? {
   match line {
     :nothing => none
     :unreadable(reason) => reason
