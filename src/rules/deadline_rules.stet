@@ -14,6 +14,11 @@ table Clause | needs_comma: Bool {
   plus       | true
 }
 
+// For each number of clauses that have been passed, the first words of those that are left.
+const words_left = List.filled_by(Clause.all.size, passed => {
+  phrase.quoted_list(Clause.all[passed..].map(clause => clause.name), "or")
+})
+
 pub fn parse(text: Str) -> Rule fails BadRule {
   var words = Phrase(text)
   count = words.accept_number() else fail words.expected("a number of days")
@@ -26,7 +31,7 @@ pub fn parse(text: Str) -> Rule fails BadRule {
   direction = read_direction(edit words)
 
   var moved: Direction? = none, extra_days: ExtraDays? = none, clauses_passed = 0
-  while accept_clause(edit words, Clause.all[clauses_passed..]) is some(clause) {
+  while accept_clause(edit words, clauses_passed) is some(clause) {
     clauses_passed = Int(clause) + 1
     match clause {
       :moved => moved = read_move(edit words)
@@ -80,19 +85,16 @@ fn is_name(word: Str) -> Bool {
   not word.is_empty() and word.bytes.all(byte => byte.is_letter() or byte is '-' | '\'')
 }
 
-// Moves past the comma and the first word of one of these clauses, if one comes next.
-fn accept_clause(edit words: Phrase, allowed: [Clause]) -> Clause? {
-  if allowed.is_empty() { return none }
+// Moves past the comma and the first word of a clause, if one that hasn't been passed comes next.
+fn accept_clause(edit words: Phrase, passed: Size) -> Clause? {
+  if words.is_done() or passed == Clause.all.size { return none }
 
   has_comma = words.accept(",")
-  for clause in allowed {
+  for clause in Clause.all[passed..] {
     if (has_comma or not clause.needs_comma) and words.accept(clause.name) { return clause }
   }
 
-  if has_comma {
-    fail words.expected(phrase.quoted_list(allowed.map(clause => clause.name), "or"))
-  }
-
+  if has_comma { fail words.expected(words_left[passed]) }
   none
 }
 

@@ -27,19 +27,24 @@ internal fn parse(whole_line: Str) -> FileLine {
   read_calendar_line(line)
 }
 
-// Returns why the line can't be trusted to be one whole line, if it can't.
+// Returns why the line can't be trusted to be one whole line, if it can't. What follows such a
+// character would be lost in a comment or a name.
 fn damage_in(line: Str) -> Str? {
-  // What follows one would be lost in a comment or a name, though an editor shows it as a line.
-  if line.chars.any(c => c is '\u{b}'..='\r' | '\u{85}' | '\u{2028}' | '\u{2029}') {
-    return "this line has a line break that isn't LF or CR LF"
-  }
+  if not line.chars.any(c => is_control(c) or is_line_break(c)) { return none }
 
-  // So would what follows one of these, which show where files were joined or damaged.
-  if line.chars.any(c => c != '\t' and c is '\u{0}'..='\u{1f}' | '\u{7f}'..='\u{9f}' | '\u{feff}') {
-    return "this line has a control character or a byte-order mark inside it"
+  if line.chars.any(c => is_line_break(c)) {
+    "this line has a line break that isn't LF or CR LF"
+  } else {
+    "this line has a control character or a byte-order mark inside it"
   }
+}
 
-  none
+// An editor shows what follows one of these as another line.
+fn is_line_break(c: Char) -> Bool { c is '\u{b}'..='\r' | '\u{85}' | '\u{2028}' | '\u{2029}' }
+
+// These show where files were joined or damaged.
+fn is_control(c: Char) -> Bool {
+  c != '\t' and c is '\u{0}'..='\u{1f}' | '\u{7f}'..='\u{9f}' | '\u{feff}'
 }
 
 fn read_comment(line: Str) -> FileLine {

@@ -27,6 +27,11 @@ const weekdays: [Str] = [
 // `read_years`.
 type YearClause = from | until | except
 
+const after_shift_comma =
+  `"not shifted", one shift for each of Saturday and Sunday, ` + year_clauses("or")
+
+const after_years_comma = "only {year_clauses("and")} here, once each and in that order"
+
 const a_leap_year = 2000
 const max_run_days = 180
 
@@ -177,8 +182,7 @@ fn read_shift(edit words: Phrase) -> Shift {
     } else if shift.sunday == 0 and words.accept("sunday") {
       shift.sunday = read_target(edit words, dates.sunday)
     } else {
-      shifts = `"not shifted", one shift for each of Saturday and Sunday`
-      fail words.expected("{shifts}, {year_clauses("or")}")
+      fail words.expected(after_shift_comma)
     }
 
     if not accept_shift_comma(edit words) { return shift }
@@ -187,7 +191,7 @@ fn read_shift(edit words: Phrase) -> Shift {
 
 // Moves past a comma, unless it begins the line's years.
 fn accept_shift_comma(edit words: Phrase) -> Bool {
-  YearClause.from_name(words.peek(1)) is none and words.accept(",")
+  words.peek() == "," and YearClause.from_name(words.peek(1)) is none and words.accept(",")
 }
 
 // Reads "to Monday", and returns how far off the nearest such day is.
@@ -229,6 +233,8 @@ fn offset_of(days: Int, from: Str) -> Offset {
 
 fn read_years(edit words: Phrase) -> Years {
   var years = Years {}
+  if words.is_done() { return years }
+
   for clause in YearClause.all {
     if not accept_clause(edit words, clause) { continue }
     match clause {
@@ -241,9 +247,7 @@ fn read_years(edit words: Phrase) -> Years {
     }
   }
 
-  if words.accept(",") {
-    fail words.expected("only {year_clauses("and")} here, once each and in that order")
-  }
+  if words.accept(",") { fail words.expected(after_years_comma) }
 
   if years.from is some(first) and years.until is some(last) and first > last {
     fail BadRule { reason: "from {first} is later than until {last}" }
