@@ -1,34 +1,49 @@
 # docket
 
-Recomputes the filing deadlines in a docket from each court's holiday rules. It writes the docket
-with its new deadlines, and prints the ones that moved. Build it with `stet release -o out/docket`.
+When a court changes its holidays, the filing deadlines that were counted from the old calendar may
+be wrong. This command recomputes them. It reads a docket, which is a CSV file with a row for each
+deadline, and files that give each court's holidays as rules. It writes a new docket, and prints the
+deadlines that moved.
 
+## Running it
+The folder examples/ has two courts' rules, with lines such as `Juneteenth: June 19, from 2021`, and
+this docket:
+
+    $ cat examples/docket.csv
+    id,court,event_date,rule,deadline
+    27-cv-101,N.D. Cal.,2027-06-07,fourteen court days after service,2027-06-25
+    27-cv-102,N.D. Cal.,2027-12-01,"thirty calendar days, moved forward past weekends and holidays",2028-01-03
+    KB-27-7,High Court,2027-03-31,three court days before the hearing,2027-03-26
+    KB-27-8,High Court,2027-12-23,two court days after filing,
+
+Build the command, and run it from the top of the project:
+
+    $ stet release -o out/docket
     $ out/docket examples/docket.csv examples/*.rules --out out/new.csv
     line,id,court,old_deadline,new_deadline,days_moved
     2,27-cv-101,N.D. Cal.,2027-06-25,2027-06-28,3
     4,KB-27-7,High Court,2027-03-26,2027-03-24,-2
     4 entries: 2 moved, 1 new, 1 unchanged (3 court-years expanded)
 
-The last line goes to standard error, so the list can be saved as CSV. Each court-year's holidays
-are worked out once and kept, in at most 16 MiB, or the size given by `--cache`, such as `512K`. A
-docket of 200,000 entries takes about half a second and 100 MB. Counts and moves go a day at a time,
-so each entry that crosses a run of thousands of years takes up to about 60 ms.
+The first entry moved three calendar days later because of Juneteenth, and the third moved two days
+earlier because of Easter. The last had no deadline, so it counts as new and isn't listed. The file
+out/new.csv is the same docket with those three deadlines written in, and nothing else is changed.
+The summary goes to standard error, so the list of moves can be saved as CSV.
 
-Mistakes in the input are listed as `FILE:LINE: reason`, nothing is written, and the exit code is 1.
-It's 2 for a bad option or a file that can't be read, and 3 if the output couldn't be written. A
-file that isn't UTF-8 can't be read, and its first bad line is named. A docket's mistake, broken
-quoting included, is listed at the line where its row begins.
+`--out` can't be one of the inputs, or the file that the moves are printed to, and its name can't
+end in `.rules`, in any case. Each court's holidays for a year are worked out once and kept, in at
+most 16 MiB, or in the size given by `--cache`, such as `512K`.
 
-**`--out` can't end in `.rules`,** in any case, whether or not that file exists. So `--out *.rules`,
-with the output's name forgotten, exits with 2 and writes nothing. This goes by the name alone, so a
-rules file with another ending, or behind a link, is safe only if it's one of the run's inputs.
+If the input has any mistakes, they are listed as `FILE:LINE: reason`, nothing is written, and the
+exit code is 1. A docket's mistake is listed at the line where its row begins. The code is 2 for a
+bad option or a file that can't be read, and 3 if the output couldn't be written. A file that isn't
+UTF-8 can't be read, and its first bad line is named.
 
 ## The docket
-It's a UTF-8 CSV file with the columns `court`, `event_date`, `rule` and `deadline`, and optionally
-`id`. Other columns are kept. Dates are like 2027-03-01, from 1583 to 9999. Leave a new entry's
-deadline blank. A space outside a cell's quotes is a mistake, and so is a row of blank cells above
-the header. Case doesn't matter in rules, courts' names or headings, but it's matched by no one
-language's rules, so `İ` isn't `i`.
+A docket has the columns `court`, `event_date`, `rule` and `deadline`, in any order, and may have an
+`id`. Other columns are kept. Dates are written like 2027-03-01. Leave a new entry's deadline blank,
+and put quotes around a rule that has a comma. Case doesn't matter in rules, courts' names or
+headings.
 
 A rule is like one of these, with its number in digits or in words:
 
@@ -41,11 +56,12 @@ A rule is like one of these, with its number in digits or in words:
     16 court days before the hearing, plus 5 calendar days
     21 calendar days after service, moved forward past weekends and holidays, plus 3 calendar days
 
-The event's own day isn't counted, and a rule with no "after" or "before" counts forward. An event's
-name is single words joined by "of", so write a longer one with hyphens, as in `final-judgment`.
-Its words may have only A to Z, in either case, hyphens and straight apostrophes, so a digit, an
-accent or a curly apostrophe is a mistake. The name is only a label. The count always starts at
-`event_date`, so "service-plus-three-days" adds nothing.
+Court days are the Mondays to Fridays that aren't holidays, and a deadline that's counted in them
+never lands on a closed day. Calendar days may end on any day, unless the rule names a move.
+
+The count starts from `event_date`, and that day itself isn't counted. A rule with no "after" or
+"before" counts forward. The event's name is only a label. It's single words joined by "of", so
+write a longer one with hyphens, as in `final-judgment`.
 
 "Moved forward" always means later, and "moved back" earlier. If the count is one or more, and the
 move would take the deadline to its event's own day or beyond it, that row is a mistake. A count of
@@ -57,31 +73,11 @@ a mistake. The deadline is first worked out without them, with its move, and a r
 then is still one. The extra days are counted on from there, weekends and holidays included, in the
 direction of the count. If the rule names a move, it's then made again. So from 2027-05-10, the last
 rule above reaches Memorial Day, moves to June 1, and ends on June 4.
-
-A deadline that's counted in court days never lands on a closed day. So if its extra days end on
-one, and its rule names no move, it goes on to the next court day in the direction of its count.
-
-**A rule with a comma needs quotes.** A row is a mistake if its rule, a comma and the next cell
-would together be a rule, quoted or not. So a note just after the rule can't be
-`plus 3 calendar days`, but `moved by order` is fine. An ending that's misworded, such as
-`plus 3 days`, passes for a note too, if the row leaves off both its quotes and its last cell.
-
-**Don't use ditto marks.** To CSV, all that's between one lone `"` and the next is a single cell,
-even if it's another entry. So a cell is a mistake if it has a line break, and its pieces between
-commas and line breaks, spaces aside, include both a date and a rule. That goes for any column, and
-for the header, and it's listed at the line where its row begins. A real note of that shape is
-refused too, so reword it or put it on one line. A piece has to be the date or the rule alone, so a
-note with `served 2027-05-28` or `was 1 court day` is kept. Marks in several columns can split an
-entry among cells, so a row is also a mistake if its lone quotes, read as cells, would make it two
-or more whole rows, and a later one has a date and a rule.
-
-Quotes are paired as CSV pairs them. So if the next quote after a missing one begins a note that
-starts with a line break, the rest of that note is listed as a mistake. The row that lacks its quote
-is listed before it, unless that row has taken in no entry and is valid.
+If extra days after court days end on a closed day, and the rule names no move, the deadline goes on
+to the next court day in the direction of its count.
 
 ## A rules file
-It has one or more courts. A fixed date on a Saturday is observed on Friday, and one on a Sunday on
-Monday, unless its line gives other shifts.
+A rules file has one or more courts, each with the lines of its calendar below its name.
 
     # A comment has a line to itself.
     [Example County]
@@ -99,9 +95,10 @@ Monday, unless its line gives other shifts.
     Jubilee: 2022-06-02 through 2022-06-03
     Special sitting: open 2026-12-29
 
-Every day that a line closes is a holiday. Lines may overlap, and their order doesn't matter. Only a
-lone month and day ever shifts, so a shift on a run or a count is a mistake.
+Every day that a line closes is a holiday. Lines may overlap, and their order doesn't matter.
 
+- **A fixed date** that falls on a Saturday is observed on Friday, and one on a Sunday on Monday,
+  unless its line gives other shifts. Nothing else shifts, so a shift on another line is a mistake.
 - **A count** is up to 365 days before or after Easter, or an nth or last weekday, with or without
   "the". A count from a fifth weekday closes nothing in a year that lacks it.
 - **A run** closes both its ends, which are two full dates, or two months with their days. The first
@@ -117,32 +114,76 @@ lone month and day ever shifts, so a shift on a run or a count is a mistake.
 - **An opening** makes one full date a court day in its court, whatever the other lines close. It
   can't be a Saturday or a Sunday.
 
-Only `#` begins a comment. A holiday's name has to begin with a letter or a digit, in any script, so
-`; Columbus Day: …` is a mistake, and `'Id al-Fitr` has to be written without its first mark.
+Only `#` begins a comment. To comment out a court, comment out the lines below it too.
 
-**A line that closes days can't have the word "open" in its name,** in any case. So
-`Open: 2027-06-01` is a mistake, and a day when the court sits is written
-`Special sitting: open 2027-06-01`. A word is a run of letters, so `Court open` is refused and
-`Opening of the legal year` isn't. An opening may have any name. Any other name is only a label, so
-`Updated: 2027-01-07` or `Term: January 4 through March 26` closes those days with no warning, and
-belongs in a comment.
+## Slips that are refused
+These are mistakes, because reading them could lose an entry or give a wrong deadline.
 
-To comment out a court, comment out its holidays too. A comment such as `# [B]`, which would be a
-court's line without its leading `#` marks and spaces, ends the court above it, and each holiday
-from there to the next court is a mistake. Any other comment changes nothing, even `# [B] closed`.
+- **A rule can't go on in the next cell.** A row is a mistake if its rule, a comma and the next cell
+  would together be a rule, quoted or not. So a note just after the rule can't be
+  `plus 3 calendar days`, but `moved by order` is fine.
+- **Ditto marks can't hide an entry.** To CSV, all that's between one lone `"` and the next is a
+  single cell, even if it's another entry. So a cell in any column, or in the header, is a mistake
+  if it has a line break, and its pieces between commas and line breaks, spaces aside, include both
+  a date and a rule. A piece has to be the date or the rule alone, so `served 2027-05-28` is fine.
+  Marks in several columns can split an entry among cells, so a row is also a mistake if its lone
+  quotes, read as cells, would make it two or more whole rows, and a later one has a date and a
+  rule.
+- **A holiday's name has to begin with a letter or a digit,** in any script. So `; Columbus Day: …`
+  is a mistake, and `'Id al-Fitr` has to be written without its first mark.
+- **A line that closes days can't have the word "open" in its name,** in any case. So
+  `Open: 2027-06-01` and `Court open` are refused, and `Opening of the legal year` isn't. An opening
+  may have any name.
+- **A line can't follow a court that's commented out.** A comment such as `# [B]`, which would be a
+  court's line without its leading `#` marks and spaces, ends the court above it. Each line that
+  closes or opens days from there to the next court is a mistake.
 
-All that follows `#` on a comment's line is the comment. So if a line break is lost after a comment,
-the line that's run onto it is lost without a warning. If that was a `[court]` line, its holidays go
-to the court above.
+## Limits
+**Some input can't be written, or is refused though it's harmless.**
+- Dates and deadlines have to be in the years 1583 to 9999. Weekends are Saturday and Sunday in
+  every court, and Easter is the Western one.
+- An event's name may have only A to Z, in either case, hyphens and straight apostrophes, so a
+  digit, an accent or a curly apostrophe is a mistake.
+- Case is matched by no one language's rules, so `İ` isn't `i`.
+- A space outside a cell's quotes is a mistake, and so is a row of blank cells above the header.
+- A real note of several lines is refused if it has both a date and a rule, as a hidden entry would.
+  Reword it, or put it on one line.
+
+**Some slips aren't noticed, or are listed at the wrong line.**
+- A file that's cut short may be accepted, as when `May 31` becomes `May 3`. So may a docket that's
+  partly overwritten with zeros.
+- An event's name never adds days, even if it's `service-plus-three-days`.
+- A misworded ending, such as `plus 3 days`, passes for a note if the row leaves off both the rule's
+  quotes and its own last cell.
+- A holiday's name is only a label, so `Updated: 2027-01-07` or `Term: January 4 through March 26`
+  closes those days. Such a line belongs in a comment.
+- A run between full dates may be of any length, so 2202 for 2022 shows only in the deadlines.
+- All that follows `#` on a comment's line is the comment, so a line that's run onto it is lost. If
+  that was a `[court]` line, its holidays go to the court above. So do those below a comment such as
+  `# [B] closed`, which ends no court.
+- Quotes are paired as CSV pairs them. So if the next quote after a missing one begins a note that
+  starts with a line break, the rest of that note is listed as a mistake. The row that lacks its
+  quote is listed before it, unless that row has taken in no entry and is valid.
+
+**Take care with these files.**
+- An id such as `=1+1` is listed in the moves as it is, where a spreadsheet would run it.
+- An interrupted save leaves a hidden file beside `--out`.
+- The check for `.rules` stops `--out *.rules` from replacing a rules file, but it goes by the name
+  alone. A rules file with another ending, or behind a link, is safe only if it's one of the inputs.
+- The English sample has the special days of 2012 and 2022 alone.
+
+**Large input takes time and memory.**
+- The docket is read whole, and `--cache` covers only the holidays. A docket of 200,000 entries
+  takes about half a second and 100 MB.
+- Counts and moves go a day at a time, so each entry that crosses a run of thousands of years takes
+  up to about 60 ms.
 
 ## What's proved
-The proofs rely on the claims of Stet's own libraries, for dates, CSV, Unicode and the cache. Three
-jobs around them are only tested, and all that follows depends on those:
-
-- understanding the text: what a rule or a line of a rules file means, which column is which, and
-  whether quotes have hidden an entry or split a rule
-- passing each step's answer to the next
-- printing the moves and the mistakes, with their ids and line numbers
+The proofs rely on the claims of Stet's own libraries, for dates, CSV, Unicode and the cache. They
+also depend on three jobs that are only tested. The first is understanding the text: what a rule or
+a line of a rules file means, which column is which, and whether quotes have hidden an entry or
+split a rule. The second is passing each step's answer to the next. The third is printing the moves
+and the mistakes, with their ids and line numbers.
 
 **Holidays**
 - Easter is the first Sunday after the church's full moon, and falls from March 22 to April 25, in
@@ -172,9 +213,9 @@ jobs around them are only tested, and all that follows depends on those:
   right distance.
 
 **Files and memory**
-- A line of a rules file that can't be read, or a holiday whose court is commented out, is a mistake
-  on that line, and then no docket is saved. Otherwise each court gets just the holidays below its
-  name, and no two courts share a name.
+- A line of a rules file that can't be read, or whose court is commented out, is a mistake, and then
+  no docket is saved. Otherwise each court gets just the lines below its name, and no two courts
+  share a name.
 - In a docket that's accepted, each CSV row below the header that isn't blank is one entry, with the
   court, dates and rule from its own cells. A row whose rule can't be read is never accepted.
 - If a saved docket is accepted again with the same calendar, it has as many entries, and no
@@ -191,23 +232,32 @@ the header and the entries' other cells have to be as they were. The check is pr
 writing isn't. If the check ever failed, the command would exit with 101, and write nothing.
 
 ## What's only tested
-- What a rule's words mean, and which are rejected. The parsers are compared with a model of the
-  grammar, on every number below 1,000, and on sample rules with a word or a character wrong. The
-  limit of 180 days is tried on every yearly run that can be written.
-- Which lines of a damaged file are rejected, and what the others mean, against a model. Every
-  visible letter, digit, punctuation mark and symbol is tried at the start of a holiday's name.
-- Matching a docket's headings, its line numbers, and that quotes, spaces, blank rows and line
-  endings are kept. Dockets are generated with their columns in any order and line breaks in cells.
-- That ditto marks hide no entry, tried in every choice of up to four columns, and which notes are
-  kept. That a rule which is cut at any comma is refused, and that broken quoting in any cell is
-  listed where its row begins.
-- That a line with "open" in its name closes nothing, and that `--out` can't end in `.rules`.
-- That the command passes each step's answer to the next, and prints the right list. It's compared
-  with a plain model in any year, with any shift, and with up to 1,200 days in a count and as many
-  extra. Generated lines of every form are compared with it day by day.
-- That `--cache` sets the cap, and that a court-year is expanded only once while there's room. That
-  one fits in 600 bytes is tested by counting what the cache allocates, spare capacity and all.
-- That bad input writes nothing, and a crash or a failing disk never leaves half an output file.
+- The parsers are compared with a model of the grammar, on every number below 1,000, and on sample
+  rules with a word or a character wrong. The limit of 180 days is tried on every yearly run that
+  can be written.
+- Damaged files are compared with a model, for which lines are rejected and what the others mean.
+  Every visible letter, digit, punctuation mark and symbol is tried at the start of a holiday's
+  name.
+- Dockets are generated with their columns in any order and line breaks in their cells. They show
+  that headings are matched, that line numbers are right, and that quotes, spaces, blank rows and
+  line endings are kept.
+- Ditto marks are tried in every choice of up to four columns, and so are notes that look like them.
+  Rules are cut at each comma, and quoting is broken in each cell.
+- Tests show that a line with "open" in its name closes nothing, and that `--out` can't end in
+  `.rules`.
+- The whole command is compared with a plain model in any year, with any shift, and with up to 1,200
+  days in a count and as many extra. Generated lines of every form are compared with it day by day.
+- Tests show that `--cache` sets the cap, and that a court-year is expanded only once while there's
+  room. They count what the cache allocates, spare capacity and all, to see that one fits in 600
+  bytes.
+- Simulations show that bad input writes nothing, and that a crash or a failing disk never leaves
+  half of a docket at `--out`.
 
+## Working on it
 The code is in three layers: src/calendar does the arithmetic, src/rules parses rules, and
-src/docket reads, recomputes and writes entries. Only src/main.stet touches files.
+src/docket reads, recomputes and writes entries. Only src/main.stet touches files. NOTES.md has the
+rules that must always hold, and the finer ones that this page leaves out.
+
+A module's own tests are beside it. Those that span modules are in src/tests, with a file for each
+subject, and the models that they compare with are in src/tests/models. The scripts in test/ run the
+built command. To check a change, run `stet prove --thorough` and `stet test --thorough --scripts`.
