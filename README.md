@@ -73,6 +73,7 @@ a mistake. The deadline is first worked out without them, with its move, and a r
 then is still one. The extra days are counted on from there, weekends and holidays included, in the
 direction of the count. If the rule names a move, it's then made again. So from 2027-05-10, the last
 rule above reaches Memorial Day, moves to June 1, and ends on June 4.
+
 If extra days after court days end on a closed day, and the rule names no move, the deadline goes on
 to the next court day in the direction of its count.
 
@@ -241,8 +242,9 @@ writing isn't. If the check ever failed, the command would exit with 101, and wr
 - Dockets are generated with their columns in any order and line breaks in their cells. They show
   that headings are matched, that line numbers are right, and that quotes, spaces, blank rows and
   line endings are kept.
-- Ditto marks are tried in every choice of up to four columns, and so are notes that look like them.
-  Rules are cut at each comma, and quoting is broken in each cell.
+- Ditto marks are tried in every choice of up to four columns, to see that they hide no entry, and
+  that notes which only look like them are kept. Other tests show that a rule which is cut at any
+  comma is refused, and that broken quoting in any cell is listed where its row begins.
 - Tests show that a line with "open" in its name closes nothing, and that `--out` can't end in
   `.rules`.
 - The whole command is compared with a plain model in any year, with any shift, and with up to 1,200
